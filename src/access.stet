@@ -1,0 +1,32 @@
+// Who the callers are. A route for supervisors takes a `Supervisor`, and one that technicians may
+// use too takes an `Employee`.
+import settings
+import server/auth
+import server/config
+import server/http
+
+pub const technician_role = 1
+pub const supervisor_role = 2
+
+pub type Employee = http.SignedIn<Text>
+pub type Supervisor = http.Staff<Text>
+
+pub type Tokens { technicians: config.Tokens, supervisors: config.Tokens }
+
+pub fn read_tokens() -> Tokens {
+  technicians = config.tokens_from_env("TECHNICIAN_TOKENS")
+  supervisors = config.tokens_from_env("SUPERVISOR_TOKENS")
+  if technicians.overlaps(supervisors) {
+    fail settings.invalid("SUPERVISOR_TOKENS", "has a token that's also a technician's")
+  }
+
+  Tokens { technicians, supervisors }
+}
+
+pub fn Tokens.sign_in(self, request: http.SignInRequest) -> auth.SignIn<Text> {
+  if auth.verify_token(request.bearer(), @supervisors) is some(proof) {
+    return auth.by_proof(proof, supervisor_role)
+  }
+
+  auth.by_proof(auth.verify_token(request.bearer(), @technicians), technician_role)
+}

@@ -1,0 +1,13 @@
+// The utility chooses its own ids, such as asset numbers and meters' serial numbers.
+
+const id_chars = ascii_set_where(c => c is 'a'..='z' | 'A'..='Z' | '0'..='9' | '-' | '_')
+
+// An id can go in a URL as it is.
+pub type Id<T> = distinct Text
+  where 1 <= Str(it).size <= 64 and Str(it).bytes.all(byte => id_chars.has(byte)),
+    "must be 1 to 64 letters, digits, hyphens or underscores"
+
+pub data OfZone {}
+pub type ZoneId = Id<OfZone>
+
+pub type Name = Text where 1 <= it.size <= 200
