@@ -1,0 +1,78 @@
+// Which zone a section is in, at any moment.
+import server/store
+import ./ids { Name, ZoneId }
+
+// A valve move, which puts a section in `zone` from the moment `at`. It doesn't name the zone that
+// the section left, since an earlier move may still be reported.
+pub data Move { at: Moment, zone: ZoneId, valve: Name?, reported_by: Text, reported_at: Moment }
+
+// The moves are in the order that they happened, whatever order they were reported in.
+pub type History { pub readonly first_zone: ZoneId, pub readonly moves: List<Move> = [] }
+  claim every i in 1..@moves.size { @moves[i - 1].at < @moves[i].at }
+
+pub History is store.Row
+
+pub fn History.new(first_zone: ZoneId) -> History { History { first_zone } }
+
+// Counts the moves that had happened by this moment, including one at that very moment.
+fn History.moves_by(self, at: Moment) -> Size {
+  claim result <= @moves.size
+  claim every i in 0..@moves.size { (i < result) == (@moves[i].at <= at) }
+
+  @moves.partition_point(move => move.at <= at)
+}
+
+pub fn History.zone_at(self, at: Moment) -> ZoneId {
+  // A section is where its latest move put it, or where it began if it hasn't moved yet.
+  claim if @moves.all(move => move.at > at) { result == @first_zone }
+  claim every move in @moves {
+    if move.at <= at and not @moves.any(later => move.at < later.at <= at) { result == move.zone }
+  }
+
+  count = @moves_by(at)
+  if count == 0 { @first_zone } else { @moves[count - 1].zone }
+}
+
+pub fn History.move_at(self, at: Moment) -> Move? {
+  claim (result is not none) == @moves.any(move => move.at == at)
+  claim if result is some(move) { move.at == at and @moves.has(move) }
+
+  count = @moves_by(at)
+  if count > 0 and @moves[count - 1].at == at { @moves[count - 1] } else { none }
+}
+
+pub fn History.record(edit self, move: Move) {
+  require @move_at(move.at) is none
+
+  // The past stays as it was.
+  claim every at: Moment {
+    if at < move.at { @zone_at(at) == (old self).zone_at(at) }
+  }
+
+  // The move holds from its own moment until the next move, which it doesn't undo.
+  claim every at: Moment {
+    if at >= move.at {
+      @zone_at(at)
+        == if (old @moves).any(later => move.at < later.at <= at) {
+          (old self).zone_at(at)
+        } else {
+          move.zone
+        }
+    }
+  }
+
+  @moves.insert(@moves_by(move.at), move)
+}
+
+// Takes back a move that was reported by mistake. Returns false if there's none at that moment.
+pub fn History.withdraw(edit self, at: Moment) -> Bool {
+  claim result == (old @moves).any(move => move.at == at)
+  claim @move_at(at) is none
+  claim every earlier: Moment {
+    if earlier < at { @zone_at(earlier) == (old self).zone_at(earlier) }
+  }
+
+  if @move_at(at) is none { return false }
+  _ = @moves.remove(@moves_by(at) - 1)
+  true
+}
