@@ -1,10 +1,17 @@
 // Which zone a section is in, at any moment.
+import json { Json }
 import server/store
 import ./ids { Name, ZoneId }
 
 // A valve move, which puts a section in `zone` from the moment `at`. It doesn't name the zone that
 // the section left, since an earlier move may still be reported.
-pub data Move { at: Moment, zone: ZoneId, valve: Name?, reported_by: Text, reported_at: Moment }
+pub data Move is Json {
+  at: Moment,
+  zone: ZoneId,
+  valve: Name?,
+  reported_by: Text,
+  reported_at: Moment,
+}
 
 // The moves are in the order that they happened, whatever order they were reported in.
 pub type History { pub readonly first_zone: ZoneId, pub readonly moves: List<Move> = [] }

@@ -8,6 +8,9 @@ pub type Id<T> = distinct Text
     "must be 1 to 64 letters, digits, hyphens or underscores"
 
 pub data OfZone {}
+pub data OfSection {}
+
 pub type ZoneId = Id<OfZone>
+pub type SectionId = Id<OfSection>
 
 pub type Name = Text where 1 <= it.size <= 200

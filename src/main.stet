@@ -8,11 +8,13 @@ import server/config
 import server/http
 import server/saved_state
 import ./access
+import ./sections
 import ./state { database }
 import ./zones
 
 fn add_routes(edit router: http.Router<Text>) {
   zones.add_routes(edit router)
+  sections.add_routes(edit router)
   router.health("/healthz", () => true)
 }
 
@@ -24,7 +26,7 @@ pub fn main() {
   http_config = http.Config {
     max_body: 65_536,
     staff_role: access.supervisor_role,
-    logged_params: ["id"],
+    logged_params: ["id", "at"],
   }
 
   // Check the settings first, since opening the data may upgrade it, and that can't be undone.

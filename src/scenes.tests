@@ -22,3 +22,16 @@ pub fn add_zone(id: Str) {
   body = json.object().put("id", id).put("name", "Zone {id}").finish()
   expect supervisor().post("/zones", body).status() == 201
 }
+
+// Midnight at the start of this day of February 2027.
+pub fn feb(day: Int) -> Text { "2027-02-{day.zero_pad(2)}T00:00:00.000Z" }
+
+pub fn add_section(id: Str, zone: Str) {
+  body = json.object().put("id", id).put("name", "Section {id}").put("zone", zone).finish()
+  expect supervisor().post("/sections", body).status() == 201
+}
+
+pub fn post_move(section: Str, zone: Str, at: Str) -> Reply {
+  technician()
+    .post("/sections/{section}/moves", json.object().put("zone", zone).put("at", at).finish())
+}

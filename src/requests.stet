@@ -1,0 +1,35 @@
+// What several routes share: pages of a list, and the usual refusals.
+import error
+import json { Json }
+import server/http
+import server/store
+
+pub type PageSize = Int where 1 <= it <= 1000
+pub data Paging is http.Query { cursor: Text = "", limit: PageSize = 100 }
+
+// `next` is the cursor of the following page.
+pub data Listing<T: Owned> { items: List<T>, next: Text? }
+pub Listing<T: Json + Owned> is Json { writes_null = true }
+
+pub fn Listing.new(take page: store.Page<T>) -> Listing<T> {
+  Listing { items: page.items, next: page.next }
+}
+
+pub fn id_taken() -> error.Error { error.conflict("that id is in use", code: "id_taken") }
+
+// Refuses a body whose `field` names something that isn't stored.
+pub fn check_known(field: Literal, is_known: Bool) {
+  if not is_known {
+    fail error.with_field(error.new(422, "doesn't exist", code: "unknown_id"), field)
+  }
+}
+
+// How far ahead of the server's clock a technician's may be.
+const clock_allowance = 5m
+
+// Readings and moves are reports of what happened, so one in the future is a mistake.
+pub fn check_has_happened(at: Moment, now: Moment) {
+  if at > now + clock_allowance {
+    fail error.with_field(error.new(422, "is in the future", code: "in_future"), "at")
+  }
+}

@@ -1,0 +1,81 @@
+import tasks
+import server/scenarios
+import ./scenes { add_section, add_zone, feb, post_move, supervisor, technician, with_server }
+
+with scenarios
+
+fn with_mill_lane(scene: fn()) {
+  with_server(() => {
+    for zone in ["north", "south"] { add_zone(zone) }
+    add_section("mill", "north")
+    scene()
+  })
+}
+
+fn member_count(zone: Str, at: Str) -> Int {
+  technician().get("/zones/{zone}/sections?at={at}").int_at("items.size")
+}
+
+test "moves that are reported out of order take effect in the order that they happened" {
+  with_mill_lane(() => {
+    expect post_move("mill", "north", feb(20)).status() == 201
+    expect post_move("mill", "south", feb(10)).status() == 201
+    expect [9, 10, 19, 20].map(day => member_count("north", feb(day))) == [1, 0, 0, 1]
+    expect [9, 10, 19, 20].map(day => member_count("south", feb(day))) == [0, 1, 1, 0]
+
+    mill = technician().get("/sections/mill")
+    expect mill.text_at("zone") == "north"
+    expect mill.text_at("moves.0.at") == feb(10) and mill.text_at("moves.0.reported_by") == "tess"
+  })
+}
+
+test "a move that's sent twice counts once, however its time is written" {
+  with_mill_lane(() => {
+    expect post_move("mill", "south", feb(10)).status() == 201
+    expect post_move("mill", "south", "2027-02-10T01:00:00+01:00").status() == 200
+    expect technician().get("/sections/mill").int_at("moves.size") == 1
+  })
+}
+
+test "of two moves at the same moment to different zones, only one is kept" {
+  with_mill_lane(() => {
+    zones: List<Text> = ["north", "south"]
+    statuses = simulate(
+      only: [],
+      () => tasks.map_index(2, i => post_move("mill", zones[i], feb(10)).status()),
+    )
+    expect statuses.sorted() == [201, 409]
+    expect technician().get("/sections/mill").text_at("zone")
+      == if statuses[0] == 201 { "north" } else { "south" }
+  })
+}
+
+test "a move needs a known section and zone, and can't be in the future" {
+  with_mill_lane(() => {
+    expect post_move("none", "south", feb(10)).status() == 404
+    expect post_move("mill", "west", feb(10)).text_at("error") == "unknown_id"
+    expect post_move("mill", "south", "2027-03-01T09:10:00Z").text_at("error") == "in_future"
+    expect post_move("mill", "south", "yesterday").status() == 400
+    expect technician().get("/sections/mill").int_at("moves.size") == 0
+  })
+}
+
+test "only a supervisor withdraws a move" {
+  with_mill_lane(() => {
+    at = post_move("mill", "south", "2027-02-10T00:00:00.123456Z").text_at("at")
+    expect technician().delete("/sections/mill/moves/{at}").status() == 403
+    expect supervisor().delete("/sections/mill/moves/{at}").status() == 204
+    expect supervisor().delete("/sections/mill/moves/{at}").status() == 404
+    expect technician().get("/sections").text_at("items.0.zone") == "north"
+    expect member_count("south", feb(11)) == 0
+  })
+}
+
+test "a list comes in pages" {
+  with_mill_lane(() => {
+    first = technician().get("/zones?limit=1")
+    second = technician().get("/zones?limit=1&cursor={first.text_at("next")}")
+    expect first.text_at("items.0.id") == "north" and second.text_at("items.0.id") == "south"
+    expect second.json_at("next") == "null"
+  })
+}
