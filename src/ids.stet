@@ -9,8 +9,10 @@ pub type Id<T> = distinct Text
 
 pub data OfZone {}
 pub data OfSection {}
+pub data OfMeter {}
 
 pub type ZoneId = Id<OfZone>
 pub type SectionId = Id<OfSection>
+pub type MeterId = Id<OfMeter>
 
 pub type Name = Text where 1 <= it.size <= 200

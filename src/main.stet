@@ -8,6 +8,7 @@ import server/config
 import server/http
 import server/saved_state
 import ./access
+import ./meters
 import ./sections
 import ./state { database }
 import ./zones
@@ -15,6 +16,7 @@ import ./zones
 fn add_routes(edit router: http.Router<Text>) {
   zones.add_routes(edit router)
   sections.add_routes(edit router)
+  meters.add_routes(edit router)
   router.health("/healthz", () => true)
 }
 

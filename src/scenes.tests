@@ -35,3 +35,28 @@ pub fn post_move(section: Str, zone: Str, at: Str) -> Reply {
   technician()
     .post("/sections/{section}/moves", json.object().put("zone", zone).put("at", at).finish())
 }
+
+// The body that describes a meter. `from` and `into` are sections, and "" leaves one out.
+pub fn meter_body(kind: Str, from: Str = "", into: Str = "") -> json.Writer {
+  var pipe = json.object().put("kind", kind)
+  if from != "" { pipe = pipe.put("from", from) }
+  if into != "" { pipe = pipe.put("into", into) }
+  json.object().object("measures", pipe)
+}
+
+pub fn post_meter(id: Str, take body: json.Writer) -> Reply {
+  supervisor().post("/meters", body.put("id", id).finish())
+}
+
+pub fn add_meter(id: Str, kind: Str, from: Str = "", into: Str = "") {
+  expect post_meter(id, meter_body(kind, from, into)).status() == 201
+}
+
+// Runs a scene with the zones north and south, and the section mill, which is in north.
+pub fn with_mill_lane(scene: fn()) {
+  with_server(() => {
+    for zone in ["north", "south"] { add_zone(zone) }
+    add_section("mill", "north")
+    scene()
+  })
+}

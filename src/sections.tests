@@ -1,16 +1,8 @@
 import tasks
 import server/scenarios
-import ./scenes { add_section, add_zone, feb, post_move, supervisor, technician, with_server }
+import ./scenes { feb, post_move, supervisor, technician, with_mill_lane }
 
 with scenarios
-
-fn with_mill_lane(scene: fn()) {
-  with_server(() => {
-    for zone in ["north", "south"] { add_zone(zone) }
-    add_section("mill", "north")
-    scene()
-  })
-}
 
 fn member_count(zone: Str, at: Str) -> Int {
   technician().get("/zones/{zone}/sections?at={at}").int_at("items.size")

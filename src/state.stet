@@ -4,7 +4,8 @@ import server/saved_state { Tx }
 import server/store
 import ./access { supervisor_role }
 import ./history { History }
-import ./ids { Name, SectionId, ZoneId }
+import ./ids { MeterId, Name, SectionId, ZoneId }
+import ./meter { Meter }
 
 pub data Zone { name: Name }
 pub data Section { name: Name, history: History }
@@ -12,6 +13,7 @@ pub data Section { name: Name, history: History }
 pub type State {
   pub zones: store.Table<ZoneId, Zone> = store.Table(),
   pub sections: store.Table<SectionId, Section, store.InMemory, SectionIndexes> = store.Table(),
+  pub meters: store.Table<MeterId, Meter, store.InMemory, MeterIndexes> = store.Table(),
 }
 
 pub State is store.Tables
@@ -28,11 +30,19 @@ SectionIndexes is store.Indexes<SectionId, Section> {
   }
 }
 
+pub data MeterIndexes { section: store.Index<SectionId> }
+
+MeterIndexes is store.Indexes<MeterId, Meter> {
+  fn add_keys(edit self, _id: MeterId, meter: Meter) {
+    for section in meter.measures.sections() { @section.add(section) }
+  }
+}
+
 pub State is saved_state.Stored {
   // This runs after every change. If a rule is broken, nothing is saved.
   fn rules(before: State, after: State, edit tx: Tx) {
     // A new table won't compile until it's listed here.
-    State { zones, sections } = after
+    State { zones, sections, meters } = after
     by_supervisor = tx.role >= supervisor_role
 
     tx.guard_rule(
@@ -52,5 +62,12 @@ pub State is saved_state.Stored {
       "a section keeps its history, unless a supervisor withdraws a move",
       history_is_kept,
     )
+
+    on_known_sections = meters.all_new_values(
+      before.meters,
+      meter => meter.measures,
+      pipe => pipe.sections().all(id => sections.has(id)),
+    )
+    tx.guard_rule("a meter is on sections that exist", on_known_sections)
   }
 }

@@ -1,0 +1,35 @@
+// What a meter measures, and when it's in service. A meter belongs to sections and not to zones, so
+// it follows them through every valve move.
+import json { Json }
+import ./ids { SectionId }
+
+pub data Inlet { into: SectionId }
+pub data Outlet { from: SectionId }
+
+pub data Link { from: SectionId, into: SectionId }
+  where from != into, "must join two different sections"
+
+// A meter counts one way, so a pipe that flows both ways has two.
+pub type Pipe =
+  | supply(Inlet)  // from a works, a reservoir or another utility
+  | customer(Outlet)
+  | export(Outlet)  // out of the network, as to another utility
+  | link(Link)
+
+pub Pipe is Json { tag = :member("kind") }
+
+pub fn Pipe.sections(self) -> List<SectionId> {
+  match self {
+    :supply(inlet) => [inlet.into]
+    :customer(outlet) | :export(outlet) => [outlet.from]
+    :link(link) => [link.from, link.into]
+  }
+}
+
+// Without `installed_at` a meter has always been there, and without `removed_at` it still is.
+pub data Meter is Json { measures: Pipe, installed_at: Moment?, removed_at: Moment? }
+  where is_in_order(installed_at, removed_at), "can't be removed before it's installed"
+
+fn is_in_order(first: Moment?, second: Moment?) -> Bool {
+  not (first is some(earlier) and second is some(later) and later < earlier)
+}
