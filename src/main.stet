@@ -9,6 +9,7 @@ import server/http
 import server/saved_state
 import ./access
 import ./meters
+import ./readings
 import ./sections
 import ./state { database }
 import ./zones
@@ -17,6 +18,7 @@ fn add_routes(edit router: http.Router<Text>) {
   zones.add_routes(edit router)
   sections.add_routes(edit router)
   meters.add_routes(edit router)
+  readings.add_routes(edit router)
   router.health("/healthz", () => true)
 }
 

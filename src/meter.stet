@@ -30,6 +30,11 @@ pub fn Pipe.sections(self) -> List<SectionId> {
 pub data Meter is Json { measures: Pipe, installed_at: Moment?, removed_at: Moment? }
   where is_in_order(installed_at, removed_at), "can't be removed before it's installed"
 
+// A meter can be read as it's installed, and as it's removed.
+pub fn Meter.can_be_read_at(self, at: Moment) -> Bool {
+  is_in_order(@installed_at, at) and is_in_order(at, @removed_at)
+}
+
 fn is_in_order(first: Moment?, second: Moment?) -> Bool {
   not (first is some(earlier) and second is some(later) and later < earlier)
 }

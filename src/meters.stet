@@ -58,6 +58,10 @@ fn correct(caller: Supervisor, request: Request, id: MeterId, meter: Meter) -> R
   database.write(request, caller, (state, _) => {
     if not state.meters.has(id) { fail error.not_found() }
     check_sections(state, meter)
+    if not state.readings_fit(id, meter) {
+      fail error.conflict("the meter has readings from outside that time", code: "out_of_service")
+    }
+
     state.meters.put(id, meter)
     http.json_of(200, meter_json(id, meter))
   })

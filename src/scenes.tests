@@ -60,3 +60,13 @@ pub fn with_mill_lane(scene: fn()) {
     scene()
   })
 }
+
+pub fn post_reading(meter: Str, at: Str, liters: Int) -> Reply {
+  technician()
+    .post("/meters/{meter}/readings", json.object().put("at", at).put("liters", liters).finish())
+}
+
+// Each reading is a day of February and the liters on the dial.
+pub fn add_readings(meter: Str, readings: [(Int, Int)]) {
+  for (day, liters) in readings { expect post_reading(meter, feb(day), liters).status() == 201 }
+}

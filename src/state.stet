@@ -3,17 +3,20 @@
 import server/saved_state { Tx }
 import server/store
 import ./access { supervisor_role }
+import ./dial { Liters, Reading }
 import ./history { History }
 import ./ids { MeterId, Name, SectionId, ZoneId }
 import ./meter { Meter }
 
 pub data Zone { name: Name }
 pub data Section { name: Name, history: History }
+pub data ReadingRow { liters: Liters, reported_by: Text, reported_at: Moment }
 
 pub type State {
   pub zones: store.Table<ZoneId, Zone> = store.Table(),
   pub sections: store.Table<SectionId, Section, store.InMemory, SectionIndexes> = store.Table(),
   pub meters: store.Table<MeterId, Meter, store.InMemory, MeterIndexes> = store.Table(),
+  pub readings: store.Table<(MeterId, Moment), ReadingRow> = store.Table(),
 }
 
 pub State is store.Tables
@@ -38,11 +41,44 @@ MeterIndexes is store.Indexes<MeterId, Meter> {
   }
 }
 
+// The meter's last reading at or before this moment.
+pub fn State.last_reading_by(self, meter: MeterId, at: Moment) -> Reading? {
+  row = try @readings.all().under(meter).through((meter, at)).reversed().first()
+  Reading { at: row.key().1, liters: row.value().liters }
+}
+
+// The meter's first reading at or after this moment.
+pub fn State.first_reading_from(self, meter: MeterId, at: Moment) -> Reading? {
+  row = try @readings.all().under(meter).from((meter, at)).first()
+  Reading { at: row.key().1, liters: row.value().liters }
+}
+
+// Returns a neighboring reading that would make the meter run backward, if this one were stored.
+pub fn State.contradiction(self, meter: MeterId, reading: Reading) -> Reading? {
+  if @last_reading_by(meter, reading.at - 1us) is some(earlier)
+      and earlier.liters > reading.liters {
+    return earlier
+  }
+
+  if @first_reading_from(meter, reading.at + 1us) is some(later) and later.liters < reading.liters {
+    return later
+  }
+
+  none
+}
+
+// Whether all the readings under this id are from the meter's time in service.
+pub fn State.readings_fit(self, id: MeterId, meter: Meter) -> Bool {
+  first = @readings.all().under(id).first() else return true
+  last = @readings.all().under(id).reversed().first() else return true
+  meter.can_be_read_at(first.key().1) and meter.can_be_read_at(last.key().1)
+}
+
 pub State is saved_state.Stored {
   // This runs after every change. If a rule is broken, nothing is saved.
   fn rules(before: State, after: State, edit tx: Tx) {
     // A new table won't compile until it's listed here.
-    State { zones, sections, meters } = after
+    State { zones, sections, meters, readings } = after
     by_supervisor = tx.role >= supervisor_role
 
     tx.guard_rule(
@@ -69,5 +105,25 @@ pub State is saved_state.Stored {
       pipe => pipe.sections().all(id => sections.has(id)),
     )
     tx.guard_rule("a meter is on sections that exist", on_known_sections)
+
+    in_service = readings.all_changes(before.readings, ((id, at), _, row) => {
+      row is none or (meters.get(id) is some(meter) and meter.can_be_read_at(at))
+    })
+
+    still_in_service = meters.all_changes(before.meters, (id, _, new_meter) => {
+      new_meter is some(meter) and after.readings_fit(id, meter)
+    })
+
+    tx.guard_rule("a meter is only read while it's in service", in_service and still_in_service)
+
+    runs_forward = readings.all_changes(before.readings, ((id, at), _, new_row) => {
+      row = new_row else return true
+      after.contradiction(id, Reading { at, liters: row.liters }) is none
+    })
+
+    tx.guard_rule("a meter never runs backward", runs_forward)
+
+    readings_are_kept = by_supervisor or readings.all_old_rows(before.readings, _ => false)
+    tx.guard_rule("a reading is kept, unless a supervisor withdraws it", readings_are_kept)
   }
 }

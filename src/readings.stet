@@ -1,0 +1,64 @@
+// The routes for meter readings.
+import error
+import json { Json }
+import server/http { Created, Reply, Request, Response }
+import server/verbs { Verbs }
+import ./access { Employee, Supervisor }
+import ./dial { Reading }
+import ./ids { MeterId }
+import ./requests { Listing, Paging }
+import ./state { database, ReadingRow }
+
+pub fn add_routes(edit router: http.Router<Text>) {
+  router.read("GET /meters/:id/readings", list)
+  router.write("POST /meters/:id/readings", record)
+  router.write("DELETE /meters/:id/readings/:at", withdraw)
+}
+
+data ReadingJson is Json { at: Moment, liters: Int, reported_by: Text, reported_at: Moment }
+
+fn reading_json(at: Moment, row: ReadingRow) -> ReadingJson {
+  ReadingJson { at, liters: row.liters, reported_by: row.reported_by, reported_at: row.reported_at }
+}
+
+fn list(_: Employee, request: Request, id: MeterId, paging: Paging) -> Listing<ReadingJson> {
+  database.read(request, state => {
+    if not state.meters.has(id) { fail error.not_found() }
+    newest_first = state.readings.all().under(id).reversed()
+    Listing(
+      newest_first.page(paging.cursor, paging.limit, ((_, at), row) => some(reading_json(at, row)))
+    )
+  })
+}
+
+fn record(caller: Employee, request: Request, id: MeterId, new: Reading) -> Response {
+  database.write(request, caller, (state, tx) => {
+    meter = error.found(state.meters.get(id))
+    requests.check_has_happened(new.at, tx.now)
+    if not meter.can_be_read_at(new.at) {
+      fail error.conflict("the meter wasn't in service then", code: "out_of_service")
+    }
+
+    if state.readings.get((id, new.at)) is some(known) {
+      if known.liters == new.liters { return http.json_of(200, reading_json(new.at, known)) }
+      fail error.conflict("the meter read {known.liters} at that moment", code: "reading_differs")
+    }
+
+    if state.contradiction(id, new) is some(other) {
+      fail error.conflict("the meter read {other.liters} at {other.at}", code: "runs_backward")
+    }
+
+    row = ReadingRow { liters: new.liters, reported_by: tx.user_id, reported_at: tx.now }
+    state.readings.insert((id, new.at), row)
+    Created(reading_json(new.at, row)).respond()
+  })
+}
+
+// Without this, one reading that was typed too high would block all the later ones.
+fn withdraw(caller: Supervisor, request: Request, id: MeterId, at: Moment) -> Response {
+  database.write(request, caller, (state, _) => {
+    if not state.readings.has((id, at)) { fail error.not_found() }
+    state.readings.remove((id, at))
+    http.empty(204)
+  })
+}

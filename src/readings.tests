@@ -1,0 +1,110 @@
+import tasks
+import server/scenarios
+import ./scenes {
+  add_meter, add_readings, feb, meter_body, post_reading, supervisor, technician, with_mill_lane,
+}
+
+with scenarios
+
+fn with_house(scene: fn()) {
+  with_mill_lane(() => {
+    add_meter("house", "customer", from: "mill")
+    scene()
+  })
+}
+
+fn stored() -> scenarios.Reply { technician().get("/meters/house/readings") }
+
+test "readings may arrive in any order, but a meter can't run backward" {
+  with_house(() => {
+    add_readings("house", [(20, 900), (10, 500)])
+    expect post_reading("house", feb(15), 499).text_at("error") == "runs_backward"
+    expect post_reading("house", feb(15), 901).text_at("error") == "runs_backward"
+    add_readings("house", [(15, 500), (16, 900)])
+    expect stored().int_at("items.size") == 4 and stored().text_at("items.0.at") == feb(20)
+  })
+}
+
+test "one meter's readings don't limit another's" {
+  with_house(() => {
+    add_meter("house2", "customer", from: "mill")
+    add_readings("house", [(10, 500)])
+    add_readings("house2", [(11, 3)])
+    add_readings("house", [(12, 600)])
+  })
+}
+
+test "a reading that's sent twice counts once" {
+  with_house(() => {
+    add_readings("house", [(10, 500)])
+    expect post_reading("house", feb(10), 500).status() == 200
+    expect post_reading("house", feb(10), 501).text_at("error") == "reading_differs"
+    expect stored().int_at("items.size") == 1
+  })
+}
+
+test "of two readings that contradict each other and arrive together, only one is kept" {
+  with_house(() => {
+    statuses = simulate(
+      only: [],
+      () => tasks.map_index(2, i => post_reading("house", feb(10 + i), 500 - i).status()),
+    )
+    expect statuses.sorted() == [201, 409]
+  })
+}
+
+test "a reading has to be in range, in the past and of a known meter" {
+  with_house(() => {
+    expect post_reading("house", feb(10), -1).status() == 400
+    expect post_reading("house", feb(10), 1_000_000_000_000_000).status() == 400
+    expect post_reading("house", "2027-03-02T00:00:00Z", 5).text_at("error") == "in_future"
+    expect post_reading("shed", feb(10), 5).status() == 404
+  })
+}
+
+test "a meter only has readings from its time in service" {
+  with_house(() => {
+    service =
+      meter_body("customer", from: "mill").put("installed_at", feb(5)).put("removed_at", feb(9))
+    expect supervisor().put("/meters/house", service.finish()).status() == 200
+    add_readings("house", [(5, 0), (9, 40)])
+    expect post_reading("house", feb(4), 0).text_at("error") == "out_of_service"
+    expect post_reading("house", feb(10), 50).text_at("error") == "out_of_service"
+    for field in ["installed_at", "removed_at"] {
+      shorter = meter_body("customer", from: "mill").put(field, feb(7)).finish()
+      expect supervisor().put("/meters/house", shorter).text_at("error") == "out_of_service"
+    }
+  })
+}
+
+test "a supervisor withdraws a mistyped reading, which unblocks the later ones" {
+  with_house(() => {
+    add_readings("house", [(10, 50_000)])
+    expect technician().delete("/meters/house/readings/{feb(10)}").status() == 403
+    expect supervisor().delete("/meters/house/readings/{feb(10)}").status() == 204
+    expect supervisor().delete("/meters/house/readings/{feb(10)}").status() == 404
+    add_readings("house", [(10, 500), (11, 600)])
+  })
+}
+
+// This runs many times, with a crash, a power loss, a full disk or a failed sync at each write.
+test "whatever fails, what was acknowledged is kept, and a retry counts once" {
+  with_house(() => {
+    replies = simulate(() => tasks.map_index(2, i => report(i)))
+    for i, reply in replies {
+      retry = report(i).status()
+      if reply.end is :status(201) { expect retry == 200 } else { expect retry is 200 | 201 }
+    }
+
+    expect stored().int_at("items.size") == 1
+    expect technician().get("/sections/mill").int_at("moves.size") == 1
+  })
+}
+
+fn report(which: Int) -> scenarios.Reply {
+  if which == 0 {
+    post_reading("house", feb(10), 500)
+  } else {
+    scenes.post_move("mill", "south", feb(10))
+  }
+}
