@@ -40,6 +40,19 @@ pub fn History.zone_at(self, at: Moment) -> ZoneId {
   if count == 0 { @first_zone } else { @moves[count - 1].zone }
 }
 
+// Returns when the section next moves after `from`, or `limit` if that's sooner.
+pub fn History.stays_until(self, from: Moment, limit: Moment) -> Moment {
+  require from < limit
+
+  claim from < result <= limit
+  claim every at: Moment {
+    if from <= at < result { @zone_at(at) == @zone_at(from) }
+  }
+
+  next = @moves.get(@moves_by(from)) else return limit
+  min(next.at, limit)
+}
+
 pub fn History.move_at(self, at: Moment) -> Move? {
   claim (result is not none) == @moves.any(move => move.at == at)
   claim if result is some(move) { move.at == at and @moves.has(move) }

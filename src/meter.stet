@@ -2,6 +2,7 @@
 // it follows them through every valve move.
 import json { Json }
 import ./ids { SectionId }
+import ./period { Period }
 
 pub data Inlet { into: SectionId }
 pub data Outlet { from: SectionId }
@@ -33,6 +34,20 @@ pub data Meter is Json { measures: Pipe, installed_at: Moment?, removed_at: Mome
 // A meter can be read as it's installed, and as it's removed.
 pub fn Meter.can_be_read_at(self, at: Moment) -> Bool {
   is_in_order(@installed_at, at) and is_in_order(at, @removed_at)
+}
+
+// Returns the part of a period for which the meter was in service, if any.
+pub fn Meter.service_during(self, period: Period) -> Period? {
+  claim every at: Moment {
+    (result is some(part) and part.has(at))
+      == (period.has(at)
+        and not (@installed_at is some(start) and at < start)
+        and not (@removed_at is some(end) and at >= end))
+  }
+
+  from = max(period.from, @installed_at else period.from)
+  to = min(period.to, @removed_at else period.to)
+  if from < to { Period { from, to } } else { none }
 }
 
 fn is_in_order(first: Moment?, second: Moment?) -> Bool {
