@@ -3,7 +3,13 @@ import ./history { History }
 import ./ids { ZoneId }
 import ./period { Period }
 
-pub type Role = supplied | transferred_in | transferred_out | exported | consumed
+pub table Role    | enters: Bool | is_transfer: Bool {
+  supplied        | true         | false
+  transferred_in  | true         | true
+  transferred_out | false        | true
+  exported        | false        | false
+  consumed        | false        | false
+}
 
 // A meter's pipe, with the history of each section in place of its id.
 pub type Flow =

@@ -1,0 +1,108 @@
+// Adding up a zone's meters, and deciding whether that says how much was lost.
+import ./flow { Role }
+import ./ids { MeterId }
+import ./period { Period }
+import ./volume { Volume }
+
+// What one meter counted for a zone in one role. `extent` runs from the first moment that it had
+// that role to the last, and `volume` is none if its readings don't cover that.
+pub data Line { meter: MeterId, role: Role, extent: Period, volume: Volume? }
+
+pub type Loss = known(Volume) | missing_readings | uncertain_transfer
+
+// Returns none if a meter with this role lacks readings, since a part would pass for the whole.
+pub fn total(lines: [Line], role: Role) -> Volume? {
+  claim (result is none) == lines.any(line => line.role == role and line.volume is none)
+  claim if result is some(sum) {
+    sum.liters == lines.sum(line => if line.role == role { liters_of(line) } else { 0 })
+      and sum.is_estimate == lines.any(line => line.role == role and is_estimated(line))
+  }
+
+  var sum = volume.zero
+  for line in lines {
+    if line.role == role { sum = sum.plus(try line.volume) }
+  }
+
+  sum
+}
+
+pub fn loss(lines: [Line]) -> Loss {
+  claim (result is :missing_readings) == lines.any(line => line.volume is none)
+  claim (result is :uncertain_transfer)
+    == (lines.all(line => line.volume is not none)
+      and lines.sum(line => gain(line.role, liters_of(line))) > 0
+      and lines.sum(line => gain_with_least_transfer(line)) <= 0)
+  claim if result is :known(lost) {
+    lost.liters == lines.sum(line => gain(line.role, liters_of(line)))
+      and lost.least == lines.sum(line => least_gain(line))
+      and lost.most == lines.sum(line => most_gain(line))
+      and lost.is_estimate == lines.any(line => is_estimated(line))
+  }
+
+  var lost = volume.zero
+  var transfer_doubt: i128 = 0  // how much of `lost` may be error in the estimated transfers
+  for done, line in lines {
+    invariant lost.liters - transfer_doubt
+      == lines[..done].sum(each => gain_with_least_transfer(each))
+
+    counted = line.volume else return :missing_readings
+    gained = if line.role.enters { counted } else { counted.negated() }
+    lost = lost.plus(gained)
+    if line.role.is_transfer { transfer_doubt += gained.liters - gained.least }
+  }
+
+  if 0 < lost.liters <= transfer_doubt { :uncertain_transfer } else { :known(lost) }
+}
+
+// Each line is paired with the amount that truly passed its meter. If the zone lost nothing, and
+// only its transfers are in doubt, then no loss is reported.
+pub proof fn transfer_is_never_taken_for_a_leak(truths: [(Line, Int)]) {
+  require every (line, truth) in truths {
+    line.volume is some(counted)
+      and counted.least <= truth <= counted.most
+      and (line.role is :transferred_in | :transferred_out or truth == counted.liters)
+  }
+
+  require truths.sum(((line, truth)) => gain(line.role, truth)) == 0
+
+  claim if loss(truths.map(((line, _)) => line)) is :known(lost) { lost.liters <= 0 }
+}
+
+// Whatever truly passed each meter within its range, the true loss is within the loss's range.
+pub proof fn true_loss_is_in_range(truths: [(Line, Int)]) {
+  require every (line, truth) in truths {
+    line.volume is some(counted) and counted.least <= truth <= counted.most
+  }
+
+  claim if loss(truths.map(((line, _)) => line)) is :known(lost) {
+    lost.least <= truths.sum(((line, truth)) => gain(line.role, truth)) <= lost.most
+  }
+}
+
+spec fn liters_of(line: Line) -> Int {
+  if line.volume is some(counted) { counted.liters } else { 0 }
+}
+
+spec fn is_estimated(line: Line) -> Bool { line.volume is some(counted) and counted.is_estimate }
+
+spec fn gain(role: Role, liters: Int) -> Int {
+  if role is :supplied | :transferred_in { liters } else { -liters }
+}
+
+spec fn least_gain(line: Line) -> Int {
+  counted = line.volume else return 0
+  min(gain(line.role, counted.least), gain(line.role, counted.most))
+}
+
+spec fn most_gain(line: Line) -> Int {
+  counted = line.volume else return 0
+  max(gain(line.role, counted.least), gain(line.role, counted.most))
+}
+
+spec fn gain_with_least_transfer(line: Line) -> Int {
+  if line.role is :transferred_in | :transferred_out {
+    least_gain(line)
+  } else {
+    gain(line.role, liters_of(line))
+  }
+}

@@ -1,0 +1,54 @@
+fn exactly(liters: Int) -> Volume {
+  Volume { liters, least: liters, most: liters, is_estimate: false }
+}
+
+fn about(liters: Int, least: Int, most: Int) -> Volume {
+  Volume { liters, least, most, is_estimate: true }
+}
+
+fn line(role: Role, counted: Volume?) -> Line {
+  Line {
+    meter: "m",
+    role,
+    extent: Period { from: Moment.epoch(), to: Moment.epoch() + 1h },
+    volume: counted,
+  }
+}
+
+test "loss is what entered, less what left or reached customers" {
+  lines = [
+    line(:supplied, exactly(1000)),
+    line(:transferred_in, exactly(200)),
+    line(:transferred_out, exactly(300)),
+    line(:exported, exactly(50)),
+    line(:consumed, exactly(400)),
+    line(:consumed, exactly(350)),
+  ]
+
+  expect loss(lines) == :known(exactly(100))
+  expect total(lines, :consumed) == exactly(750)
+}
+
+test "a zone with no meters loses nothing" { expect loss([]) == :known(exactly(0)) }
+
+test "an unread meter hides the loss and its own total, and no other" {
+  lines = [
+    line(:supplied, exactly(1000)),
+    line(:transferred_out, exactly(5)),
+    line(:transferred_out, none),
+  ]
+  expect loss(lines) == :missing_readings
+  expect total(lines, :transferred_out) is none and total(lines, :supplied) == exactly(1000)
+}
+
+test "a loss is only given if the transfer can't explain all of it" {
+  sent = line(:transferred_out, about(200, 0, 400))
+  expect loss([line(:supplied, exactly(200)), sent]) == :known(about(0, -200, 200))
+  expect loss([line(:supplied, exactly(201)), sent]) == :uncertain_transfer
+  expect loss([line(:supplied, exactly(400)), sent]) == :uncertain_transfer
+  expect loss([line(:supplied, exactly(401)), sent]) == :known(about(201, 1, 401))
+
+  received = line(:transferred_in, about(200, 50, 400))
+  expect loss([received, line(:consumed, exactly(50))]) == :uncertain_transfer
+  expect loss([received, line(:consumed, exactly(49))]) == :known(about(151, 1, 351))
+}

@@ -1,0 +1,48 @@
+import ./dial { Dial }
+
+// An amount of water. The readings allow any true amount from `least` to `most`. It's an i128,
+// since enough meters would add up to more than an Int holds.
+pub data Volume { liters: i128, least: i128, most: i128, is_estimate: Bool }
+  where least <= liters <= most
+
+pub const zero = Volume { liters: 0, least: 0, most: 0, is_estimate: false }
+
+// What a meter counted from one moment to a later one.
+pub fn between(start: Dial, end: Dial) -> Volume {
+  require start.liters <= end.liters
+
+  claim result.liters == end.liters - start.liters
+  claim result.is_estimate == (start.is_estimate or end.is_estimate)
+  claim every true_start in start.least..=start.most {
+    every true_end in end.least..=end.most {
+      if true_start <= true_end { result.least <= true_end - true_start <= result.most }
+    }
+  }
+
+  Volume {
+    liters: end.liters - start.liters,
+    least: max(end.least - start.most, 0),
+    most: end.most - start.least,
+    is_estimate: start.is_estimate or end.is_estimate,
+  }
+}
+
+pub fn Volume.plus(self, other: Volume) -> Volume {
+  Volume {
+    liters: @liters + other.liters,
+    least: @least + other.least,
+    most: @most + other.most,
+    is_estimate: @is_estimate or other.is_estimate,
+  }
+}
+
+pub fn Volume.negated(self) -> Volume {
+  Volume { liters: -@liters, least: -@most, most: -@least, is_estimate: @is_estimate }
+}
+
+// When a move splits a meter's usage between two zones, the parts add up to the whole.
+pub proof fn dividing_loses_nothing(start: Dial, move: Dial, end: Dial) {
+  require start.liters <= move.liters <= end.liters
+
+  claim between(start, move).liters + between(move, end).liters == between(start, end).liters
+}
