@@ -8,6 +8,7 @@ import server/config
 import server/http
 import server/saved_state
 import ./access
+import ./balances
 import ./meters
 import ./readings
 import ./sections
@@ -19,6 +20,7 @@ fn add_routes(edit router: http.Router<Text>) {
   sections.add_routes(edit router)
   meters.add_routes(edit router)
   readings.add_routes(edit router)
+  balances.add_routes(edit router)
   router.health("/healthz", () => true)
 }
 

@@ -3,6 +3,7 @@ import error
 import json { Json }
 import server/http
 import server/store
+import ./period { Period }
 
 pub type PageSize = Int where 1 <= it <= 1000
 pub data Paging is http.Query { cursor: Text = "", limit: PageSize = 100 }
@@ -22,6 +23,14 @@ pub fn check_known(field: Literal, is_known: Bool) {
   if not is_known {
     fail error.with_field(error.new(422, "doesn't exist", code: "unknown_id"), field)
   }
+}
+
+pub fn checked_period(from: Moment, to: Moment) -> Period {
+  if to <= from {
+    fail error.with_field(error.bad_request("must be after `from`"), "to")
+  }
+
+  Period { from, to }
 }
 
 // How far ahead of the server's clock a technician's may be.

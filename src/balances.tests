@@ -1,0 +1,149 @@
+import server/scenarios
+import ./scenes {
+  add_meter, add_readings, add_section, feb, meter_body, post_meter, post_move, supervisor,
+  technician, with_mill_lane,
+}
+
+with scenarios
+
+// North has the sections main and mill, and south has hill. Each zone has its own supply, of 1,000
+// liters a day for north and 500 for south, read on days 1, 3 and 5.
+fn with_town(scene: fn()) {
+  with_mill_lane(() => {
+    add_section("main", "north")
+    add_section("hill", "south")
+    add_meter("works", "supply", into: "main")
+    add_meter("well", "supply", into: "hill")
+    add_readings("works", [(1, 0), (3, 2000), (5, 4000)])
+    add_readings("well", [(1, 0), (3, 1000), (5, 2000)])
+    scene()
+  })
+}
+
+fn balance_of(zone: Str, from: Int, to: Int) -> scenarios.Reply {
+  supervisor().get("/zones/{zone}/balance?from={feb(from)}&to={feb(to)}")
+}
+
+test "water passed between zones leaves one and enters the other, and isn't loss" {
+  with_town(() => {
+    add_meter("bridge", "link", from: "main", into: "hill")
+    add_meter("border", "export", from: "hill")
+    add_meter("house", "customer", from: "mill")
+    add_readings("bridge", [(1, 7000), (5, 8500)])
+    add_readings("border", [(1, 0), (5, 3500)])
+    add_readings("house", [(1, 0), (5, 2400)])
+
+    (north, south) = (balance_of("north", 1, 5), balance_of("south", 1, 5))
+    expect north.text_at("status") == "measured" and north.json_at("incomplete") == "null"
+    expect north.int_at("transferred_out.liters") == 1500
+      and south.int_at("transferred_in.liters") == 1500
+    expect north.json_at("loss") == `{"liters":100,"is_estimate":false,"least":100,"most":100}`
+    expect south.int_at("exported.liters") == 3500 and south.int_at("loss.liters") == 0
+  })
+}
+
+test "a late move shifts customers from its moment on, and leaves earlier balances alone" {
+  with_town(() => {
+    add_meter("house", "customer", from: "mill")
+    add_readings("house", [(1, 0), (3, 300), (5, 1000)])
+    earlier = ["north", "south"].map(zone => balance_of(zone, 1, 3).body)
+
+    expect post_move("mill", "south", feb(3)).status() == 201
+    expect ["north", "south"].map(zone => balance_of(zone, 1, 3).body) == earlier
+    expect balance_of("north", 1, 5).int_at("consumed.liters") == 300
+    expect balance_of("south", 1, 5).int_at("consumed.liters") == 700
+    expect balance_of("south", 1, 5).text_at("status") == "measured"
+  })
+}
+
+test "usage that straddles a move is divided by time, and labeled an estimate" {
+  with_town(() => {
+    add_meter("house", "customer", from: "mill")
+    add_readings("house", [(1, 0), (5, 1001)])
+    expect post_move("mill", "south", feb(2)).status() == 201
+
+    (north, south) = (balance_of("north", 1, 5), balance_of("south", 1, 5))
+    expect north.json_at("consumed") == `{"liters":250,"is_estimate":true,"least":0,"most":1001}`
+    expect south.json_at("consumed") == `{"liters":751,"is_estimate":true,"least":0,"most":1001}`
+    expect south.text_at("status") == "estimated" and south.json_at("loss.is_estimate") == "true"
+    expect south.json_at("supplied.is_estimate") == "false"
+
+    // Two stays between the same readings can't have used more than the meter counted.
+    expect post_move("mill", "north", feb(4)).status() == 201
+    expect balance_of("north", 1, 5).json_at("consumed")
+      == `{"liters":501,"is_estimate":true,"least":0,"most":1001}`
+  })
+}
+
+test "an unread boundary meter makes both zones incomplete, until its reading comes" {
+  with_town(() => {
+    add_meter("bridge", "link", from: "main", into: "hill")
+    add_readings("bridge", [(1, 0), (3, 900)])
+    for zone in ["north", "south"] {
+      reply = balance_of(zone, 1, 5)
+      expect reply.text_at("status") == "incomplete" and reply.json_at("loss") == "null"
+      expect reply.json_at("incomplete") == `{"reason":"missing_readings","meters":["bridge"]}`
+    }
+
+    add_readings("bridge", [(5, 1800)])
+    expect balance_of("north", 1, 5).int_at("loss.liters") == 2200
+  })
+}
+
+test "a meter inside a zone needs no readings, until a move puts it on the boundary" {
+  with_town(() => {
+    add_meter("tee", "link", from: "main", into: "mill")
+    expect balance_of("north", 1, 5).text_at("status") == "measured"
+    expect post_move("mill", "south", feb(3)).status() == 201
+    expect balance_of("north", 1, 3).text_at("status") == "measured"
+    expect balance_of("north", 1, 5).text_at("status") == "incomplete"
+  })
+}
+
+// All of the tee's water passed before its valve was shut, but dividing by time gives half of it to
+// the days after. South would seem to have received that half, and lost it.
+test "an estimated transfer isn't reported as a leak" {
+  with_town(() => {
+    add_meter("tee", "link", from: "main", into: "mill")
+    add_meter("farm", "customer", from: "hill")
+    add_readings("tee", [(1, 0), (5, 800)])
+    add_readings("farm", [(1, 0), (5, 2000)])
+    expect post_move("mill", "south", feb(3)).status() == 201
+
+    south = balance_of("south", 1, 5)
+    expect south.json_at("transferred_in")
+      == `{"liters":400,"is_estimate":true,"least":0,"most":800}`
+    expect south.text_at("status") == "incomplete" and south.json_at("loss") == "null"
+    expect south.json_at("incomplete") == `{"reason":"uncertain_transfer","meters":["tee"]}`
+
+    add_readings("tee", [(3, 800)])
+    expect balance_of("south", 1, 5).int_at("loss.liters") == 0
+  })
+}
+
+test "a meter and its replacement each count for their own time" {
+  with_town(() => {
+    expect post_meter("old", meter_body("customer", from: "mill").put("removed_at", feb(3)))
+        .status()
+      == 201
+    expect post_meter("new", meter_body("customer", from: "mill").put("installed_at", feb(3)))
+        .status()
+      == 201
+    add_readings("old", [(1, 99_000), (3, 99_400)])
+    add_readings("new", [(3, 0), (5, 500)])
+    expect balance_of("north", 1, 5).int_at("consumed.liters") == 900
+    expect balance_of("north", 1, 3).text_at("status") == "measured"
+  })
+}
+
+test "a balance is for a supervisor, a known zone and a period that runs forward" {
+  with_town(() => {
+    expect technician().get("/zones/north/balance?from={feb(1)}&to={feb(5)}").status() == 403
+    expect balance_of("west", 1, 5).status() == 404
+    expect balance_of("north", 5, 5).status() == 400 and balance_of("north", 5, 1).status() == 400
+
+    all_time =
+      supervisor().get("/zones/north/balance?from=0000-01-01T00:00:00Z&to=9999-12-31T23:59:59Z")
+    expect all_time.text_at("status") == "incomplete"
+  })
+}

@@ -1,0 +1,85 @@
+// Finds the meters that count for a zone in a period, and what each of them counted.
+import ./balance { Line }
+import ./dial { Dial }
+import ./flow { Flow, Role }
+import ./history { History }
+import ./ids { MeterId, SectionId, ZoneId }
+import ./meter { Pipe }
+import ./period { Period }
+import ./state { State }
+import ./volume { Volume }
+
+// A section's history is fetched once, and shared by all of its meters.
+type Histories = Map<SectionId, Frozen<History>>
+
+// The lines are in the order of their meters' ids.
+pub fn lines(state: State, zone: ZoneId, period: Period) -> List<Line> {
+  var found = List<Line>(), histories = Histories()
+  for id in meters_near(state, zone) {
+    meter = state.meters.get(id) else panic("an index only lists stored meters")
+    service = meter.service_during(period) else continue
+    flow = flow_of(state, meter.measures, edit histories)
+    for role in Role.all {
+      if line_of(state, id, role, flow.spans(zone, role, service)) is some(line) {
+        found.push(line)
+      }
+    }
+  }
+
+  found
+}
+
+// The meters on every section that has ever been in the zone.
+fn meters_near(state: State, zone: ZoneId) -> List<MeterId> {
+  var ids = Set<MeterId>()
+  for section in state.sections.all_with_key(it => it.zone, zone).keys() {
+    ids.extend(state.meters.all_with_key(it => it.section, section).keys())
+  }
+
+  ids.keys().sorted()
+}
+
+fn flow_of(state: State, pipe: Pipe, edit histories: Histories) -> Flow {
+  for id in pipe.sections() {
+    if histories.has(id) { continue }
+    section = state.sections.get(id) else panic("a meter is on sections that exist")
+    histories[id] = Frozen.of(section.history)
+  }
+
+  match pipe {
+    :supply(inlet) => :supply(histories[inlet.into])
+    :customer(outlet) => :customer(histories[outlet.from])
+    :export(outlet) => :export(histories[outlet.from])
+    :link(link) => :link(histories[link.from], histories[link.into])
+  }
+}
+
+fn line_of(state: State, meter: MeterId, role: Role, spans: [Period]) -> Line? {
+  extent = Period { from: (try spans.first()).from, to: (try spans.last()).to }
+  whole = counted(state, meter, extent)
+  if spans.size == 1 or whole is none { return Line { meter, role, extent, volume: whole } }
+
+  var sum = volume.zero
+  for span in spans {
+    sum = sum.plus(
+      counted(state, meter, span) else panic("readings that cover the whole cover each part")
+    )
+  }
+
+  // Spans between the same two readings can't each have had all of that water.
+  Line {
+    meter,
+    role,
+    extent,
+    volume: whole.map(all => Volume { ..sum, most: min(sum.most, all.most) }),
+  }
+}
+
+fn counted(state: State, meter: MeterId, span: Period) -> Volume? {
+  volume.between(try dial_of(state, meter, span.from), try dial_of(state, meter, span.to))
+}
+
+// Returns none before a meter's first reading and after its last, where nothing is guessed.
+fn dial_of(state: State, meter: MeterId, at: Moment) -> Dial? {
+  dial.dial_at(try state.last_reading_by(meter, at), try state.first_reading_from(meter, at), at)
+}
