@@ -1,0 +1,207 @@
+// These tests make up a small town in which every hour's true flow is known, and compare its
+// balances with a plain model that goes through the hours one by one.
+import ./history { Move }
+import ./meter { Inlet, Link, Meter, Outlet }
+import ./state { ReadingRow, Section }
+
+const last_hour = 6
+
+type Hour = Int where 0 <= it <= last_hour
+type Place = Int where 0 <= it <= 2  // one of three zones, or of three sections
+type Kind = supply | customer | export | link_up | link_down
+
+data TownMove { section: Place, zone: Place, at: Hour }
+
+data TownMeter {
+  kind: Kind,
+  section: Place,
+  hourly: [u8; last_hour],
+  is_read: [Bool; last_hour + 1],
+  has_end_readings: Bool,
+  installed: Hour?,
+  removed: Hour?,
+}
+
+// The moves are in the order that they're reported. A second one for the same moment is refused.
+data Town { first_zones: [Place; 3], moves: List<TownMove>, meters: List<TownMeter> }
+
+fn TownMeter.far_section(self) -> Int {
+  (@section + if @kind is :link_up { 1 } else { 2 }) % 3
+}
+
+fn TownMeter.start(self) -> Int { @installed else 0 }
+fn TownMeter.end(self) -> Int { max(@start(), @removed else last_hour) }
+fn TownMeter.true_dial(self, hour: Int) -> Int { @hourly[..hour].sum(liters => Int(liters)) }
+
+fn TownMeter.was_read(self, hour: Int) -> Bool {
+  is_end = hour == @start() or hour == @end()
+  @start() <= hour <= @end() and (@is_read[hour] or (is_end and @has_end_readings))
+}
+
+// The model.
+
+fn Town.zone_of(self, section: Int, hour: Int) -> Int {
+  var zone: Int = @first_zones[section], since = -1
+  for move in @moves {
+    if move.section == section and since < move.at <= hour {
+      zone = move.zone
+      since = move.at
+    }
+  }
+
+  zone
+}
+
+fn Town.role_of(self, meter: TownMeter, zone: Int, hour: Int) -> Role? {
+  if not meter.start() <= hour < meter.end() { return none }
+  (near, far) = (@zone_of(meter.section, hour), @zone_of(meter.far_section(), hour))
+  match meter.kind {
+    :supply if near == zone => :supplied
+    :customer if near == zone => :consumed
+    :export if near == zone => :exported
+    :link_up | :link_down if near != far and near == zone => :transferred_out
+    :link_up | :link_down if near != far and far == zone => :transferred_in
+    else => none
+  }
+}
+
+fn TownMeter.guessed_dial(self, hour: Int) -> Int? {
+  var before: Int? = none, after: Int? = none
+  for each in 0..=last_hour {
+    if @was_read(each) and each <= hour { before = each }
+    if @was_read(each) and each >= hour and after is none { after = each }
+  }
+
+  (from, to) = (try before, try after)
+  if from == to { return @true_dial(from) }
+  @true_dial(from) + (@true_dial(to) - @true_dial(from)) * (hour - from) / (to - from)
+}
+
+data Expected { liters: Int = 0, truth: Int = 0, is_estimate: Bool = false }
+
+fn Town.expected(self, zone: Int, role: Role, from: Int, to: Int) -> Expected? {
+  var sum = Expected {}
+  for meter in @meters {
+    for hour in from..to {
+      if @role_of(meter, zone, hour) != role { continue }
+      sum.liters += (try meter.guessed_dial(hour + 1)) - (try meter.guessed_dial(hour))
+      sum.truth += Int(meter.hourly[hour])
+      starts = hour == from or @role_of(meter, zone, hour - 1) != role
+      ends = hour + 1 == to or @role_of(meter, zone, hour + 1) != role
+      if (starts and not meter.was_read(hour)) or (ends and not meter.was_read(hour + 1)) {
+        sum.is_estimate = true
+      }
+    }
+  }
+
+  sum
+}
+
+// The same town, in the store.
+
+fn moment(hour: Int) -> Moment { Moment.epoch() + 1h * hour }
+fn zone_id(zone: Int) -> ZoneId { ZoneId("zone-{zone}") }
+fn section_id(section: Int) -> SectionId { SectionId("section-{section}") }
+
+fn Town.stored(self) -> State {
+  var state = State {}
+  for section, first_zone in @first_zones {
+    var history = History(zone_id(first_zone))
+    for move in @moves {
+      at = moment(move.at)
+      if move.section != section or history.move_at(at) is not none { continue }
+      history.record(Move {
+        at,
+        zone: zone_id(move.zone),
+        valve: none,
+        reported_by: "tess",
+        reported_at: at,
+      })
+    }
+
+    state.sections.insert(section_id(section), Section { name: "a section", history })
+  }
+
+  for number, meter in @meters {
+    id = MeterId("meter-{number}")
+    state.meters.insert(id, meter.stored())
+    for hour in 0..=last_hour {
+      row = ReadingRow {
+        liters: meter.true_dial(hour),
+        reported_by: "tess",
+        reported_at: moment(hour),
+      }
+
+      if meter.was_read(hour) { state.readings.insert((id, moment(hour)), row) }
+    }
+  }
+
+  state
+}
+
+fn TownMeter.stored(self) -> Meter {
+  near = section_id(@section)
+  measures: Pipe = match @kind {
+    :supply => :supply(Inlet { into: near })
+    :customer => :customer(Outlet { from: near })
+    :export => :export(Outlet { from: near })
+    :link_up | :link_down => :link(Link { from: near, into: section_id(@far_section()) })
+  }
+
+  Meter {
+    measures,
+    installed_at: @installed.map(hour => moment(hour)),
+    removed_at: @removed.map(_ => moment(@end())),
+  }
+}
+
+fn lines_for(state: State, zone: Int, from: Int, to: Int) -> List<Line> {
+  lines(state, zone_id(zone), Period { from: moment(from), to: moment(to) })
+}
+
+test "every total agrees with the model, and its range holds the truth" (
+  town: Town,
+  one: Hour,
+  other: Hour,
+) {
+  (from, to) = if one == other { (0, last_hour) } else { (min(one, other), max(one, other)) }
+  state = town.stored()
+  for zone in 0..3 {
+    found = lines_for(state, zone, from, to)
+    for role in Role.all {
+      actual = balance.total(found, role)
+      if town.expected(zone, role, from, to) is some(expected) {
+        expect actual is some(total)
+          and total.liters == expected.liters
+          and total.is_estimate == expected.is_estimate
+          and total.least <= expected.truth <= total.most
+          and (total.is_estimate or total.least == total.most)
+      } else {
+        expect actual is none and balance.loss(found) == :missing_readings
+      }
+    }
+  }
+}
+
+test "as much enters zones as leaves them, through each meter" (town: Town) {
+  var read_town = copy town
+  for edit meter in read_town.meters { meter.has_end_readings = true }
+  state = read_town.stored()
+  for to in 1..=last_hour {
+    all_lines = [0, 1, 2].flat_map(zone => lines_for(state, zone, to / 2, to))
+    for id in state.meters.all().keys() {
+      own = all_lines.filter(line => line.meter == id)
+      expect balance.total(own, :transferred_in) is some(entered)
+        and balance.total(own, :transferred_out)?.liters == entered.liters
+    }
+  }
+}
+
+test "a late move changes no balance that ended by its moment" (town: Town, move: TownMove) {
+  (before, after) = (town.stored(), Town { ..town, moves: town.moves + [move] }.stored())
+  for zone in 0..3 {
+    for from in 0..move.at {
+      expect lines_for(after, zone, from, move.at) == lines_for(before, zone, from, move.at)
+    }
+  }
+}
