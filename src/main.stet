@@ -9,6 +9,7 @@ import server/http
 import server/saved_state
 import ./access
 import ./balances
+import ./investigations
 import ./meters
 import ./readings
 import ./sections
@@ -21,6 +22,7 @@ fn add_routes(edit router: http.Router<Text>) {
   meters.add_routes(edit router)
   readings.add_routes(edit router)
   balances.add_routes(edit router)
+  investigations.add_routes(edit router)
   router.health("/healthz", () => true)
 }
 

@@ -70,3 +70,8 @@ pub fn post_reading(meter: Str, at: Str, liters: Int) -> Reply {
 pub fn add_readings(meter: Str, readings: [(Int, Int)]) {
   for (day, liters) in readings { expect post_reading(meter, feb(day), liters).status() == 201 }
 }
+
+pub fn open_investigation(client: TestClient, zone: Str) -> Reply {
+  body = json.object().put("zone", zone).put("from", feb(1)).put("to", feb(5))
+  client.post("/investigations", body.put("note", "High night flow").finish())
+}

@@ -7,16 +7,22 @@ import ./dial { Liters, Reading }
 import ./history { History }
 import ./ids { MeterId, Name, SectionId, ZoneId }
 import ./meter { Meter }
+import ./period { Period }
 
 pub data Zone { name: Name }
 pub data Section { name: Name, history: History }
 pub data ReadingRow { liters: Liters, reported_by: Text, reported_at: Moment }
+
+pub type Note = Text where 1 <= it.size <= 4_000
+pub data Signed { note: Note, by: Text, at: Moment }
+pub data Investigation { zone: ZoneId, period: Period, opened: Signed, closed: Signed? }
 
 pub type State {
   pub zones: store.Table<ZoneId, Zone> = store.Table(),
   pub sections: store.Table<SectionId, Section, store.InMemory, SectionIndexes> = store.Table(),
   pub meters: store.Table<MeterId, Meter, store.InMemory, MeterIndexes> = store.Table(),
   pub readings: store.Table<(MeterId, Moment), ReadingRow> = store.Table(),
+  pub investigations: store.Table<Text, Investigation> = store.Table(),
 }
 
 pub State is store.Tables
@@ -78,7 +84,7 @@ pub State is saved_state.Stored {
   // This runs after every change. If a rule is broken, nothing is saved.
   fn rules(before: State, after: State, edit tx: Tx) {
     // A new table won't compile until it's listed here.
-    State { zones, sections, meters, readings } = after
+    State { zones, sections, meters, readings, investigations } = after
     by_supervisor = tx.role >= supervisor_role
 
     tx.guard_rule(
@@ -125,5 +131,20 @@ pub State is saved_state.Stored {
 
     readings_are_kept = by_supervisor or readings.all_old_rows(before.readings, _ => false)
     tx.guard_rule("a reading is kept, unless a supervisor withdraws it", readings_are_kept)
+
+    only_supervisors =
+      by_supervisor or investigations.all_changes(before.investigations, (_, _, _) => false)
+    tx.guard_rule("only a supervisor opens or closes an investigation", only_supervisors)
+
+    only_closed = investigations.all_changes(before.investigations, (_, old_row, new_row) => {
+      was = old_row else return true
+      new_row is some(row)
+        and was.closed is none
+        and row == Investigation { ..was, closed: row.closed }
+    })
+
+    kept_only_closed =
+      tx.keeps_rule("an investigation only changes by being closed, once", only_closed)
+    proved require kept_only_closed
   }
 }

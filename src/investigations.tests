@@ -1,0 +1,52 @@
+import tasks
+import server/scenarios { TestClient }
+import ./scenes { open_investigation, supervisor, technician, with_mill_lane }
+
+with scenarios
+
+fn close_as(client: TestClient, id: Str, note: Str = "Mended") -> Int {
+  client.post("/investigations/{id}/close", json.object().put("note", note).finish()).status()
+}
+
+test "only a supervisor opens or closes an investigation" {
+  with_mill_lane(() => {
+    expect open_investigation(technician(), "north").status() == 403
+    id = open_investigation(supervisor(), "north").text_at("id")
+    expect close_as(technician(), id) == 403
+    expect supervisor().get("/investigations/{id}").text_at("status") == "open"
+    expect close_as(supervisor(), id) == 200
+
+    closed = supervisor().get("/investigations/{id}")
+    expect closed.text_at("status") == "closed" and closed.text_at("closed.by") == "sam"
+  })
+}
+
+test "when two requests close an investigation, the first one's note stands" {
+  with_mill_lane(() => {
+    id = open_investigation(supervisor(), "north").text_at("id")
+    statuses = simulate(only: [], () => tasks.map_index(2, i => close_as(supervisor(), id, "{i}")))
+    expect statuses.sorted() == [200, 409]
+    expect supervisor().get("/investigations/{id}").text_at("closed.note")
+      == if statuses[0] == 200 { "0" } else { "1" }
+  })
+}
+
+test "investigations are listed newest first, by zone and by status" {
+  with_mill_lane(() => {
+    ids = ["north", "south", "north"].map(
+      zone => open_investigation(supervisor(), zone).text_at("id")
+    )
+    expect close_as(supervisor(), ids[2]) == 200
+    expect supervisor().get("/investigations").text_at("items.0.id") == ids[2]
+
+    found = supervisor().get("/investigations?zone=north&status=open")
+    expect found.int_at("items.size") == 1 and found.text_at("items.0.id") == ids[0]
+  })
+}
+
+test "an unknown zone or investigation is refused" {
+  with_mill_lane(() => {
+    expect open_investigation(supervisor(), "west").text_at("error") == "unknown_id"
+    expect close_as(supervisor(), "none") == 404
+  })
+}
