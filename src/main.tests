@@ -1,5 +1,7 @@
+import server/access_test { Customer }
+import server/request_search
 import server/scenarios { anonymous, kill, start }
-import ./scenes { add_zone, signed_in, supervisor, technician, with_server }
+import ./scenes { feb, add_zone, signed_in, supervisor, technician, with_server }
 
 with scenarios
 
@@ -28,4 +30,54 @@ test "an id has to be fit for a URL" {
     expect supervisor().post("/zones", `{"id":"a/b","name":"A"}`).status() == 400
     expect supervisor().post("/zones", `{"id":"","name":"A"}`).status() == 400
   })
+}
+
+test "the server won't start if one token has both roles" {
+  with_server(() => {
+    kill()
+    since = scenarios.checkpoint()
+    start(["SUPERVISOR_TOKENS=sam:token-of-tess-0123456789"])
+    expect since.exit_codes() == [2]
+  })
+}
+
+// Everyone works for one utility and shares its data, so this only adds a district to it.
+fn set_up_district(name: Str) -> Customer {
+  (zone, section, meter) = ("{name}-zone", "{name}-section", "{name}-meter")
+  add_zone(zone)
+  scenes.add_section(section, zone)
+  scenes.add_meter(meter, "customer", from: section)
+  scenes.add_section("{name}-branch", zone)
+  scenes.add_meter("{name}-supply", "supply", into: section)
+  scenes.add_meter("{name}-export", "export", from: section)
+  link = scenes.meter_body("link", from: section, into: "{name}-branch")
+  expect scenes.post_meter(
+    "{name}-link",
+    link.put("installed_at", feb(1)).put("removed_at", feb(4)),
+  ).status() == 201
+  scenes.add_readings(meter, [(1, 0), (3, 2), (5, 4)])
+  expect scenes.post_move(section, zone, feb(2)).status() == 201
+  expect supervisor().get("/zones/{zone}/balance?from={feb(1)}&to={feb(5)}").status() == 200
+  expect scenes.open_investigation(supervisor(), zone).status() == 201
+
+  supervisors_routes = [
+    "/investigations/*",
+    "GET /zones/:id/balance",
+    "POST PUT PATCH DELETE /* except /meters/:id/readings /sections/:id/moves",
+  ]
+
+  Customer {
+    people: [supervisor(), technician()],
+    refused: supervisors_routes.map(routes => (technician(), Text(routes))),
+  }
+}
+
+// This finds every route by itself, including any that's added later.
+test "a stranger may do nothing, and a technician only writes readings and moves" {
+  set_time_limit(5m)
+  access_test.run(with_server, set_up_district, [:shared("/*")])
+}
+
+test "no sequence of requests breaks a rule or causes a panic" (seed: request_search.Seed) {
+  request_search.run(with_server, seed, set_up_district)
 }
