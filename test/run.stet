@@ -1,0 +1,127 @@
+// Runs the built server with a district of a real size, and kills it to see that nothing is lost.
+// The program's path is in PROGRAM, and its address is in URL.
+import exec
+import json
+import settings
+import tasks
+import unix
+import web
+
+const token = "a-token-for-this-test-only"
+const customers = 5000
+const moves = 100
+
+// Starts the server, and waits until it says that it's ready.
+fn start() -> exec.Child {
+  program = settings.program("PROGRAM") else panic("PROGRAM isn't set")
+  options = exec.Start {
+    output: :pipe,
+    error: :inherit,
+    env: [
+      exec.Variable { name: "SUPERVISOR_TOKENS", value: "sam:{token}" },
+      exec.Variable { name: "TECHNICIAN_TOKENS", value: "tess:another-{token}" },
+    ],
+    overrides: exec.any_environment(),
+  }
+
+  :started(server) = exec.start(program, options) else panic("the server didn't start")
+  if Exec.stream(server, :output)?.next() is none { panic("the server didn't start") }
+  server
+}
+
+fn day(n: Int) -> Text { "{Moment.epoch() + 24h * n}" }
+
+fn post(api: web.Client, path: Url, take body: json.Writer) {
+  _ = api.post_json<json.RawJson>(path, body.finish())
+}
+
+// Adds a meter that counts this many liters over the whole test.
+fn add_meter(api: web.Client, id: Str, take pipe: json.Writer, liters: Int) {
+  post(api, "/meters", json.object().put("id", id).object("measures", pipe))
+  post(api, "/meters/{id}/readings", json.object().put("at", day(0)).put("liters", 0))
+  post(api, "/meters/{id}/readings", json.object().put("at", day(moves)).put("liters", liters))
+}
+
+// The estate changes zone every day, so each of its meters is divided at every move. South has no
+// supply, and gets its water through the link. North leaks 1,000 liters a day.
+fn add_district(api: web.Client) {
+  for zone in ["north", "south"] {
+    post(api, "/zones", json.object().put("id", zone).put("name", zone))
+  }
+
+  for section in ["trunk", "estate"] {
+    post(
+      api,
+      "/sections",
+      json.object().put("id", section).put("name", section).put("zone", "north"),
+    )
+  }
+
+  for n in 0..moves {
+    post(
+      api,
+      "/sections/estate/moves",
+      json.object().put("at", day(n)).put("zone", if n % 2 == 0 { "north" } else { "south" }),
+    )
+  }
+
+  _ = tasks.map_index(customers, 32, n => {
+    add_meter(
+      api,
+      "house-{n}",
+      json.object().put("kind", "customer").put("from", "estate"),
+      300 * moves,
+    )
+  })
+
+  used = 300 * moves * customers
+  add_meter(
+    api,
+    "link",
+    json.object().put("kind", "link").put("from", "trunk").put("into", "estate"),
+    used,
+  )
+  for n in 1..moves {
+    post(
+      api,
+      "/meters/link/readings",
+      json.object().put("at", day(n)).put("liters", 300 * n * customers),
+    )
+  }
+
+  add_meter(
+    api,
+    "works",
+    json.object().put("kind", "supply").put("into", "trunk"),
+    used + 1000 * moves,
+  )
+}
+
+data Figure is json.Json { liters: Int }
+data Balance is json.Json { loss: Figure, transferred_in: Figure, transferred_out: Figure }
+
+fn balance(api: web.Client, zone: Str) -> Balance {
+  api.get_json<Balance>("/zones/{zone}/balance?from={day(0)}&to={day(moves)}")
+}
+
+fn main() {
+  url = settings.url("URL") else panic("URL isn't set")
+  api = web.Client { site: web.site(url), auth: web.bearer_from_secret(Text(token), url) }
+  var server = start()
+  add_district(api)
+
+  _ = exec.stop(server, :kill, 0s)
+  server = start()
+  (north, south) = (balance(api, "north"), balance(api, "south"))
+  if north.loss.liters != 1000 * moves or south.loss.liters != 0 { panic("a loss is wrong") }
+  transferred = 300 * customers * moves / 2
+  if north.transferred_out.liters != transferred or south.transferred_in.liters != transferred {
+    panic("the transfer is wrong")
+  }
+
+  // On Windows, :term is a kill.
+  stopped = exec.stop(server, :term, 10s)
+  if stopped is not :exited(0) and Process.system() is not :windows {
+    panic("the server didn't stop cleanly")
+  }
+}
