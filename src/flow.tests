@@ -5,16 +5,7 @@ fn hours(from: Int, to: Int) -> Period { Period { from: hour(from), to: hour(to)
 
 fn section(first_zone: ZoneId, moves: [(Int, ZoneId)] = []) -> Frozen<History> {
   var history = History(first_zone)
-  for (at, zone) in moves {
-    history.record(Move {
-      at: hour(at),
-      zone,
-      valve: none,
-      reported_by: "tess",
-      reported_at: hour(99),
-    })
-  }
-
+  for (at, zone) in moves { history.record(Move { at: hour(at), zone }) }
   Frozen.of(history)
 }
 

@@ -1,23 +1,13 @@
 // Which zone a section is in, at any moment.
-import json { Json }
-import server/store
-import ./ids { Name, ZoneId }
+import ./ids { ZoneId }
 
 // A valve move, which puts a section in `zone` from the moment `at`. It doesn't name the zone that
 // the section left, since an earlier move may still be reported.
-pub data Move is Json {
-  at: Moment,
-  zone: ZoneId,
-  valve: Name?,
-  reported_by: Text,
-  reported_at: Moment,
-}
+pub data Move { at: Moment, zone: ZoneId }
 
 // The moves are in the order that they happened, whatever order they were reported in.
 pub type History { pub readonly first_zone: ZoneId, pub readonly moves: List<Move> = [] }
   claim every i in 1..@moves.size { @moves[i - 1].at < @moves[i].at }
-
-pub History is store.Row
 
 pub fn History.new(first_zone: ZoneId) -> History { History { first_zone } }
 
@@ -53,16 +43,15 @@ pub fn History.stays_until(self, from: Moment, limit: Moment) -> Moment {
   min(next.at, limit)
 }
 
-pub fn History.move_at(self, at: Moment) -> Move? {
-  claim (result is not none) == @moves.any(move => move.at == at)
-  claim if result is some(move) { move.at == at and @moves.has(move) }
+fn History.has_move_at(self, at: Moment) -> Bool {
+  claim result == @moves.any(move => move.at == at)
 
   count = @moves_by(at)
-  if count > 0 and @moves[count - 1].at == at { @moves[count - 1] } else { none }
+  count > 0 and @moves[count - 1].at == at
 }
 
 pub fn History.record(edit self, move: Move) {
-  require @move_at(move.at) is none
+  require not @has_move_at(move.at)
 
   // The past stays as it was.
   claim every at: Moment {
@@ -82,17 +71,4 @@ pub fn History.record(edit self, move: Move) {
   }
 
   @moves.insert(@moves_by(move.at), move)
-}
-
-// Takes back a move that was reported by mistake. Returns false if there's none at that moment.
-pub fn History.withdraw(edit self, at: Moment) -> Bool {
-  claim result == (old @moves).any(move => move.at == at)
-  claim @move_at(at) is none
-  claim every earlier: Moment {
-    if earlier < at { @zone_at(earlier) == (old self).zone_at(earlier) }
-  }
-
-  if @move_at(at) is none { return false }
-  _ = @moves.remove(@moves_by(at) - 1)
-  true
 }

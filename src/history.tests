@@ -1,8 +1,6 @@
 fn hour(n: Int) -> Moment { Moment.epoch() + 1h * n }
 
-fn move_to(zone: ZoneId, at: Int) -> Move {
-  Move { at: hour(at), zone, valve: none, reported_by: "tess", reported_at: hour(99) }
-}
+fn move_to(zone: ZoneId, at: Int) -> Move { Move { at: hour(at), zone } }
 
 test "a move counts from its own moment" {
   var history = History("north")
@@ -19,14 +17,4 @@ test "a move that's reported late holds only until the next one" {
   expect history.zone_at(hour(4)) == "north"
   expect history.zone_at(hour(7)) == "south"
   expect history.zone_at(hour(8)) == "north"
-}
-
-test "withdrawing a move leaves the others" {
-  var history = History("north")
-  history.record(move_to("south", 5))
-  kept = copy history
-  history.record(move_to("east", each(2, 8)))
-  expect not history.withdraw(hour(6))
-  expect history.withdraw(hour(2)) or history.withdraw(hour(8))
-  expect history == kept
 }

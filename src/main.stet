@@ -11,6 +11,7 @@ import ./access
 import ./balances
 import ./investigations
 import ./meters
+import ./moves
 import ./readings
 import ./sections
 import ./state { database }
@@ -23,6 +24,7 @@ fn add_routes(edit router: http.Router<Text>) {
   readings.add_routes(edit router)
   balances.add_routes(edit router)
   investigations.add_routes(edit router)
+  moves.add_routes(edit router)
   router.health("/healthz", () => true)
 }
 

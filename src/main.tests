@@ -81,3 +81,12 @@ test "a stranger may do nothing, and a technician only writes readings and moves
 test "no sequence of requests breaks a rule or causes a panic" (seed: request_search.Seed) {
   request_search.run(with_server, seed, set_up_district)
 }
+
+test "a list comes in pages" {
+  scenes.with_mill_lane(() => {
+    first = technician().get("/zones?limit=1")
+    second = technician().get("/zones?limit=1&cursor={first.text_at("next")}")
+    expect first.text_at("items.0.id") == "north" and second.text_at("items.0.id") == "south"
+    expect second.json_at("next") == "null"
+  })
+}

@@ -43,3 +43,17 @@ test "only a supervisor records that a meter was removed" {
     expect technician().get("/meters/house").text_at("removed_at") == feb(9)
   })
 }
+
+test "a time keeps its microseconds through a restart" {
+  with_mill_lane(() => {
+    at = "2027-02-01T00:00:00.123456Z"
+    expect post_meter("house", meter_body("customer", from: "mill").put("installed_at", at))
+        .status()
+      == 201
+    expect scenes.post_reading("house", at, 0).status() == 201
+    scenarios.kill()
+    scenarios.start([])
+    expect technician().get("/meters/house").text_at("installed_at") == at
+    expect technician().get("/meters/house/readings").text_at("items.0.at") == at
+  })
+}

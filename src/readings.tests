@@ -97,7 +97,7 @@ test "whatever fails, what was acknowledged is kept, and a retry counts once" {
     }
 
     expect stored().int_at("items.size") == 1
-    expect technician().get("/sections/mill").int_at("moves.size") == 1
+    expect technician().get("/sections/mill/moves").int_at("items.size") == 1
   })
 }
 

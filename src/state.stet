@@ -4,13 +4,14 @@ import server/saved_state { Tx }
 import server/store
 import ./access { supervisor_role }
 import ./dial { Liters, Reading }
-import ./history { History }
+import ./history { History, Move }
 import ./ids { MeterId, Name, SectionId, ZoneId }
 import ./meter { Meter }
 import ./period { Period }
 
 pub data Zone { name: Name }
-pub data Section { name: Name, history: History }
+pub data Section { name: Name, first_zone: ZoneId }
+pub data MoveRow { zone: ZoneId, valve: Name?, reported_by: Text, reported_at: Moment }
 pub data ReadingRow { liters: Liters, reported_by: Text, reported_at: Moment }
 
 pub type Note = Text where 1 <= it.size <= 4_000
@@ -20,6 +21,7 @@ pub data Investigation { zone: ZoneId, period: Period, opened: Signed, closed: S
 pub type State {
   pub zones: store.Table<ZoneId, Zone> = store.Table(),
   pub sections: store.Table<SectionId, Section, store.InMemory, SectionIndexes> = store.Table(),
+  pub moves: store.Table<(SectionId, Moment), MoveRow, store.InMemory, MoveIndexes> = store.Table(),
   pub meters: store.Table<MeterId, Meter, store.InMemory, MeterIndexes> = store.Table(),
   pub readings: store.Table<(MeterId, Moment), ReadingRow> = store.Table(),
   pub investigations: store.Table<Text, Investigation> = store.Table(),
@@ -29,14 +31,16 @@ pub State is store.Tables
 
 pub const database = saved_state.Database<State>.new()
 
-// A section is found by every zone that it has ever been in.
-pub data SectionIndexes { zone: store.Index<ZoneId> }
+pub data SectionIndexes { first_zone: store.Index<ZoneId> }
 
 SectionIndexes is store.Indexes<SectionId, Section> {
-  fn add_keys(edit self, _id: SectionId, section: Section) {
-    @zone.add(section.history.first_zone)
-    for move in section.history.moves { @zone.add(move.zone) }
-  }
+  fn add_keys(edit self, _id: SectionId, section: Section) { @first_zone.add(section.first_zone) }
+}
+
+pub data MoveIndexes { zone: store.Index<ZoneId> }
+
+MoveIndexes is store.Indexes<(SectionId, Moment), MoveRow> {
+  fn add_keys(edit self, _key: (SectionId, Moment), move: MoveRow) { @zone.add(move.zone) }
 }
 
 pub data MeterIndexes { section: store.Index<SectionId> }
@@ -45,6 +49,18 @@ MeterIndexes is store.Indexes<MeterId, Meter> {
   fn add_keys(edit self, _id: MeterId, meter: Meter) {
     for section in meter.measures.sections() { @section.add(section) }
   }
+}
+
+// Returns as much of a stored section's history as says where it was from `from` through `to`.
+pub fn State.history(self, id: SectionId, from: Moment, to: Moment) -> History {
+  section = @sections.get(id) else panic("only a stored section has a history")
+  last_move = @moves.all().under(id).through((id, from)).reversed().first()
+  var history = History(if last_move is some(row) { row.value().zone } else { section.first_zone })
+  for row in @moves.all().under(id).after((id, from)).through((id, to)) {
+    history.record(Move { at: row.key().1, zone: row.value().zone })
+  }
+
+  history
 }
 
 // The meter's last reading at or before this moment.
@@ -84,26 +100,20 @@ pub State is saved_state.Stored {
   // This runs after every change. If a rule is broken, nothing is saved.
   fn rules(before: State, after: State, edit tx: Tx) {
     // A new table won't compile until it's listed here.
-    State { zones, sections, meters, readings, investigations } = after
+    State { zones, sections, moves, meters, readings, investigations } = after
     by_supervisor = tx.role >= supervisor_role
 
-    tx.guard_rule(
-      "a zone is never removed",
-      zones.all_changes(before.zones, (id, _, _) => zones.has(id)),
-    )
+    zones_stay = zones.all_changes(before.zones, (id, _, _) => zones.has(id))
+    tx.guard_rule("a zone is never removed", zones_stay)
 
-    history_is_kept = sections.all_changes(before.sections, (_, old_section, new_section) => {
-      was = old_section else return true
-      section = new_section else return false
-      section.history.first_zone == was.history.first_zone
-        and (by_supervisor
-          or was.history.moves.all(move => section.history.move_at(move.at) == move))
+    sections_stay = sections.all_changes(before.sections, (_, old_section, new_section) => {
+      old_section is none or new_section?.first_zone == old_section?.first_zone
     })
 
-    tx.guard_rule(
-      "a section keeps its history, unless a supervisor withdraws a move",
-      history_is_kept,
-    )
+    tx.guard_rule("a section is never removed, and keeps the zone that it began in", sections_stay)
+
+    moves_are_kept = by_supervisor or moves.all_old_rows(before.moves, _ => false)
+    tx.guard_rule("a move is kept, unless a supervisor withdraws it", moves_are_kept)
 
     on_known_sections = meters.all_new_values(
       before.meters,

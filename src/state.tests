@@ -1,7 +1,6 @@
 // These tests break each rule in `State.rules` on purpose. The routes never do, so nothing else
 // would notice if a rule were weakened or removed.
 import ./access { technician_role }
-import ./history { Move }
 import ./meter { Outlet }
 
 fn hour(n: Int) -> Moment { Moment.epoch() + 1h * n }
@@ -26,17 +25,11 @@ fn investigation(closed: Signed?) -> Investigation {
 }
 
 fn sample() -> State {
-  var state = State {}, history = History("north")
-  history.record(Move {
-    at: hour(1),
-    zone: "north",
-    valve: none,
-    reported_by: "tess",
-    reported_at: hour(9),
-  })
-
+  var state = State {}
+  move = MoveRow { zone: "north", valve: none, reported_by: "tess", reported_at: hour(9) }
   state.zones.insert("north", Zone { name: "North" })
-  state.sections.insert("mill", Section { name: "Mill Lane", history })
+  state.sections.insert("mill", Section { name: "Mill Lane", first_zone: "north" })
+  state.moves.insert(("mill", hour(1)), move)
   state.meters.insert("house", meter_on("mill"))
   state.readings.insert(("house", hour(5)), reading(100))
   state.investigations.insert("open", investigation(none))
@@ -67,14 +60,10 @@ test "nothing that a balance refers to goes missing" {
 
 test "moves and readings are kept, unless a supervisor withdraws them" {
   expect needs_supervisor(state => state.readings.remove(("house", hour(5))))
-  expect needs_supervisor(state => state.sections.put("mill", Section {
-    name: "Mill Lane",
-    history: History("north"),
-  }))
-
+  expect needs_supervisor(state => state.moves.remove(("mill", hour(1))))
   expect is_refused(state => state.sections.put("mill", Section {
     name: "Mill Lane",
-    history: History("south"),
+    first_zone: "south",
   }))
 }
 

@@ -18,7 +18,7 @@ pub fn lines(state: State, zone: ZoneId, period: Period) -> List<Line> {
   for id in meters_near(state, zone) {
     meter = state.meters.get(id) else panic("an index only lists stored meters")
     service = meter.service_during(period) else continue
-    flow = flow_of(state, meter.measures, edit histories)
+    flow = flow_of(state, meter.measures, period, edit histories)
     for role in Role.all {
       if line_of(state, id, role, flow.spans(zone, role, service)) is some(line) {
         found.push(line)
@@ -31,19 +31,22 @@ pub fn lines(state: State, zone: ZoneId, period: Period) -> List<Line> {
 
 // The meters on every section that has ever been in the zone.
 fn meters_near(state: State, zone: ZoneId) -> List<MeterId> {
+  var sections = Set.of(state.sections.all_with_key(it => it.first_zone, zone).keys())
+  for move in state.moves.all_with_key(it => it.zone, zone) { _ = sections.add(move.key().0) }
+
   var ids = Set<MeterId>()
-  for section in state.sections.all_with_key(it => it.zone, zone).keys() {
+  for section in sections {
     ids.extend(state.meters.all_with_key(it => it.section, section).keys())
   }
 
   ids.keys().sorted()
 }
 
-fn flow_of(state: State, pipe: Pipe, edit histories: Histories) -> Flow {
+fn flow_of(state: State, pipe: Pipe, period: Period, edit histories: Histories) -> Flow {
   for id in pipe.sections() {
-    if histories.has(id) { continue }
-    section = state.sections.get(id) else panic("a meter is on sections that exist")
-    histories[id] = Frozen.of(section.history)
+    if not histories.has(id) {
+      histories[id] = Frozen.of(state.history(id, period.from, period.to))
+    }
   }
 
   match pipe {

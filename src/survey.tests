@@ -1,8 +1,7 @@
 // These tests make up a small town in which every hour's true flow is known, and compare its
 // balances with a plain model that goes through the hours one by one.
-import ./history { Move }
 import ./meter { Inlet, Link, Meter, Outlet }
-import ./state { ReadingRow, Section }
+import ./state { MoveRow, ReadingRow, Section }
 
 const last_hour = 6
 
@@ -106,20 +105,16 @@ fn section_id(section: Int) -> SectionId { SectionId("section-{section}") }
 fn Town.stored(self) -> State {
   var state = State {}
   for section, first_zone in @first_zones {
-    var history = History(zone_id(first_zone))
-    for move in @moves {
-      at = moment(move.at)
-      if move.section != section or history.move_at(at) is not none { continue }
-      history.record(Move {
-        at,
-        zone: zone_id(move.zone),
-        valve: none,
-        reported_by: "tess",
-        reported_at: at,
-      })
-    }
+    state.sections.insert(section_id(section), Section {
+      name: "a section",
+      first_zone: zone_id(first_zone),
+    })
+  }
 
-    state.sections.insert(section_id(section), Section { name: "a section", history })
+  for move in @moves {
+    key = (section_id(move.section), moment(move.at))
+    row = MoveRow { zone: zone_id(move.zone), valve: none, reported_by: "tess", reported_at: key.1 }
+    if not state.moves.has(key) { state.moves.insert(key, row) }
   }
 
   for number, meter in @meters {

@@ -5,7 +5,7 @@ import ./scenes { feb, post_move, supervisor, technician, with_mill_lane }
 with scenarios
 
 fn member_count(zone: Str, at: Str) -> Int {
-  technician().get("/zones/{zone}/sections?at={at}").int_at("items.size")
+  technician().get("/sections?zone={zone}&at={at}").int_at("items.size")
 }
 
 test "moves that are reported out of order take effect in the order that they happened" {
@@ -15,9 +15,10 @@ test "moves that are reported out of order take effect in the order that they ha
     expect [9, 10, 19, 20].map(day => member_count("north", feb(day))) == [1, 0, 0, 1]
     expect [9, 10, 19, 20].map(day => member_count("south", feb(day))) == [0, 1, 1, 0]
 
-    mill = technician().get("/sections/mill")
-    expect mill.text_at("zone") == "north"
-    expect mill.text_at("moves.0.at") == feb(10) and mill.text_at("moves.0.reported_by") == "tess"
+    expect technician().get("/sections/mill").text_at("zone") == "north"
+    listed = technician().get("/sections/mill/moves")
+    expect listed.text_at("items.1.at") == feb(10)
+      and listed.text_at("items.1.reported_by") == "tess"
   })
 }
 
@@ -25,7 +26,7 @@ test "a move that's sent twice counts once, however its time is written" {
   with_mill_lane(() => {
     expect post_move("mill", "south", feb(10)).status() == 201
     expect post_move("mill", "south", "2027-02-10T01:00:00+01:00").status() == 200
-    expect technician().get("/sections/mill").int_at("moves.size") == 1
+    expect technician().get("/sections/mill/moves").int_at("items.size") == 1
   })
 }
 
@@ -48,26 +49,19 @@ test "a move needs a known section and zone, and can't be in the future" {
     expect post_move("mill", "west", feb(10)).text_at("error") == "unknown_id"
     expect post_move("mill", "south", "2027-03-01T09:10:00Z").text_at("error") == "in_future"
     expect post_move("mill", "south", "yesterday").status() == 400
-    expect technician().get("/sections/mill").int_at("moves.size") == 0
+    expect technician().get("/sections/mill/moves").int_at("items.size") == 0
   })
 }
 
 test "only a supervisor withdraws a move" {
   with_mill_lane(() => {
     at = post_move("mill", "south", "2027-02-10T00:00:00.123456Z").text_at("at")
+    expect post_move("mill", "north", feb(20)).status() == 201
     expect technician().delete("/sections/mill/moves/{at}").status() == 403
     expect supervisor().delete("/sections/mill/moves/{at}").status() == 204
     expect supervisor().delete("/sections/mill/moves/{at}").status() == 404
     expect technician().get("/sections").text_at("items.0.zone") == "north"
     expect member_count("south", feb(11)) == 0
-  })
-}
-
-test "a list comes in pages" {
-  with_mill_lane(() => {
-    first = technician().get("/zones?limit=1")
-    second = technician().get("/zones?limit=1&cursor={first.text_at("next")}")
-    expect first.text_at("items.0.id") == "north" and second.text_at("items.0.id") == "south"
-    expect second.json_at("next") == "null"
+    expect technician().get("/sections/mill/moves").int_at("items.size") == 1
   })
 }
