@@ -27,3 +27,30 @@
    water and loses none.
 6. Only a supervisor opens or closes an investigation.
 7. A reading or a move that was acknowledged is kept, and one that's sent twice counts once.
+
+## Other rules that a user would notice
+- A period includes its start and not its end.
+- Ids are the utility's own: 1 to 64 letters, digits, hyphens or underscores. A name has up to 200
+  bytes, and a note up to 4,000.
+- A reading is a whole number of liters, of up to 15 digits. Estimates of a dial are rounded down.
+- Readings may come in any order, but one that would make its meter run backward gets 409.
+- A meter counts one way, so a pipe that flows both ways has two. A meter that's replaced or rolls
+  over is given a `removed_at`, and goes on under a new id with an `installed_at`.
+- A meter counts only while it's in service, and needs a reading at each end of that time. Without
+  `installed_at` it has always been there, so balances before its first reading are incomplete.
+- `PUT /meters/:id` replaces the whole description, for the past as well. It's refused if the meter
+  has readings from outside the new time in service.
+- Sending the same reading or move again gets 200. A different one for the same moment gets 409,
+  until a supervisor withdraws the first.
+- A reading or a move more than 5 minutes ahead of the server's clock gets 422.
+- A move names only the zone that the section joins, and holds until the section's next move. One
+  to the zone that it's already in is accepted, since an earlier move may not be reported yet.
+- A balance is worked out afresh each time, so a late or withdrawn reading can change an old one.
+- A loss below zero is shown as it is. It means that a meter, or an estimate, is off.
+- Only doubt about transfers makes an estimated balance incomplete. Doubt about other meters shows
+  in the loss's `least` and `most`. Those bounds may be wider than they need to be.
+- A total too large for 64 bits gets 422.
+- An investigation can be opened whatever the balance says, and a zone can have several. A closed
+  one can't be reopened. To retry opening one safely, send an `idempotency-key` header.
+- Zones, sections and meters are never deleted.
+- Tokens are read at startup, so revoking one takes a restart. No token may have both roles.

@@ -1,3 +1,105 @@
 # District Water Balance Service
 
-An HTTP service that works out water loss by zone from meter readings.
+An HTTP service that works out water loss by zone from cumulative meter readings. It follows
+boundary valve moves, so that water passed between zones isn't mistaken for a leak.
+
+## Running it
+
+Build it with `stet build`, and start it with each person's `name:token`, separated by commas. Use
+random tokens of at least 16 bytes. It listens on `HOST` and `PORT` (127.0.0.1:8080), and saves its
+data in the folder `DATA` (data/).
+
+    export SUPERVISOR_TOKENS=sam:sams-example-token TECHNICIAN_TOKENS=tess:tess-example-token
+    tmp/main
+
+Then, in another shell:
+
+    sam()  { curl -s -H 'Authorization: Bearer sams-example-token' "127.0.0.1:8080$@"; echo; }
+    tess() { curl -s -H 'Authorization: Bearer tess-example-token' "127.0.0.1:8080$@"; echo; }
+
+    sam /zones --json '{"id":"north","name":"North"}'
+    sam /zones --json '{"id":"south","name":"South"}'
+    sam /sections --json '{"id":"trunk","name":"Trunk main","zone":"north"}'
+    sam /sections --json '{"id":"mill","name":"Mill Lane","zone":"north"}'
+    sam /meters --json '{"id":"works","measures":{"kind":"supply","into":"trunk"}}'
+    sam /meters --json '{"id":"house","measures":{"kind":"customer","from":"mill"}}'
+
+    tess /meters/works/readings --json '{"at":"2026-06-01T00:00:00Z","liters":0}'
+    tess /meters/works/readings --json '{"at":"2026-06-05T00:00:00Z","liters":1000}'
+    tess /meters/house/readings --json '{"at":"2026-06-01T00:00:00Z","liters":0}'
+    tess /meters/house/readings --json '{"at":"2026-06-05T00:00:00Z","liters":800}'
+    tess /sections/mill/moves --json '{"at":"2026-06-04T00:00:00Z","zone":"south","valve":"V17"}'
+
+    sam '/zones/north/balance?from=2026-06-01T00:00:00Z&to=2026-06-05T00:00:00Z'
+
+The house was in north for three of the four days, so the reply has `"status":"estimated"` and
+`"loss":{"liters":400,"is_estimate":true,"least":200,"most":1000}`.
+
+## Routes
+
+Supervisors may use every route, and technicians those marked T.
+
+| Route | | Body or query |
+|-|-|-|
+| `POST /zones` | | `id`, `name` |
+| `POST /sections` | | `id`, `name`, and the `zone` that it's in until its first move |
+| `POST /meters`, `PUT /meters/:id` | | `id` (POST only), `measures`, optional `installed_at` and `removed_at` |
+| `POST /meters/:id/readings` | T | `at`, `liters` |
+| `POST /sections/:id/moves` | T | `at`, `zone`, optional `valve` |
+| `DELETE /meters/:id/readings/:at`, `DELETE /sections/:id/moves/:at` | | withdraws a mistake |
+| `GET /zones`, `/meters`, `/meters/:id`, `/meters/:id/readings`, `/sections/:id`, `/sections/:id/moves` | T | |
+| `GET /sections` | T | optional `zone` and `at`, for a zone's sections at any moment |
+| `GET /zones/:id/balance` | | `from`, `to` |
+| `POST /investigations` | | `zone`, `from`, `to`, `note` |
+| `POST /investigations/:id/close` | | `note` |
+| `GET /investigations`, `/investigations/:id` | | the list takes `zone` and `status` (`open` or `closed`) |
+
+`measures` has a `kind` and names sections: a `supply` flows `into` one, a `customer` or an `export`
+takes `from` one, and a `link` runs `from` one `into` another. A link is a transfer whenever its
+sections are in different zones.
+
+Times are RFC 3339. A list has `items` and `next`, and takes `limit` and `cursor`. A refusal has an
+`error` code and a `message`. `GET /healthz` needs no token.
+
+## A balance
+
+    loss = supplied + transferred_in - transferred_out - exported - consumed
+
+Each figure has `liters`, `is_estimate`, and `least` and `most`, which bound what the readings allow.
+`meters` lists what each meter counted. The `status` is one of:
+
+- `measured`: every figure comes straight from readings.
+- `estimated`: a move, or an end of the period, fell between two readings, so their usage was
+  divided in proportion to time.
+- `incomplete`: `loss` is null, and `incomplete` has the `meters` that need readings and a `reason`.
+  With `missing_readings`, some meter's readings don't cover the time that it counts for, and its
+  total is null too. With `uncertain_transfer`, the apparent loss could all be water that passed
+  between zones.
+
+## What's proved, and what's tested
+
+Proved, of the calculation, for the moves and readings that it's given:
+- A section is where its latest move put it, and adding a move changes nothing before its moment.
+- At any moment, a link's water leaves one zone exactly when it enters another, and a customer
+  counts for their section's zone alone. The spans of time that are measured are exactly those
+  moments.
+- Usage is divided in proportion to time, the parts add up to the whole, and a part is labeled an
+  estimate. So is any total or loss that includes one.
+- Loss is what entered less what left. It's withheld exactly when a meter's amount is missing or
+  the transfers could explain it. If a zone lost nothing and only its transfers are in doubt, no
+  loss above zero is given.
+- If each meter's true amount is within its bounds, so is the true loss.
+
+It's also proved that no route changes an investigation, except to close it once.
+
+Checked on every change: only a supervisor opens or closes an investigation or withdraws a reading
+or a move, and no meter runs backward or is read while it's out of service.
+
+Only tested: finding a zone's meters, moves and readings in the store, and adding up each meter's
+spans, and so that whole balances have equal transfers and are left alone by later moves. Those are
+compared with an hour-by-hour model on generated towns. Sign-in, the replies' JSON, simultaneous
+requests, and surviving crashes and power loss are tested too.
+
+All rows are kept in memory. With 110,000 meters and 550,000 readings, the server took under 100 MB
+and started in a second, and a balance of 100,000 meters took a second. A balance also takes about
+2.5 s for each million pairs of a meter and a move of its section in the period.
