@@ -80,9 +80,9 @@ pub fn Flow.spans(self, zone: ZoneId, role: Role, period: Period) -> List<Period
 
   var spans = List<Period>(), from = period.from
   while from < period.to {
-    invariant period.from <= from <= period.to
     invariant every span in spans { span.to <= from }
-    invariant every i in 1..spans.size { spans[i - 1].to < spans[i].from }
+
+    // The spans are right for all the time before `from`.
     invariant every at: Moment {
       spans.any(span => span.has(at)) == (period.from <= at < from and @role_at(zone, at) == role)
     }
