@@ -75,6 +75,17 @@ test "usage that straddles a move is divided by time, and labeled an estimate" {
   })
 }
 
+test "a period that lies between two readings may have had none of their usage, or all" {
+  with_town(() => {
+    add_meter("house", "customer", from: "mill")
+    add_readings("house", [(1, 0), (9, 800)])
+    expect post_move("mill", "south", feb(3)).status() == 201
+    expect post_move("mill", "north", feb(4)).status() == 201
+    expect balance_of("north", 2, 5).json_at("consumed")
+      == `{"liters":200,"is_estimate":true,"least":0,"most":800}`
+  })
+}
+
 test "an unread boundary meter makes both zones incomplete, until its reading comes" {
   with_town(() => {
     add_meter("bridge", "link", from: "main", into: "hill")
