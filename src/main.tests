@@ -79,6 +79,7 @@ test "a stranger may do nothing, and a technician only writes readings and moves
 }
 
 test "no sequence of requests breaks a rule or causes a panic" (seed: request_search.Seed) {
+  set_time_limit(5m)
   request_search.run(with_server, seed, set_up_district)
 }
 

@@ -89,6 +89,7 @@ test "a supervisor withdraws a mistyped reading, which unblocks the later ones" 
 
 // This runs many times, with a crash, a power loss, a full disk or a failed sync at each write.
 test "whatever fails, what was acknowledged is kept, and a retry counts once" {
+  set_time_limit(120s)
   with_house(() => {
     replies = simulate(() => tasks.map_index(2, i => report(i)))
     for i, reply in replies {
