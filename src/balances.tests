@@ -158,3 +158,27 @@ test "a balance is for a supervisor, a known zone and a period that runs forward
     expect all_time.text_at("status") == "incomplete"
   })
 }
+
+// Lines for this many meters of the largest size, and for one more that counted `rest`.
+fn full_meters(role: Role, count: Int, rest: Int) -> List<Line> {
+  (List.filled(count, 999_999_999_999_999) + [rest]).map(liters => Line {
+    meter: "m",
+    role,
+    extent: first_hour(),
+    volume: Volume { liters, least: liters, most: liters, is_estimate: false },
+  })
+}
+
+fn first_hour() -> Period { Period { from: Moment.epoch(), to: Moment.epoch() + 1h } }
+
+// It takes 9,224 meters, so test/run.stet tries this over HTTP.
+test "a total too large for 64 bits gets 422" {
+  role = each(Role.all)
+  rest = Int.max_value() - 9223 * 999_999_999_999_999
+  largest = balance_json("north", first_hour(), full_meters(role, 9223, rest))
+  expect largest.loss?.liters == if role.enters { Int.max_value() } else { -Int.max_value() }
+  expect balance_json("north", first_hour(), full_meters(role, 9223, rest + 1)) fails error.Error {
+    status: 422,
+    ..,
+  }
+}

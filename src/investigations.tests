@@ -21,6 +21,37 @@ test "only a supervisor opens or closes an investigation" {
   })
 }
 
+fn open_with_key(key: Str) -> scenarios.Reply {
+  open_investigation(supervisor().with_header("idempotency-key", key), "north")
+}
+
+fn investigation_count() -> Int { supervisor().get("/investigations").int_at("items.size") }
+
+test "opening an investigation again with the same idempotency-key opens only one" {
+  with_mill_lane(() => {
+    replies = simulate(only: [], () => tasks.map_index(2, _ => open_with_key("first")))
+    expect replies.all(reply => reply.status() == 201 and reply.body == replies[0].body)
+
+    scenarios.kill()
+    scenarios.start([])
+    expect open_with_key("first").body == replies[0].body
+    expect investigation_count() == 1
+
+    expect open_with_key("second").text_at("id") != replies[0].text_at("id")
+    expect investigation_count() == 2
+  })
+}
+
+test "whatever fails, a retry with the same idempotency-key leaves one investigation" {
+  set_time_limit(120s)
+  with_mill_lane(() => {
+    first = simulate(() => open_with_key("first"))
+    retry = open_with_key("first")
+    expect retry.status() == 201 and investigation_count() == 1
+    if first.end is :status(201) { expect retry.body == first.body }
+  })
+}
+
 test "when two requests close an investigation, the first one's note stands" {
   with_mill_lane(() => {
     id = open_investigation(supervisor(), "north").text_at("id")

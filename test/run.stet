@@ -42,6 +42,10 @@ fn add_meter(api: web.Client, id: Str, take pipe: json.Writer, liters: Int) {
   post(api, "/meters/{id}/readings", json.object().put("at", day(moves)).put("liters", liters))
 }
 
+fn supply_into(section: Str) -> json.Writer {
+  json.object().put("kind", "supply").put("into", section)
+}
+
 // The estate changes zone every day, so each of its meters is divided at every move. South has no
 // supply, and gets its water through the link. North leaks 1,000 liters a day.
 fn add_district(api: web.Client) {
@@ -89,12 +93,7 @@ fn add_district(api: web.Client) {
     )
   }
 
-  add_meter(
-    api,
-    "works",
-    json.object().put("kind", "supply").put("into", "trunk"),
-    used + 1000 * moves,
-  )
+  add_meter(api, "works", supply_into("trunk"), used + 1000 * moves)
 }
 
 data Figure is json.Json { liters: Int }
@@ -102,6 +101,22 @@ data Balance is json.Json { loss: Figure, transferred_in: Figure, transferred_ou
 
 fn balance(api: web.Client, zone: Str) -> Balance {
   api.get_json<Balance>("/zones/{zone}/balance?from={day(0)}&to={day(moves)}")
+}
+
+// 9,223 of the largest readings fit in 64 bits, and one more doesn't.
+fn check_largest_total(api: web.Client) {
+  largest = 999_999_999_999_999
+  post(api, "/zones", json.object().put("id", "sea").put("name", "sea"))
+  post(api, "/sections", json.object().put("id", "bay").put("name", "bay").put("zone", "sea"))
+  _ = tasks.map_index(9223, 32, n => add_meter(api, "river-{n}", supply_into("bay"), largest))
+  if balance(api, "sea").loss.liters != 9223 * largest { panic("the largest total is wrong") }
+
+  add_meter(api, "rain", supply_into("bay"), largest)
+  reply = api.send("/zones/sea/balance?from={day(0)}&to={day(moves)}", web.Request {})
+  :response(refusal) = reply else panic("the server didn't answer")
+  if refusal.status != 422 or not refusal.full_body().contains(`"error":"too_large"`) {
+    panic("a total that's too large wasn't refused")
+  }
 }
 
 fn main() {
@@ -118,6 +133,8 @@ fn main() {
   if north.transferred_out.liters != transferred or south.transferred_in.liters != transferred {
     panic("the transfer is wrong")
   }
+
+  check_largest_total(api)
 
   // On Windows, :term is a kill.
   stopped = exec.stop(server, :term, 10s)
