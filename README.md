@@ -22,18 +22,33 @@ Then, in another shell:
     sam /sections --json '{"id":"trunk","name":"Trunk main","zone":"north"}'
     sam /sections --json '{"id":"mill","name":"Mill Lane","zone":"north"}'
     sam /meters --json '{"id":"works","measures":{"kind":"supply","into":"trunk"}}'
+    sam /meters --json '{"id":"tee","measures":{"kind":"link","from":"trunk","into":"mill"}}'
     sam /meters --json '{"id":"house","measures":{"kind":"customer","from":"mill"}}'
 
     tess /meters/works/readings --json '{"at":"2026-06-01T00:00:00Z","liters":0}'
     tess /meters/works/readings --json '{"at":"2026-06-05T00:00:00Z","liters":1000}'
+    tess /meters/tee/readings --json '{"at":"2026-06-01T00:00:00Z","liters":0}'
+    tess /meters/tee/readings --json '{"at":"2026-06-05T00:00:00Z","liters":800}'
     tess /meters/house/readings --json '{"at":"2026-06-01T00:00:00Z","liters":0}'
     tess /meters/house/readings --json '{"at":"2026-06-05T00:00:00Z","liters":800}'
     tess /sections/mill/moves --json '{"at":"2026-06-04T00:00:00Z","zone":"south","valve":"V17"}'
 
     sam '/zones/north/balance?from=2026-06-01T00:00:00Z&to=2026-06-05T00:00:00Z'
 
-The house was in north for three of the four days, so the reply has `"status":"estimated"` and
-`"loss":{"liters":400,"is_estimate":true,"least":200,"most":1000}`.
+The works supplied 1,000 liters and the house used 800, so the network lost 200. For the last of the
+four days, Mill Lane was in south, and its water crossed the boundary through the tee. Nobody read
+the tee at the move, so north's missing water could all have gone to south. The reply has
+`"status":"incomplete"`, no loss, and `"incomplete":{"reason":"uncertain_transfer","meters":["tee"]}`.
+Send that reading, and ask again:
+
+    tess /meters/tee/readings --json '{"at":"2026-06-04T00:00:00Z","liters":600}'
+
+    sam '/zones/north/balance?from=2026-06-01T00:00:00Z&to=2026-06-05T00:00:00Z'
+    sam '/zones/south/balance?from=2026-06-01T00:00:00Z&to=2026-06-05T00:00:00Z'
+
+North's `transferred_out` and south's `transferred_in` are now both exactly 200 liters, and neither
+zone counts them as loss. North has `"loss":{"liters":200,"is_estimate":true,"least":0,"most":800}`,
+and south lost 0. Both are `estimated`, since the house's usage was divided by time.
 
 ## Routes
 

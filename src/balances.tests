@@ -132,6 +132,29 @@ test "an estimated transfer isn't reported as a leak" {
   })
 }
 
+test "the example in README.md loses 200 liters, and passes 200 more to south" {
+  with_mill_lane(() => {
+    add_section("trunk", "north")
+    add_meter("works", "supply", into: "trunk")
+    add_meter("tee", "link", from: "trunk", into: "mill")
+    add_meter("house", "customer", from: "mill")
+    add_readings("works", [(1, 0), (5, 1000)])
+    add_readings("tee", [(1, 0), (5, 800)])
+    add_readings("house", [(1, 0), (5, 800)])
+    expect post_move("mill", "south", feb(4)).status() == 201
+    expect balance_of("north", 1, 5).json_at("incomplete")
+      == `{"reason":"uncertain_transfer","meters":["tee"]}`
+
+    add_readings("tee", [(4, 600)])
+    (north, south) = (balance_of("north", 1, 5), balance_of("south", 1, 5))
+    passed = `{"liters":200,"is_estimate":false,"least":200,"most":200}`
+    expect north.json_at("transferred_out") == passed and south.json_at("transferred_in") == passed
+    expect north.json_at("loss") == `{"liters":200,"is_estimate":true,"least":0,"most":800}`
+    expect south.int_at("loss.liters") == 0
+    expect north.text_at("status") == "estimated" and south.text_at("status") == "estimated"
+  })
+}
+
 test "a meter and its replacement each count for their own time" {
   with_town(() => {
     expect post_meter("old", meter_body("customer", from: "mill").put("removed_at", feb(3)))
