@@ -1,15 +1,25 @@
 // Who the callers are. A route for supervisors takes a `Supervisor`, and one that technicians may
 // use too takes an `Employee`.
+import error
 import settings
 import server/auth
 import server/config
 import server/http
+import server/saved_state { Tx }
 
 pub const technician_role = 1
 pub const supervisor_role = 2
 
 pub type Employee = http.SignedIn<Text>
 pub type Supervisor = http.Staff<Text>
+
+// A route that takes a `Supervisor` has refused everyone else already, but a proof of `State.rules`
+// only sees the change. So a change that's for supervisors alone begins with this.
+pub fn check_supervisor(tx: Tx) {
+  claim succeeds == (tx.role >= supervisor_role)
+
+  if tx.role < supervisor_role { fail error.forbidden() }
+}
 
 pub type Tokens { technicians: config.Tokens, supervisors: config.Tokens }
 

@@ -69,6 +69,7 @@ data Opening is Json { zone: ZoneId, from: Moment, to: Moment, note: Note }
 fn open(caller: Supervisor, request: Request, opening: Opening) -> Response {
   period = requests.checked_period(opening.from, opening.to)
   database.write(request, caller, (state, tx) => {
+    access.check_supervisor(tx)
     requests.check_known("zone", state.zones.has(opening.zone))
     id = tx.new_id()
     opened = Signed { note: opening.note, by: tx.user_id, at: tx.now }
@@ -82,6 +83,7 @@ data Closing is Json { note: Note }
 
 fn close(caller: Supervisor, request: Request, id: Str, closing: Closing) -> Response {
   database.write(request, caller, (state, tx) => {
+    access.check_supervisor(tx)
     var row = error.found(state.investigations.get(id))
     if row.closed is not none {
       fail error.conflict("it's already closed", code: "already_closed")

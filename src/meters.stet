@@ -40,14 +40,18 @@ fn show(_: Employee, request: Request, id: MeterId) -> MeterJson {
   meter_json(id, error.found(database.read(request, state => state.meters.get(id))))
 }
 
-fn check_sections(state: State, meter: Meter) {
-  requests.check_known("measures", meter.measures.sections().all(id => state.sections.has(id)))
+// Refuses a description that doesn't fit the stored sections, or the readings under this id.
+fn check_description(state: State, id: MeterId, meter: Meter) {
+  requests.check_known("measures", meter.measures.sections().all(each => state.sections.has(each)))
+  if not state.readings_fit(id, meter) {
+    fail error.conflict("the meter has readings from outside that time", code: "out_of_service")
+  }
 }
 
 fn create(caller: Supervisor, request: Request, new: MeterJson) -> Response {
   database.write(request, caller, (state, _) => {
     if state.meters.has(new.id) { fail requests.id_taken() }
-    check_sections(state, new.meter.value)
+    check_description(state, new.id, new.meter.value)
     state.meters.insert(new.id, new.meter.value)
     Created(new).respond()
   })
@@ -57,11 +61,7 @@ fn create(caller: Supervisor, request: Request, new: MeterJson) -> Response {
 fn correct(caller: Supervisor, request: Request, id: MeterId, meter: Meter) -> Response {
   database.write(request, caller, (state, _) => {
     if not state.meters.has(id) { fail error.not_found() }
-    check_sections(state, meter)
-    if not state.readings_fit(id, meter) {
-      fail error.conflict("the meter has readings from outside that time", code: "out_of_service")
-    }
-
+    check_description(state, id, meter)
     state.meters.put(id, meter)
     http.json_of(200, meter_json(id, meter))
   })

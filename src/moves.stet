@@ -58,7 +58,8 @@ fn record(caller: Employee, request: Request, id: SectionId, new: NewMove) -> Re
 }
 
 fn withdraw(caller: Supervisor, request: Request, id: SectionId, at: Moment) -> Response {
-  database.write(request, caller, (state, _) => {
+  database.write(request, caller, (state, tx) => {
+    access.check_supervisor(tx)
     if not state.moves.has((id, at)) { fail error.not_found() }
     state.moves.remove((id, at))
     http.empty(204)

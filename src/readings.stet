@@ -56,7 +56,8 @@ fn record(caller: Employee, request: Request, id: MeterId, new: Reading) -> Resp
 
 // Without this, one reading that was typed too high would block all the later ones.
 fn withdraw(caller: Supervisor, request: Request, id: MeterId, at: Moment) -> Response {
-  database.write(request, caller, (state, _) => {
+  database.write(request, caller, (state, tx) => {
+    access.check_supervisor(tx)
     if not state.readings.has((id, at)) { fail error.not_found() }
     state.readings.remove((id, at))
     http.empty(204)

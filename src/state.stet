@@ -97,30 +97,38 @@ pub fn State.readings_fit(self, id: MeterId, meter: Meter) -> Bool {
 }
 
 pub State is saved_state.Stored {
-  // This runs after every change. If a rule is broken, nothing is saved.
+  // This runs after every change. If a rule is broken, nothing is saved. Each `proved require` also
+  // has it proved that no route breaks that rule.
   fn rules(before: State, after: State, edit tx: Tx) {
     // A new table won't compile until it's listed here.
     State { zones, sections, moves, meters, readings, investigations } = after
     by_supervisor = tx.role >= supervisor_role
 
     zones_stay = zones.all_changes(before.zones, (id, _, _) => zones.has(id))
-    tx.guard_rule("a zone is never removed", zones_stay)
+    kept_zones_stay = tx.keeps_rule("a zone is never removed", zones_stay)
+    proved require kept_zones_stay
 
     sections_stay = sections.all_changes(before.sections, (_, old_section, new_section) => {
       old_section is none or new_section?.first_zone == old_section?.first_zone
     })
 
-    tx.guard_rule("a section is never removed, and keeps the zone that it began in", sections_stay)
+    kept_sections_stay = tx.keeps_rule(
+      "a section is never removed, and keeps the zone that it began in",
+      sections_stay,
+    )
+    proved require kept_sections_stay
 
     moves_are_kept = by_supervisor or moves.all_old_rows(before.moves, _ => false)
-    tx.guard_rule("a move is kept, unless a supervisor withdraws it", moves_are_kept)
+    kept_moves = tx.keeps_rule("a move is kept, unless a supervisor withdraws it", moves_are_kept)
+    proved require kept_moves
 
     on_known_sections = meters.all_new_values(
       before.meters,
       meter => meter.measures,
       pipe => pipe.sections().all(id => sections.has(id)),
     )
-    tx.guard_rule("a meter is on sections that exist", on_known_sections)
+    kept_on_known_sections = tx.keeps_rule("a meter is on sections that exist", on_known_sections)
+    proved require kept_on_known_sections
 
     in_service = readings.all_changes(before.readings, ((id, at), _, row) => {
       row is none or (meters.get(id) is some(meter) and meter.can_be_read_at(at))
@@ -130,21 +138,28 @@ pub State is saved_state.Stored {
       new_meter is some(meter) and after.readings_fit(id, meter)
     })
 
-    tx.guard_rule("a meter is only read while it's in service", in_service and still_in_service)
+    kept_in_service =
+      tx.keeps_rule("a meter is only read while it's in service", in_service and still_in_service)
+    proved require kept_in_service
 
     runs_forward = readings.all_changes(before.readings, ((id, at), _, new_row) => {
       row = new_row else return true
       after.contradiction(id, Reading { at, liters: row.liters }) is none
     })
 
-    tx.guard_rule("a meter never runs backward", runs_forward)
+    kept_runs_forward = tx.keeps_rule("a meter never runs backward", runs_forward)
+    proved require kept_runs_forward
 
     readings_are_kept = by_supervisor or readings.all_old_rows(before.readings, _ => false)
-    tx.guard_rule("a reading is kept, unless a supervisor withdraws it", readings_are_kept)
+    kept_readings =
+      tx.keeps_rule("a reading is kept, unless a supervisor withdraws it", readings_are_kept)
+    proved require kept_readings
 
     only_supervisors =
       by_supervisor or investigations.all_changes(before.investigations, (_, _, _) => false)
-    tx.guard_rule("only a supervisor opens or closes an investigation", only_supervisors)
+    kept_only_supervisors =
+      tx.keeps_rule("only a supervisor opens or closes an investigation", only_supervisors)
+    proved require kept_only_supervisors
 
     only_closed = investigations.all_changes(before.investigations, (_, old_row, new_row) => {
       was = old_row else return true
