@@ -43,15 +43,12 @@ pub fn History.stays_until(self, from: Moment, limit: Moment) -> Moment {
   min(next.at, limit)
 }
 
-fn History.has_move_at(self, at: Moment) -> Bool {
-  claim result == @moves.any(move => move.at == at)
-
-  count = @moves_by(at)
-  count > 0 and @moves[count - 1].at == at
-}
-
 pub fn History.record(edit self, move: Move) {
-  require not @has_move_at(move.at)
+  proved require @moves.all(known => known.at != move.at)
+
+  claim every other: Move {
+    @moves.has(other) == (other == move or (old @moves).has(other))
+  }
 
   // The past stays as it was.
   claim every at: Moment {

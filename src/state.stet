@@ -4,6 +4,7 @@ import server/saved_state { Tx }
 import server/store
 import ./access { supervisor_role }
 import ./dial { Liters, Reading }
+import ./facts
 import ./history { History, Move }
 import ./ids { MeterId, Name, SectionId, ZoneId }
 import ./meter { Meter }
@@ -53,13 +54,33 @@ MeterIndexes is store.Indexes<MeterId, Meter> {
 
 // Returns as much of a stored section's history as says where it was from `from` through `to`.
 pub fn State.history(self, id: SectionId, from: Moment, to: Moment) -> History {
+  claim every at: Moment {
+    if from <= at <= to { facts.zone_of(self, id, at) == result.zone_at(at) }
+  }
+
   section = @sections.get(id) else panic("only a stored section has a history")
   last_move = @moves.all().under(id).through((id, from)).reversed().first()
   var history = History(if last_move is some(row) { row.value().zone } else { section.first_zone })
+  proof if last_move is some(row) {
+    facts.stays_until_it_moves(self, id, row.key().1, from)
+  } else {
+    facts.stays_where_it_began(self, id, from)
+  }
+
+  prove facts.zone_of(self, id, from) == history.first_zone
   for row in @moves.all().under(id).after((id, from)).through((id, to)) {
+    // It has the period's moves, apart from those still to come.
+    invariant every move: Move {
+      history.moves.has(move)
+        == (from < move.at <= to
+          and @moves.row((id, move.at))?.zone == move.zone
+          and not _rest.rows_left().has((id, move.at)))
+    }
+
     history.record(Move { at: row.key().1, zone: row.value().zone })
   }
 
+  proof facts.follows_from_moves(self, id, history, from, to)
   history
 }
 

@@ -1,0 +1,66 @@
+// What the stored rows say, one moment at a time. The claims about balances are worded in these
+// terms. None of this runs, so it steps through time by the microsecond, and shares no code with
+// the calculation that it describes.
+import ./history { History, Move }
+import ./ids { SectionId, ZoneId }
+import ./state { State }
+
+spec fn is_start_of_time(at: Moment) -> Bool { at - 1us == at }
+
+// A section joins a zone at the moment of a move, and otherwise stays where it was.
+pub spec fn zone_of(state: State, section: SectionId, at: Moment) -> ZoneId? {
+  decreases at.micros() + (1 << 59)
+
+  if state.moves.row((section, at)) is some(move) { return move.zone }
+  if is_start_of_time(at) { return state.sections.row(section)?.first_zone }
+  zone_of(state, section, at - 1us)
+}
+
+pub proof fn stays_where_it_began(state: State, section: SectionId, at: Moment) {
+  require every moved: Moment { moved > at or state.moves.row((section, moved)) is none }
+
+  claim zone_of(state, section, at) == state.sections.row(section)?.first_zone
+}
+
+pub proof fn stays_until_it_moves(state: State, section: SectionId, since: Moment, at: Moment) {
+  require since <= at
+  require every moved: Moment {
+    not since < moved <= at or state.moves.row((section, moved)) is none
+  }
+
+  claim zone_of(state, section, at) == zone_of(state, section, since)
+}
+
+// A history that starts in the right zone, and has just a period's moves, is right throughout it.
+pub proof fn follows_from_moves(
+  state: State,
+  section: SectionId,
+  history: History,
+  from: Moment,
+  to: Moment,
+) {
+  require zone_of(state, section, from) == history.first_zone
+  require every move: Move {
+    history.moves.has(move)
+      == (from < move.at <= to and state.moves.row((section, move.at))?.zone == move.zone)
+  }
+
+  claim every at: Moment {
+    if from <= at <= to { zone_of(state, section, at) == history.zone_at(at) }
+  } by {
+    prove every moved: Moment {
+      if from < moved <= to and state.moves.row((section, moved)) is some(row) {
+        history.moves.has(Move { at: moved, zone: row.zone })
+      }
+    }
+
+    if from <= at <= to {
+      if history.moves.last_where(move => move.at <= at) is some(move) {
+        prove history.moves.has(move)
+        stays_until_it_moves(state, section, move.at, at)
+      } else {
+        stays_until_it_moves(state, section, from, at)
+      }
+    }
+  }
+}
