@@ -1,11 +1,13 @@
 // What the stored rows say, one moment at a time. The claims about balances are worded in these
 // terms. None of this runs, so it steps through time by the microsecond, and shares no code with
 // the calculation that it describes.
+import ./dial { Reading }
 import ./history { History, Move }
-import ./ids { SectionId, ZoneId }
+import ./ids { MeterId, SectionId, ZoneId }
 import ./state { State }
 
 spec fn is_start_of_time(at: Moment) -> Bool { at - 1us == at }
+spec fn is_end_of_time(at: Moment) -> Bool { at + 1us == at }
 
 // A section joins a zone at the moment of a move, and otherwise stays where it was.
 pub spec fn zone_of(state: State, section: SectionId, at: Moment) -> ZoneId? {
@@ -64,3 +66,52 @@ pub proof fn follows_from_moves(
     }
   }
 }
+
+pub spec fn is_read(state: State, meter: MeterId, at: Moment) -> Bool {
+  state.readings.row((meter, at)) is not none
+}
+
+pub spec fn has_reading(state: State, meter: MeterId, reading: Reading) -> Bool {
+  state.readings.row((meter, reading.at))?.liters == reading.liters
+}
+
+// The meter's last reading at or before this moment.
+pub spec fn reading_by(state: State, meter: MeterId, at: Moment) -> Reading? {
+  decreases at.micros() + (1 << 59)
+  claim if result is some(found) { found.at <= at and has_reading(state, meter, found) }
+  claim every other: Moment {
+    if other <= at and is_read(state, meter, other) { result is some(found) and other <= found.at }
+  }
+
+  if state.readings.row((meter, at)) is some(row) { return Reading { at, liters: row.liters } }
+  if is_start_of_time(at) { none } else { reading_by(state, meter, at - 1us) }
+}
+
+// The meter's first reading at or after this moment.
+pub spec fn reading_from(state: State, meter: MeterId, at: Moment) -> Reading? {
+  decreases (1 << 59) - at.micros()
+  claim if result is some(found) { found.at >= at and has_reading(state, meter, found) }
+  claim every other: Moment {
+    if other >= at and is_read(state, meter, other) { result is some(found) and other >= found.at }
+  }
+
+  if state.readings.row((meter, at)) is some(row) { return Reading { at, liters: row.liters } }
+  if is_end_of_time(at) { none } else { reading_from(state, meter, at + 1us) }
+}
+
+// No reading is lower than an earlier one of the same meter, however many lie between them.
+pub spec fn meters_run_forward(state: State) -> Bool {
+  every meter: MeterId {
+    every early: Moment {
+      every late: Moment {
+        if early < late
+            and state.readings.row((meter, early)) is some(first)
+            and state.readings.row((meter, late)) is some(second) {
+          first.liters <= second.liters
+        }
+      }
+    }
+  }
+}
+
+pub proof fn a_new_store_runs_forward() { claim meters_run_forward(State {}) }

@@ -86,12 +86,16 @@ pub fn State.history(self, id: SectionId, from: Moment, to: Moment) -> History {
 
 // The meter's last reading at or before this moment.
 pub fn State.last_reading_by(self, meter: MeterId, at: Moment) -> Reading? {
+  claim result == facts.reading_by(self, meter, at)
+
   row = try @readings.all().under(meter).through((meter, at)).reversed().first()
   Reading { at: row.key().1, liters: row.value().liters }
 }
 
 // The meter's first reading at or after this moment.
 pub fn State.first_reading_from(self, meter: MeterId, at: Moment) -> Reading? {
+  claim result == facts.reading_from(self, meter, at)
+
   row = try @readings.all().under(meter).from((meter, at)).first()
   Reading { at: row.key().1, liters: row.value().liters }
 }
@@ -112,6 +116,10 @@ pub fn State.contradiction(self, meter: MeterId, reading: Reading) -> Reading? {
 
 // Whether all the readings under this id are from the meter's time in service.
 pub fn State.readings_fit(self, id: MeterId, meter: Meter) -> Bool {
+  claim result == every at: Moment {
+    if facts.is_read(self, id, at) { meter.can_be_read_at(at) }
+  }
+
   first = @readings.all().under(id).first() else return true
   last = @readings.all().under(id).reversed().first() else return true
   meter.can_be_read_at(first.key().1) and meter.can_be_read_at(last.key().1)
@@ -170,6 +178,11 @@ pub State is saved_state.Stored {
 
     kept_runs_forward = tx.keeps_rule("a meter never runs backward", runs_forward)
     proved require kept_runs_forward
+
+    // That rule only looks at a reading's neighbors, with the route's own helper. This doesn't.
+    if not tx.skips_proof {
+      proved require if facts.meters_run_forward(before) { facts.meters_run_forward(after) }
+    }
 
     readings_are_kept = by_supervisor or readings.all_old_rows(before.readings, _ => false)
     kept_readings =
