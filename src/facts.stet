@@ -99,6 +99,31 @@ pub spec fn reading_from(state: State, meter: MeterId, at: Moment) -> Reading? {
   if is_end_of_time(at) { none } else { reading_from(state, meter, at + 1us) }
 }
 
+// Whether the meter has a reading on each side of this moment, or at it.
+pub spec fn is_covered(state: State, meter: MeterId, at: Moment) -> Bool {
+  reading_by(state, meter, at) is not none and reading_from(state, meter, at) is not none
+}
+
+// The least that the dial can have shown at a moment that's covered, the most, and the estimate.
+pub spec fn lowest(state: State, meter: MeterId, at: Moment) -> Int {
+  reading_by(state, meter, at)?.liters else 0
+}
+
+pub spec fn highest(state: State, meter: MeterId, at: Moment) -> Int {
+  reading_from(state, meter, at)?.liters else 0
+}
+
+pub spec fn estimate(state: State, meter: MeterId, at: Moment) -> Int {
+  opaque
+  before = reading_by(state, meter, at) else return 0
+  after = reading_from(state, meter, at) else return 0
+  if before.at == after.at { return before.liters }
+
+  elapsed = at.micros() - before.at.micros()
+  interval = after.at.micros() - before.at.micros()
+  before.liters + ((after.liters - before.liters) * elapsed).floor_div(interval)
+}
+
 // No reading is lower than an earlier one of the same meter, however many lie between them.
 pub spec fn meters_run_forward(state: State) -> Bool {
   every meter: MeterId {

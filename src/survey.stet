@@ -1,9 +1,11 @@
 // Finds the meters that count for a zone in a period, and what each of them counted.
 import ./balance { Line }
 import ./dial { Dial }
+import ./facts
 import ./flow { Flow, Role }
 import ./history { History }
 import ./ids { MeterId, SectionId, ZoneId }
+import ./line_facts
 import ./meter { Pipe }
 import ./period { Period }
 import ./state { State }
@@ -58,6 +60,11 @@ fn flow_of(state: State, pipe: Pipe, period: Period, edit histories: Histories) 
 }
 
 fn line_of(state: State, meter: MeterId, role: Role, spans: [Period]) -> Line? {
+  claim (result is none) == spans.is_empty()
+  claim if result is some(line) {
+    line.meter == meter and line.role == role and line_facts.adds_up(state, line, spans)
+  }
+
   extent = Period { from: (try spans.first()).from, to: (try spans.last()).to }
   whole = counted(state, meter, extent)
   if spans.size == 1 or whole is none { return Line { meter, role, extent, volume: whole } }
@@ -79,10 +86,27 @@ fn line_of(state: State, meter: MeterId, role: Role, spans: [Period]) -> Line? {
 }
 
 fn counted(state: State, meter: MeterId, span: Period) -> Volume? {
+  claim (result is not none)
+    == (facts.is_covered(state, meter, span.from) and facts.is_covered(state, meter, span.to))
+  claim if result is some(found) {
+    found.liters == line_facts.estimate_in(state, meter, span)
+      and found.least == line_facts.least_in(state, meter, span)
+      and found.most == line_facts.most_in(state, meter, span)
+      and found.is_estimate == line_facts.is_divided(state, meter, span)
+  }
+
   volume.between(try dial_of(state, meter, span.from), try dial_of(state, meter, span.to))
 }
 
 // Returns none before a meter's first reading and after its last, where nothing is guessed.
 fn dial_of(state: State, meter: MeterId, at: Moment) -> Dial? {
+  claim (result is not none) == facts.is_covered(state, meter, at)
+  claim if result is some(found) {
+    found.liters == facts.estimate(state, meter, at)
+      and found.least == facts.lowest(state, meter, at)
+      and found.most == facts.highest(state, meter, at)
+      and found.is_estimate == not facts.is_read(state, meter, at)
+  }
+
   dial.dial_at(try state.last_reading_by(meter, at), try state.first_reading_from(meter, at), at)
 }
