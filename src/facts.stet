@@ -2,8 +2,10 @@
 // terms. None of this runs, so it steps through time by the microsecond, and shares no code with
 // the calculation that it describes.
 import ./dial { Reading }
+import ./flow { Role }
 import ./history { History, Move }
 import ./ids { MeterId, SectionId, ZoneId }
+import ./meter { Pipe }
 import ./state { State }
 
 spec fn is_start_of_time(at: Moment) -> Bool { at - 1us == at }
@@ -12,6 +14,10 @@ spec fn is_end_of_time(at: Moment) -> Bool { at + 1us == at }
 // A section joins a zone at the moment of a move, and otherwise stays where it was.
 pub spec fn zone_of(state: State, section: SectionId, at: Moment) -> ZoneId? {
   decreases at.micros() + (1 << 59)
+  claim if result is some(zone) {
+    state.sections.row(section)?.first_zone == zone
+      or any moved: Moment { state.moves.row((section, moved))?.zone == zone }
+  }
 
   if state.moves.row((section, at)) is some(move) { return move.zone }
   if is_start_of_time(at) { return state.sections.row(section)?.first_zone }
@@ -64,6 +70,28 @@ pub proof fn follows_from_moves(
         stays_until_it_moves(state, section, from, at)
       }
     }
+  }
+}
+
+// What a meter's water is to a zone at this moment, or none if it doesn't count for that zone.
+pub spec fn role_of(state: State, id: MeterId, zone: ZoneId, at: Moment) -> Role? {
+  meter = state.meters.row(id) else return none
+  if meter.installed_at is some(start) and at < start { return none }
+  if meter.removed_at is some(end) and at >= end { return none }
+  pipe_role(state, meter.measures, zone, at)
+}
+
+pub spec fn pipe_role(state: State, pipe: Pipe, zone: ZoneId, at: Moment) -> Role? {
+  match pipe {
+    :supply(inlet) if zone_of(state, inlet.into, at) == zone => :supplied
+    :customer(outlet) if zone_of(state, outlet.from, at) == zone => :consumed
+    :export(outlet) if zone_of(state, outlet.from, at) == zone => :exported
+    :link(link) => {
+      (source, sink) = (zone_of(state, link.from, at), zone_of(state, link.into, at))
+      if source == sink { return none }
+      if source == zone { :transferred_out } else if sink == zone { :transferred_in } else { none }
+    }
+    else => none
   }
 }
 

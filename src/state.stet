@@ -48,6 +48,10 @@ pub data MeterIndexes { section: store.Index<SectionId> }
 
 MeterIndexes is store.Indexes<MeterId, Meter> {
   fn add_keys(edit self, _id: MeterId, meter: Meter) {
+    claim every id: SectionId {
+      @section.has(id) == ((old @section).has(id) or meter.measures.sections().has(id))
+    }
+
     for section in meter.measures.sections() { @section.add(section) }
   }
 }

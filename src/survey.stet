@@ -7,25 +7,81 @@ import ./history { History }
 import ./ids { MeterId, SectionId, ZoneId }
 import ./line_facts
 import ./meter { Pipe }
-import ./period { Period }
+import ./period { Period, same_moments_same_spans }
 import ./state { State }
 import ./volume { Volume }
 
 // A section's history is fetched once, and shared by all of its meters.
 type Histories = Map<SectionId, Frozen<History>>
 
+spec fn are_right(state: State, period: Period, histories: Histories) -> Bool {
+  every id, history in histories {
+    every at: Moment {
+      if period.has(at) { facts.zone_of(state, id, at) == history.zone_at(at) }
+    }
+  }
+}
+
 // The lines are in the order of their meters' ids.
 pub fn lines(state: State, zone: ZoneId, period: Period) -> List<Line> {
+  claim line_facts.is_survey(state, zone, period, result)
+
   var found = List<Line>(), histories = Histories()
-  for id in meters_near(state, zone) {
-    meter = state.meters.get(id) else panic("an index only lists stored meters")
-    service = meter.service_during(period) else continue
-    flow = flow_of(state, meter.measures, period, edit histories)
-    for role in Role.all {
-      if line_of(state, id, role, flow.spans(zone, role, service)) is some(line) {
-        found.push(line)
+  ids = meters_near(state, zone)
+  for done, id in ids {
+    invariant are_right(state, period, histories)
+    invariant line_facts.are_in_order(found)
+    invariant every line in found {
+      line_facts.is_right(state, zone, period, line) and done > 0 and line.meter <= ids[done - 1]
+    }
+
+    invariant every i in 0..done { line_facts.has_lines_of(state, zone, period, found, ids[i]) }
+
+    found.append(lines_of(state, id, zone, period, edit histories))
+  }
+
+  found
+}
+
+// A line for each role that this meter had for the zone.
+fn lines_of(
+  state: State,
+  id: MeterId,
+  zone: ZoneId,
+  period: Period,
+  edit histories: Histories,
+) -> List<Line> {
+  proved require are_right(state, period, histories)
+  claim are_right(state, period, histories)
+  claim every line in result {
+    line.meter == id and line_facts.is_right(state, zone, period, line)
+  }
+
+  claim line_facts.has_lines_of(state, zone, period, result, id)
+  claim line_facts.are_in_order(result)
+
+  meter = state.meters.get(id) else panic("an index only lists stored meters")
+  service = meter.service_during(period) else return []
+  flow = flow_of(state, meter.measures, period, edit histories)
+  var found = List<Line>()
+  for done, role in Role.all {
+    invariant line_facts.are_in_order(found)
+    invariant every line in found {
+      line.meter == id and Int(line.role) < done and line_facts.is_right(state, zone, period, line)
+    }
+
+    invariant every at: Moment {
+      if period.has(at) and facts.role_of(state, id, zone, at) is some(had) and Int(had) < done {
+        found.any(line => line.meter == id and line.role == had)
       }
     }
+
+    spans = flow.spans(zone, role, service)
+    proof same_moments_same_spans(
+      spans,
+      line_facts.spans_of(state, id, zone, role, period.from, period.to),
+    )
+    if line_of(state, id, role, spans) is some(line) { found.push(line) }
   }
 
   found
@@ -33,18 +89,76 @@ pub fn lines(state: State, zone: ZoneId, period: Period) -> List<Line> {
 
 // The meters on every section that has ever been in the zone.
 fn meters_near(state: State, zone: ZoneId) -> List<MeterId> {
-  var sections = Set.of(state.sections.all_with_key(it => it.first_zone, zone).keys())
-  for move in state.moves.all_with_key(it => it.zone, zone) { _ = sections.add(move.key().0) }
+  claim every i in 1..result.size { result[i - 1] < result[i] }
+  claim every id: MeterId {
+    every at: Moment { facts.role_of(state, id, zone, at) is none or result.has(id) }
+  }
 
   var ids = Set<MeterId>()
+  sections = sections_ever_in(state, zone)
   for section in sections {
-    ids.extend(state.meters.all_with_key(it => it.section, section).keys())
+    invariant every id: MeterId {
+      every each in sections {
+        if not _rest.has(each)
+            and state.meters.row(id) is some(meter)
+            and meter.measures.sections().has(each) {
+          ids.has(id)
+        }
+      }
+    }
+
+    ids.extend(meters_on(state, section))
   }
 
   ids.keys().sorted()
 }
 
+fn meters_on(state: State, section: SectionId) -> List<MeterId> {
+  claim every id: MeterId {
+    if state.meters.row(id) is some(meter) and meter.measures.sections().has(section) {
+      result.has(id)
+    }
+  }
+
+  state.meters.all_with_key(it => it.section, section).keys()
+}
+
+fn sections_ever_in(state: State, zone: ZoneId) -> Set<SectionId> {
+  claim every id: SectionId {
+    every at: Moment { facts.zone_of(state, id, at) != zone or result.has(id) }
+  }
+
+  var sections = Set.of(state.sections.all_with_key(it => it.first_zone, zone).keys())
+  for move in state.moves.all_with_key(it => it.zone, zone) {
+    invariant every id: SectionId {
+      state.sections.row(id)?.first_zone != zone or sections.has(id)
+    }
+
+    invariant every id: SectionId {
+      every at: Moment {
+        state.moves.row((id, at))?.zone != zone
+          or sections.has(id)
+          or _rest.rows_left().has((id, at))
+      }
+    }
+
+    _ = sections.add(move.key().0)
+  }
+
+  sections
+}
+
 fn flow_of(state: State, pipe: Pipe, period: Period, edit histories: Histories) -> Flow {
+  proved require are_right(state, period, histories)
+  claim are_right(state, period, histories)
+  claim every zone: ZoneId {
+    every at: Moment {
+      if period.has(at) {
+        result.role_at(zone, at) == facts.pipe_role(state, pipe, zone, at)
+      }
+    }
+  }
+
   for id in pipe.sections() {
     if not histories.has(id) {
       histories[id] = Frozen.of(state.history(id, period.from, period.to))
