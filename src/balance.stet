@@ -15,6 +15,8 @@ pub fn total(lines: [Line], role: Role) -> Volume? {
   claim (result is none) == lines.any(line => line.role == role and line.volume is none)
   claim if result is some(sum) {
     sum.liters == lines.sum(line => if line.role == role { liters_of(line) } else { 0 })
+      and sum.least == lines.sum(line => if line.role == role { least_of(line) } else { 0 })
+      and sum.most == lines.sum(line => if line.role == role { most_of(line) } else { 0 })
       and sum.is_estimate == lines.any(line => line.role == role and is_estimated(line))
   }
 
@@ -32,6 +34,7 @@ pub fn loss(lines: [Line]) -> Loss {
     == (lines.all(line => line.volume is not none)
       and lines.sum(line => gain(line.role, liters_of(line))) > 0
       and lines.sum(line => gain_with_least_transfer(line)) <= 0)
+  claim if result is :uncertain_transfer { lines.any(line => is_estimated_transfer(line)) }
   claim if result is :known(lost) {
     lost.liters == lines.sum(line => gain(line.role, liters_of(line)))
       and lost.least == lines.sum(line => least_gain(line))
@@ -79,11 +82,20 @@ pub proof fn true_loss_is_in_range(truths: [(Line, Int)]) {
   }
 }
 
-spec fn liters_of(line: Line) -> Int {
+pub spec fn liters_of(line: Line) -> Int {
   if line.volume is some(counted) { counted.liters } else { 0 }
 }
 
-spec fn is_estimated(line: Line) -> Bool { line.volume is some(counted) and counted.is_estimate }
+pub spec fn least_of(line: Line) -> Int { line.volume?.least else 0 }
+pub spec fn most_of(line: Line) -> Int { line.volume?.most else 0 }
+
+pub spec fn is_estimated(line: Line) -> Bool {
+  line.volume is some(counted) and counted.is_estimate
+}
+
+pub spec fn is_estimated_transfer(line: Line) -> Bool {
+  line.role is :transferred_in | :transferred_out and is_estimated(line)
+}
 
 spec fn gain(role: Role, liters: Int) -> Int {
   if role is :supplied | :transferred_in { liters } else { -liters }

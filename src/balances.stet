@@ -54,6 +54,15 @@ fn show(_: Supervisor, request: Request, id: ZoneId, query: PeriodQuery) -> Bala
 }
 
 fn balance_json(zone: ZoneId, period: Period, lines: [Line]) -> BalanceJson {
+  claim if succeeds { reports(result, zone, period, lines) }
+
+  // A balance is only refused if one of its figures is too large.
+  claim if fails {
+    (balance.loss(lines) is :known(lost) and not fits(lost))
+      or (any role: Role { not fits(balance.total(lines, role)) })
+      or lines.any(line => not fits(line.volume))
+  }
+
   loss = balance.loss(lines)
   known_loss: Volume? = if loss is :known(lost) { lost } else { none }
   BalanceJson {
@@ -86,6 +95,15 @@ fn status_of(loss: Loss) -> Status {
 }
 
 fn shortfall(loss: Loss, lines: [Line]) -> Shortfall? {
+  claim if loss is :missing_readings {
+    result is some(why) and names_once(why.meters, lines.filter(line => line.volume is none))
+  }
+
+  claim if loss is :uncertain_transfer {
+    result is some(why)
+      and names_once(why.meters, lines.filter(line => balance.is_estimated_transfer(line)))
+  }
+
   match loss {
     :known(_) => none
     :missing_readings => Shortfall {
@@ -104,10 +122,15 @@ fn shortfall(loss: Loss, lines: [Line]) -> Shortfall? {
 
 // A link can have two lines, if it led both into the zone and out of it.
 fn meters_where(lines: [Line], is_wanted: fn(Line) -> Bool) -> List<MeterId> {
+  claim names_once(result, lines.filter(is_wanted))
+
   Set.of(lines.filter(is_wanted).map(line => line.meter)).keys()
 }
 
 fn figure(amount: Volume?) -> Figure? {
+  claim succeeds == fits(amount)
+  claim if succeeds { shows(result, amount) }
+
   known = try amount
   Figure {
     liters: as_int(known.liters),
@@ -119,4 +142,78 @@ fn figure(amount: Volume?) -> Figure? {
 
 fn as_int(liters: i128) -> Int {
   Int.of(liters) else fail error.new(422, "a total is too large to report", code: "too_large")
+}
+
+// Whether every field of the reply says what these lines add up to.
+spec fn reports(reply: BalanceJson, zone: ZoneId, period: Period, lines: [Line]) -> Bool {
+  reply.zone == zone
+    and reply.from == period.from
+    and reply.to == period.to
+    and gives_verdict(reply, balance.loss(lines), lines)
+    and (every role: Role { shows(reply.total(role), balance.total(lines, role)) })
+    and reply.meters.size == lines.size
+    and every i, line in lines {
+      listed = reply.meters[i]
+      listed.meter == line.meter
+        and listed.role == line.role
+        and listed.from == line.extent.from
+        and listed.to == line.extent.to
+        and shows(listed.volume, line.volume)
+    }
+}
+
+spec fn gives_verdict(reply: BalanceJson, loss: Loss, lines: [Line]) -> Bool {
+  match loss {
+    :known(lost) => shows(reply.loss, lost)
+      and reply.incomplete is none
+      and reply.status
+        == if lines.any(line => balance.is_estimated(line)) { :estimated } else { :measured }
+    :missing_readings =>
+      is_withheld(reply, :missing_readings, lines.filter(line => line.volume is none))
+    :uncertain_transfer => is_withheld(
+      reply,
+      :uncertain_transfer,
+      lines.filter(line => balance.is_estimated_transfer(line)),
+    )
+  }
+}
+
+// Whether the reply gives no loss, says why, and names the meters of these lines, once each.
+spec fn is_withheld(reply: BalanceJson, reason: Reason, doubtful: [Line]) -> Bool {
+  reply.status == :incomplete
+    and reply.loss is none
+    and reply.incomplete is some(why)
+    and why.reason == reason
+    and not why.meters.is_empty()
+    and names_once(why.meters, doubtful)
+}
+
+spec fn names_once(meters: [MeterId], lines: [Line]) -> Bool {
+  meters.all_distinct(id => id)
+    and lines.all(line => meters.has(line.meter))
+    and meters.all(id => lines.any(line => line.meter == id))
+}
+
+spec fn BalanceJson.total(self, role: Role) -> Figure? {
+  match role {
+    :supplied => @supplied
+    :transferred_in => @transferred_in
+    :transferred_out => @transferred_out
+    :exported => @exported
+    :consumed => @consumed
+  }
+}
+
+spec fn shows(shown: Figure?, amount: Volume?) -> Bool {
+  known = amount else return shown is none
+  shown is some(it)
+    and it.liters == known.liters
+    and it.least == known.least
+    and it.most == known.most
+    and it.is_estimate == known.is_estimate
+}
+
+spec fn fits(amount: Volume?) -> Bool {
+  known = amount else return true
+  Int.min_value() <= known.least and known.most <= Int.max_value()
 }

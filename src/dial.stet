@@ -8,7 +8,7 @@ pub data Reading is Json { at: Moment, liters: Liters }
 
 // A dial never runs backward, so its true value was from `least` to `most`.
 pub data Dial { liters: Liters, least: Liters, most: Liters, is_estimate: Bool }
-  where least <= liters <= most
+  where least <= liters <= most, is_estimate or least == most
 
 // `before` is the last reading at or before this moment, and `after` is the first at or after it.
 // Usage between them is divided in proportion to time, and rounded down to a whole liter.

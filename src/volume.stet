@@ -3,7 +3,7 @@ import ./dial { Dial }
 // An amount of water. The readings allow any true amount from `least` to `most`. It's an i128,
 // since enough meters would add up to more than an Int holds.
 pub data Volume { liters: i128, least: i128, most: i128, is_estimate: Bool }
-  where least <= liters <= most
+  where least <= liters <= most, is_estimate or least == most
 
 pub const zero = Volume { liters: 0, least: 0, most: 0, is_estimate: false }
 
