@@ -1,0 +1,252 @@
+// The water that passed a meter, going by any account of its dial, and how a line compares with it.
+// It's added up a microsecond at a time, so it owes nothing to how the code cuts a period into
+// spans. Like facts.stet, it never runs.
+import ./balance { Line }
+import ./facts { highest, is_covered, is_read, lowest, role_of }
+import ./flow { Role }
+import ./ids { MeterId, ZoneId }
+import ./line_facts { is_right, least_in, most_in, spans_of }
+import ./period { Period, are_apart }
+import ./state { State }
+
+// Whether the dials could truly have shown this: none ran backward, and each was read correctly.
+pub spec fn is_possible(state: State, dial: fn(MeterId, Moment) -> Int) -> Bool {
+  every meter: MeterId {
+    every at: Moment {
+      (if state.readings.row((meter, at)) is some(row) { dial(meter, at) == row.liters })
+        and every later: Moment {
+          if at <= later { dial(meter, at) <= dial(meter, later) }
+        }
+    }
+  }
+}
+
+// How far a meter's dial went from `from` until `to`, while it had this role for the zone.
+pub spec fn passed(
+  state: State,
+  dial: fn(MeterId, Moment) -> Int,
+  meter: MeterId,
+  zone: ZoneId,
+  role: Role,
+  from: Moment,
+  to: Moment,
+) -> Int {
+  decreases to.micros() - from.micros()
+
+  if to <= from { return 0 }
+  at = to - 1us
+  earlier = passed(state, dial, meter, zone, role, from, at)
+  if role_of(state, meter, zone, at) != role { return earlier }
+  earlier + dial(meter, to) - dial(meter, at)
+}
+
+pub proof fn spans_miss_no_water(
+  state: State,
+  dial: fn(MeterId, Moment) -> Int,
+  meter: MeterId,
+  zone: ZoneId,
+  role: Role,
+  from: Moment,
+  to: Moment,
+) {
+  decreases to.micros() - from.micros()
+  claim passed(state, dial, meter, zone, role, from, to)
+    == spans_of(state, meter, zone, role, from, to)
+      .sum(span => dial(meter, span.to) - dial(meter, span.from))
+
+  if from < to {
+    spans_miss_no_water(state, dial, meter, zone, role, from, to - 1us)
+  }
+}
+
+// This is why a line's `most` can be capped.
+proof fn spans_have_no_more_than_the_whole(
+  state: State,
+  dial: fn(MeterId, Moment) -> Int,
+  meter: MeterId,
+  spans: [Period],
+) {
+  require is_possible(state, dial), are_apart(spans), spans.size > 0
+  decreases spans.size
+
+  claim spans.sum(span => dial(meter, span.to) - dial(meter, span.from))
+    <= dial(meter, spans[spans.size - 1].to) - dial(meter, spans[0].from)
+
+  if spans.size > 1 {
+    spans_have_no_more_than_the_whole(state, dial, meter, spans[..spans.size - 1])
+  }
+}
+
+proof fn dial_is_between_readings(
+  state: State,
+  dial: fn(MeterId, Moment) -> Int,
+  meter: MeterId,
+  at: Moment,
+) {
+  require is_possible(state, dial), is_covered(state, meter, at)
+
+  claim lowest(state, meter, at) <= dial(meter, at) <= highest(state, meter, at)
+}
+
+proof fn span_holds_the_truth(
+  state: State,
+  dial: fn(MeterId, Moment) -> Int,
+  meter: MeterId,
+  span: Period,
+) {
+  require is_possible(state, dial),
+    is_covered(state, meter, span.from),
+    is_covered(state, meter, span.to)
+
+  claim least_in(state, meter, span)
+    <= dial(meter, span.to) - dial(meter, span.from)
+    <= most_in(state, meter, span)
+
+  dial_is_between_readings(state, dial, meter, span.from)
+  dial_is_between_readings(state, dial, meter, span.to)
+}
+
+proof fn is_covered_between(state: State, meter: MeterId, from: Moment, at: Moment, to: Moment) {
+  require is_covered(state, meter, from), is_covered(state, meter, to), from <= at <= to
+
+  claim is_covered(state, meter, at)
+}
+
+// Whatever the dial truly did between its readings, a line's bounds hold the water that passed.
+pub proof fn line_holds_the_truth(
+  state: State,
+  dial: fn(MeterId, Moment) -> Int,
+  zone: ZoneId,
+  period: Period,
+  line: Line,
+) {
+  require is_possible(state, dial), is_right(state, zone, period, line)
+
+  claim if line.volume is some(counted) {
+    counted.least
+      <= passed(state, dial, line.meter, zone, line.role, period.from, period.to)
+      <= counted.most
+  }
+
+  Line { meter, role, extent, .. } = line
+  spans = spans_of(state, meter, zone, role, period.from, period.to)
+  prove line_facts.adds_up(state, line, spans)
+  if line.volume is not none {
+    spans_miss_no_water(state, dial, meter, zone, role, period.from, period.to)
+    spans_have_no_more_than_the_whole(state, dial, meter, spans)
+    span_holds_the_truth(state, dial, meter, extent)
+    prove every span in spans {
+      least_in(state, meter, span)
+        <= dial(meter, span.to) - dial(meter, span.from)
+        <= most_in(state, meter, span)
+    } by {
+      is_covered_between(state, meter, extent.from, span.from, extent.to)
+      is_covered_between(state, meter, extent.from, span.to, extent.to)
+      span_holds_the_truth(state, dial, meter, span)
+    }
+
+    sum_le(
+      spans,
+      span => least_in(state, meter, span),
+      span => dial(meter, span.to) - dial(meter, span.from),
+    )
+    sum_le(
+      spans,
+      span => dial(meter, span.to) - dial(meter, span.from),
+      span => most_in(state, meter, span),
+    )
+  }
+}
+
+// The same water, through all of the stored meters.
+pub spec fn total(
+  state: State,
+  dial: fn(MeterId, Moment) -> Int,
+  zone: ZoneId,
+  role: Role,
+  period: Period,
+) -> Int {
+  meter_ids(state).sum(meter => passed(state, dial, meter, zone, role, period.from, period.to))
+}
+
+pub spec fn meter_ids(state: State) -> [MeterId] { state.meters.contents().keys() }
+
+// A zone's lines leave out no meter's water, and count none twice.
+pub proof fn lines_miss_no_water(
+  state: State,
+  dial: fn(MeterId, Moment) -> Int,
+  zone: ZoneId,
+  role: Role,
+  period: Period,
+  lines: [Line],
+) {
+  require line_facts.is_survey(state, zone, period, lines)
+
+  claim total(state, dial, zone, role, period) == lines.sum(line => if line.role == role {
+    passed(state, dial, line.meter, zone, role, period.from, period.to)
+  } else {
+    0
+  })
+
+  prove every line in lines { meter_ids(state).has(line.meter) } by {
+    counts_at_its_start(state, zone, period, line)
+  }
+
+  prove every meter in meter_ids(state) {
+    lines.any(line => line.meter == meter and line.role == role)
+      or passed(state, dial, meter, zone, role, period.from, period.to) == 0
+  } by {
+    prove line_facts.has_lines_of(state, zone, period, lines, meter)
+    passes_nothing_without_the_role(state, dial, meter, zone, role, period.from, period.to)
+  }
+
+  sum_by_lines(
+    meter_ids(state),
+    lines,
+    role,
+    meter => passed(state, dial, meter, zone, role, period.from, period.to),
+  )
+}
+
+pub proof fn counts_at_its_start(state: State, zone: ZoneId, period: Period, line: Line) {
+  require is_right(state, zone, period, line)
+
+  claim period.has(line.extent.from)
+    and role_of(state, line.meter, zone, line.extent.from) == line.role
+
+  spans = spans_of(state, line.meter, zone, line.role, period.from, period.to)
+  prove line_facts.adds_up(state, line, spans)
+  prove spans.any(span => span.has(line.extent.from))
+}
+
+proof fn passes_nothing_without_the_role(
+  state: State,
+  dial: fn(MeterId, Moment) -> Int,
+  meter: MeterId,
+  zone: ZoneId,
+  role: Role,
+  from: Moment,
+  to: Moment,
+) {
+  claim passed(state, dial, meter, zone, role, from, to) == 0
+    or any at: Moment { from <= at < to and role_of(state, meter, zone, at) == role }
+}
+
+proof fn sum_by_lines(meters: [MeterId], lines: [Line], role: Role, amount: fn(MeterId) -> Int) {
+  require meters.all_distinct(meter => meter), line_facts.are_in_order(lines)
+  require every line in lines { meters.has(line.meter) }
+  require every meter in meters {
+    lines.any(line => line.meter == meter and line.role == role) or amount(meter) == 0
+  }
+
+  claim meters.sum(amount)
+    == lines.sum(line => if line.role == role { amount(line.meter) } else { 0 })
+
+  sum_by_rows_or_columns(
+    meters,
+    lines,
+    (meter, line) => if line.meter == meter and line.role == role { amount(meter) } else { 0 },
+    amount,
+    line => if line.role == role { amount(line.meter) } else { 0 },
+  )
+}
