@@ -82,6 +82,81 @@ pub proof fn true_loss_is_in_range(truths: [(Line, Int)]) {
   }
 }
 
+// A loss is the sum that README.md gives, and isn't above zero unless it would be with the least
+// transfer in and the most out.
+pub proof fn loss_follows_from_totals(lines: [Line]) {
+  spec supplied = total_of(lines, :supplied)
+  spec received = total_of(lines, :transferred_in)
+  spec sent = total_of(lines, :transferred_out)
+  spec exported = total_of(lines, :exported)
+  spec consumed = total_of(lines, :consumed)
+  spec untransferred = supplied.liters - exported.liters - consumed.liters
+
+  claim if loss(lines) is :known(lost) {
+    lost.liters == untransferred + received.liters - sent.liters
+      and lost.least == supplied.least + received.least - sent.most - exported.most - consumed.most
+      and lost.most == supplied.most + received.most - sent.least - exported.least - consumed.least
+      and (lost.liters <= 0 or untransferred + received.least - sent.most > 0)
+  }
+
+  sum_by_role(
+    lines,
+    line => gain(line.role, liters_of(line)),
+    liters_of,
+    liters_of,
+    liters_of,
+    liters_of,
+  )
+  sum_by_role(lines, least_gain, least_of, least_of, most_of, most_of)
+  sum_by_role(lines, most_gain, most_of, most_of, least_of, least_of)
+  sum_by_role(lines, gain_with_least_transfer, liters_of, least_of, most_of, liters_of)
+}
+
+proof fn sum_by_role(
+  lines: [Line],
+  gained: fn(Line) -> Int,
+  supplied: fn(Line) -> Int,
+  received: fn(Line) -> Int,
+  sent: fn(Line) -> Int,
+  used: fn(Line) -> Int,
+) {
+  require every line in lines {
+    gained(line) == match line.role {
+      :supplied => supplied(line)
+      :transferred_in => received(line)
+      :transferred_out => -sent(line)
+      :exported | :consumed => -used(line)
+    }
+  }
+
+  decreases lines.size
+
+  claim lines.sum(gained)
+    == sum_of(lines, :supplied, supplied)
+      + sum_of(lines, :transferred_in, received)
+      - sum_of(lines, :transferred_out, sent)
+      - sum_of(lines, :exported, used)
+      - sum_of(lines, :consumed, used)
+
+  if lines.size > 0 {
+    sum_by_role(lines[..lines.size - 1], gained, supplied, received, sent, used)
+  }
+}
+
+spec data Sum { liters: Int, least: Int, most: Int }
+
+spec fn total_of(lines: [Line], role: Role) -> Sum {
+  Sum {
+    liters: sum_of(lines, role, liters_of),
+    least: sum_of(lines, role, least_of),
+    most: sum_of(lines, role, most_of),
+  }
+}
+
+spec fn sum_of(lines: [Line], role: Role, amount: fn(Line) -> Int) -> Int {
+  lines.sum(line => if line.role == role { amount(line) } else { 0 })
+}
+
 pub spec fn liters_of(line: Line) -> Int {
   if line.volume is some(counted) { counted.liters } else { 0 }
 }

@@ -1,4 +1,6 @@
 // The route for a zone's balance.
+part guarantees
+
 import error
 import json { Json }
 import server/http { Request }
@@ -9,9 +11,10 @@ import ./flow { Role }
 import ./ids { MeterId, ZoneId }
 import ./period { Period }
 import ./requests
-import ./state { database }
+import ./state { database, State }
 import ./survey
 import ./volume { Volume }
+import ./water
 
 pub fn add_routes(edit router: http.Router<Text>) { router.read("GET /zones/:id/balance", show) }
 
@@ -49,8 +52,13 @@ fn show(_: Supervisor, request: Request, id: ZoneId, query: PeriodQuery) -> Bala
   period = requests.checked_period(query.from, query.to)
   database.read(request, state => {
     if not state.zones.has(id) { fail error.not_found() }
-    balance_json(id, period, survey.lines(state, id, period))
+    report(state, id, period)
   })
+}
+
+// guarantees.stet says what's proved of this.
+fn report(state: State, zone: ZoneId, period: Period) -> BalanceJson {
+  balance_json(zone, period, survey.lines(state, zone, period))
 }
 
 fn balance_json(zone: ZoneId, period: Period, lines: [Line]) -> BalanceJson {

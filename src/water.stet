@@ -169,6 +169,45 @@ pub spec fn total(
   meter_ids(state).sum(meter => passed(state, dial, meter, zone, role, period.from, period.to))
 }
 
+pub spec fn lost(
+  state: State,
+  dial: fn(MeterId, Moment) -> Int,
+  zone: ZoneId,
+  period: Period,
+) -> Int {
+  total(state, dial, zone, :supplied, period)
+    + total(state, dial, zone, :transferred_in, period)
+    - total(state, dial, zone, :transferred_out, period)
+    - total(state, dial, zone, :exported, period)
+    - total(state, dial, zone, :consumed, period)
+}
+
+pub proof fn total_holds_the_truth(
+  state: State,
+  dial: fn(MeterId, Moment) -> Int,
+  zone: ZoneId,
+  role: Role,
+  period: Period,
+  lines: [Line],
+) {
+  require is_possible(state, dial), line_facts.is_survey(state, zone, period, lines)
+
+  claim if balance.total(lines, role) is some(sum) {
+    sum.least <= total(state, dial, zone, role, period) <= sum.most
+  }
+
+  lines_miss_no_water(state, dial, zone, role, period, lines)
+  prove every line in lines {
+    if line.volume is some(counted) {
+      counted.least
+        <= passed(state, dial, line.meter, zone, line.role, period.from, period.to)
+        <= counted.most
+    }
+  } by {
+    line_holds_the_truth(state, dial, zone, period, line)
+  }
+}
+
 pub spec fn meter_ids(state: State) -> [MeterId] { state.meters.contents().keys() }
 
 // A zone's lines leave out no meter's water, and count none twice.

@@ -1,0 +1,61 @@
+// The rules of NOTES.md, proved of the reply that the route makes from any stored rows. `dial`
+// stands for what each meter's dial truly showed at each moment, which the service never learns.
+part of balances
+
+// Each total's bounds hold the true amount, and so do the loss's. One that isn't an estimate is
+// the true amount.
+pub proof fn figures_hold_the_truth(
+  state: State,
+  dial: fn(MeterId, Moment) -> Int,
+  zone: ZoneId,
+  period: Period,
+) {
+  require water.is_possible(state, dial)
+
+  claim if report(state, zone, period) returns reply {
+    holds(reply.loss, water.lost(state, dial, zone, period)) and every role: Role {
+      holds(reply.total(role), water.total(state, dial, zone, role, period))
+    }
+  }
+
+  if report(state, zone, period) returns _ {
+    lines = survey.lines(state, zone, period)
+    balance.loss_follows_from_totals(lines)
+    prove every role: Role {
+      if balance.total(lines, role) is some(sum) {
+        sum.least <= water.total(state, dial, zone, role, period) <= sum.most
+      }
+    } by {
+      water.total_holds_the_truth(state, dial, zone, role, period, lines)
+    }
+  }
+}
+
+spec fn holds(shown: Figure?, truth: Int) -> Bool {
+  figure = shown else return true
+  figure.least <= truth <= figure.most and (figure.is_estimate or figure.liters == truth)
+}
+
+// Rule 1. However wrong the estimates of its transfers are, a zone that lost nothing is shown no
+// loss, if its other totals are right.
+pub proof fn transfer_is_never_a_leak(
+  state: State,
+  dial: fn(MeterId, Moment) -> Int,
+  zone: ZoneId,
+  period: Period,
+) {
+  require water.is_possible(state, dial), water.lost(state, dial, zone, period) <= 0
+
+  claim if report(state, zone, period) returns reply
+      and reply.supplied?.liters == water.total(state, dial, zone, :supplied, period)
+      and reply.exported?.liters == water.total(state, dial, zone, :exported, period)
+      and reply.consumed?.liters == water.total(state, dial, zone, :consumed, period)
+      and reply.loss is some(lost) {
+    lost.liters <= 0
+  }
+
+  if report(state, zone, period) returns _ {
+    figures_hold_the_truth(state, dial, zone, period)
+    balance.loss_follows_from_totals(survey.lines(state, zone, period))
+  }
+}
