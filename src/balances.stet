@@ -7,8 +7,10 @@ import server/http { Request }
 import server/verbs { Verbs }
 import ./access { Supervisor }
 import ./balance { Line, Loss }
+import ./facts
 import ./flow { Role }
 import ./ids { MeterId, ZoneId }
+import ./line_facts
 import ./period { Period }
 import ./requests
 import ./state { database, State }

@@ -168,3 +168,51 @@ pub spec fn meters_run_forward(state: State) -> Bool {
 }
 
 pub proof fn a_new_store_runs_forward() { claim meters_run_forward(State {}) }
+
+// Whether two states differ only in their moves from this moment on, as far as a balance can see.
+pub spec fn agree_until(before: State, after: State, limit: Moment) -> Bool {
+  identical(before.sections, after.sections)
+    and identical(before.meters, after.meters)
+    and identical(before.readings, after.readings)
+    and every section: SectionId {
+      every at: Moment {
+        at >= limit or before.moves.row((section, at)) == after.moves.row((section, at))
+      }
+    }
+}
+
+proof fn zones_agree(before: State, after: State, limit: Moment, section: SectionId, at: Moment) {
+  require agree_until(before, after, limit), at < limit
+  decreases at.micros() + (1 << 59)
+
+  claim zone_of(before, section, at) == zone_of(after, section, at)
+
+  if not is_start_of_time(at) { zones_agree(before, after, limit, section, at - 1us) }
+}
+
+pub proof fn roles_agree(
+  before: State,
+  after: State,
+  limit: Moment,
+  meter: MeterId,
+  zone: ZoneId,
+  at: Moment,
+) {
+  require agree_until(before, after, limit), at < limit
+
+  claim role_of(before, meter, zone, at) == role_of(after, meter, zone, at)
+
+  prove every section: SectionId {
+    zone_of(before, section, at) == zone_of(after, section, at)
+  } by {
+    zones_agree(before, after, limit, section, at)
+  }
+}
+
+pub proof fn dials_agree(before: State, after: State, meter: MeterId, at: Moment) {
+  require identical(before.readings, after.readings)
+
+  claim reading_by(before, meter, at) == reading_by(after, meter, at)
+  claim reading_from(before, meter, at) == reading_from(after, meter, at)
+  claim estimate(before, meter, at) == estimate(after, meter, at)
+}

@@ -59,3 +59,20 @@ pub proof fn transfer_is_never_a_leak(
     balance.loss_follows_from_totals(survey.lines(state, zone, period))
   }
 }
+
+// Rule 3. Moves from the end of a period on don't change its balance, whether they're reported or
+// withdrawn.
+pub proof fn later_moves_change_nothing(before: State, after: State, zone: ZoneId, period: Period) {
+  require facts.agree_until(before, after, period.to)
+
+  claim if report(before, zone, period) returns first
+      and report(after, zone, period) returns second {
+    first == second
+  }
+
+  if report(before, zone, period) returns _ and report(after, zone, period) returns _ {
+    (ours, theirs) = (survey.lines(before, zone, period), survey.lines(after, zone, period))
+    line_facts.survey_stays_right(before, after, zone, period, ours)
+    line_facts.there_is_one_survey(after, zone, period, ours, theirs)
+  }
+}

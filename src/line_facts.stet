@@ -3,7 +3,7 @@ import ./balance { Line }
 import ./facts { estimate, highest, is_covered, is_read, lowest }
 import ./flow { Role }
 import ./ids { MeterId, ZoneId }
-import ./period { Period }
+import ./period { Period, same_moments_same_spans }
 import ./state { State }
 
 // Whether these are a zone's lines for a period: each is right, none is missing, and none repeats.
@@ -102,4 +102,140 @@ pub spec fn most_in(state: State, meter: MeterId, span: Period) -> Int {
 
 pub spec fn is_divided(state: State, meter: MeterId, span: Period) -> Bool {
   not (is_read(state, meter, span.from) and is_read(state, meter, span.to))
+}
+
+pub proof fn survey_stays_right(
+  before: State,
+  after: State,
+  zone: ZoneId,
+  period: Period,
+  lines: [Line],
+) {
+  require facts.agree_until(before, after, period.to), is_survey(before, zone, period, lines)
+
+  claim is_survey(after, zone, period, lines)
+
+  prove every line in lines { is_right(after, zone, period, line) } by {
+    line_stays_right(before, after, zone, period, line)
+  }
+
+  prove every meter: MeterId { has_lines_of(after, zone, period, lines, meter) } by {
+    prove has_lines_of(before, zone, period, lines, meter)
+    prove every at: Moment {
+      if at < period.to {
+        facts.role_of(before, meter, zone, at) == facts.role_of(after, meter, zone, at)
+      }
+    } by {
+      facts.roles_agree(before, after, period.to, meter, zone, at)
+    }
+  }
+}
+
+proof fn line_stays_right(before: State, after: State, zone: ZoneId, period: Period, line: Line) {
+  require facts.agree_until(before, after, period.to), is_right(before, zone, period, line)
+
+  claim is_right(after, zone, period, line)
+
+  Line { meter, role, .. } = line
+  spans = spans_of(before, meter, zone, role, period.from, period.to)
+  prove every at: Moment {
+    if at < period.to {
+      facts.role_of(before, meter, zone, at) == facts.role_of(after, meter, zone, at)
+    }
+  } by {
+    facts.roles_agree(before, after, period.to, meter, zone, at)
+  }
+
+  same_moments_same_spans(spans, spans_of(after, meter, zone, role, period.from, period.to))
+  prove adds_up(before, line, spans)
+  amounts_agree(before, after, line, spans)
+}
+
+proof fn amounts_agree(before: State, after: State, line: Line, spans: [Period]) {
+  require identical(before.readings, after.readings), adds_up(before, line, spans)
+
+  claim adds_up(after, line, spans)
+
+  meter = line.meter
+  prove every at: Moment {
+    facts.reading_by(before, meter, at) == facts.reading_by(after, meter, at)
+      and facts.reading_from(before, meter, at) == facts.reading_from(after, meter, at)
+      and estimate(before, meter, at) == estimate(after, meter, at)
+  } by {
+    facts.dials_agree(before, after, meter, at)
+  }
+
+  sum_same(spans, span => estimate_in(before, meter, span), span => estimate_in(after, meter, span))
+  sum_same(spans, span => least_in(before, meter, span), span => least_in(after, meter, span))
+  sum_same(spans, span => most_in(before, meter, span), span => most_in(after, meter, span))
+}
+
+// So `is_survey` leaves the code no choice in what it returns.
+pub proof fn there_is_one_survey(
+  state: State,
+  zone: ZoneId,
+  period: Period,
+  ours: [Line],
+  theirs: [Line],
+) {
+  require is_survey(state, zone, period, ours), is_survey(state, zone, period, theirs)
+
+  claim ours == theirs
+
+  prove every line in ours { theirs.has(line) } by {
+    has_every_right_line(state, zone, period, theirs, line)
+  }
+
+  prove every line in theirs { ours.has(line) } by {
+    has_every_right_line(state, zone, period, ours, line)
+  }
+
+  same_lines_same_order(ours, theirs)
+}
+
+proof fn has_every_right_line(
+  state: State,
+  zone: ZoneId,
+  period: Period,
+  lines: [Line],
+  line: Line,
+) {
+  require is_survey(state, zone, period, lines), is_right(state, zone, period, line)
+
+  claim lines.has(line)
+
+  counts_at_its_start(state, zone, period, line)
+  prove has_lines_of(state, zone, period, lines, line.meter)
+  spans = spans_of(state, line.meter, zone, line.role, period.from, period.to)
+  if lines.first_where(other => other.meter == line.meter and other.role == line.role)
+      is some(other) {
+    prove adds_up(state, line, spans) and adds_up(state, other, spans)
+    prove other == line
+  }
+}
+
+proof fn same_lines_same_order(ours: [Line], theirs: [Line]) {
+  require are_in_order(ours), are_in_order(theirs)
+  require ours.all(line => theirs.has(line)), theirs.all(line => ours.has(line))
+  decreases ours.size
+
+  claim ours == theirs
+
+  if ours.size > 0 { prove theirs.has(ours[0]) }
+  if theirs.size > 0 { prove ours.has(theirs[0]) }
+  if ours.size > 0 and theirs.size > 0 {
+    prove ours[0] == theirs[0]
+    same_lines_same_order(ours[1..], theirs[1..])
+  }
+}
+
+pub proof fn counts_at_its_start(state: State, zone: ZoneId, period: Period, line: Line) {
+  require is_right(state, zone, period, line)
+
+  claim period.has(line.extent.from)
+    and facts.role_of(state, line.meter, zone, line.extent.from) == line.role
+
+  spans = spans_of(state, line.meter, zone, line.role, period.from, period.to)
+  prove adds_up(state, line, spans)
+  prove spans.any(span => span.has(line.extent.from))
 }

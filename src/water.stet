@@ -228,7 +228,7 @@ pub proof fn lines_miss_no_water(
   })
 
   prove every line in lines { meter_ids(state).has(line.meter) } by {
-    counts_at_its_start(state, zone, period, line)
+    line_facts.counts_at_its_start(state, zone, period, line)
   }
 
   prove every meter in meter_ids(state) {
@@ -245,17 +245,6 @@ pub proof fn lines_miss_no_water(
     role,
     meter => passed(state, dial, meter, zone, role, period.from, period.to),
   )
-}
-
-pub proof fn counts_at_its_start(state: State, zone: ZoneId, period: Period, line: Line) {
-  require is_right(state, zone, period, line)
-
-  claim period.has(line.extent.from)
-    and role_of(state, line.meter, zone, line.extent.from) == line.role
-
-  spans = spans_of(state, line.meter, zone, line.role, period.from, period.to)
-  prove line_facts.adds_up(state, line, spans)
-  prove spans.any(span => span.has(line.extent.from))
 }
 
 proof fn passes_nothing_without_the_role(
