@@ -132,6 +132,18 @@ pub spec fn is_covered(state: State, meter: MeterId, at: Moment) -> Bool {
   reading_by(state, meter, at) is not none and reading_from(state, meter, at) is not none
 }
 
+pub proof fn is_covered_between(
+  state: State,
+  meter: MeterId,
+  from: Moment,
+  at: Moment,
+  to: Moment,
+) {
+  require is_covered(state, meter, from), is_covered(state, meter, to), from <= at <= to
+
+  claim is_covered(state, meter, at)
+}
+
 // The least that the dial can have shown at a moment that's covered, the most, and the estimate.
 pub spec fn lowest(state: State, meter: MeterId, at: Moment) -> Int {
   reading_by(state, meter, at)?.liters else 0

@@ -76,3 +76,43 @@ pub proof fn later_moves_change_nothing(before: State, after: State, zone: ZoneI
     line_facts.there_is_one_survey(after, zone, period, ours, theirs)
   }
 }
+
+// Rule 4. A meter needs readings if it counts at some moment, and wasn't read both by then and
+// afterward. The reply says so exactly when one does, names just those meters, and gives no loss.
+pub proof fn missing_readings_are_reported(state: State, zone: ZoneId, period: Period) {
+  claim if report(state, zone, period) returns reply {
+    (every meter: MeterId {
+      line_facts.needs_readings(state, meter, zone, period)
+        == (reply.incomplete is some(why)
+          and why.reason == :missing_readings
+          and why.meters.has(meter))
+    })
+      and (reply.incomplete is none) == (reply.status != :incomplete)
+      and (reply.incomplete is none) == (reply.loss is not none)
+      and (if reply.incomplete is some(why) { not why.meters.is_empty() })
+  }
+
+  if report(state, zone, period) returns _ {
+    lines = survey.lines(state, zone, period)
+    prove every meter: MeterId {
+      line_facts.needs_readings(state, meter, zone, period)
+        == lines.any(line => line.meter == meter and line.volume is none)
+    } by {
+      line_facts.lines_show_missing_readings(state, meter, zone, period, lines)
+    }
+  }
+}
+
+// Rule 5. A total is an estimate exactly when some meter starts or stops counting for it at a
+// moment when it wasn't read.
+pub proof fn divided_usage_is_labeled(state: State, zone: ZoneId, role: Role, period: Period) {
+  claim if report(state, zone, period) returns reply and reply.total(role) is some(figure) {
+    figure.is_estimate == any meter: MeterId {
+      line_facts.is_cut_between_readings(state, meter, zone, role, period)
+    }
+  }
+
+  if report(state, zone, period) returns reply and reply.total(role) is not none {
+    line_facts.lines_show_estimates(state, zone, role, period, survey.lines(state, zone, period))
+  }
+}

@@ -3,7 +3,7 @@ import ./balance { Line }
 import ./facts { estimate, highest, is_covered, is_read, lowest }
 import ./flow { Role }
 import ./ids { MeterId, ZoneId }
-import ./period { Period, same_moments_same_spans }
+import ./period { Period, ends_are_where_moments_change, same_moments_same_spans }
 import ./state { State }
 
 // Whether these are a zone's lines for a period: each is right, none is missing, and none repeats.
@@ -238,4 +238,133 @@ pub proof fn counts_at_its_start(state: State, zone: ZoneId, period: Period, lin
   spans = spans_of(state, line.meter, zone, line.role, period.from, period.to)
   prove adds_up(state, line, spans)
   prove spans.any(span => span.has(line.extent.from))
+}
+
+// Whether a meter counts for the zone at a moment that its readings don't surround.
+pub spec fn needs_readings(state: State, meter: MeterId, zone: ZoneId, period: Period) -> Bool {
+  any at: Moment {
+    period.has(at)
+      and facts.role_of(state, meter, zone, at) is not none
+      and not (is_covered(state, meter, at) and is_covered(state, meter, at + 1us))
+  }
+}
+
+pub proof fn lines_show_missing_readings(
+  state: State,
+  meter: MeterId,
+  zone: ZoneId,
+  period: Period,
+  lines: [Line],
+) {
+  require is_survey(state, zone, period, lines)
+
+  claim needs_readings(state, meter, zone, period)
+    == lines.any(line => line.meter == meter and line.volume is none)
+
+  prove has_lines_of(state, zone, period, lines, meter)
+  prove every line in lines {
+    (line.volume is none) == has_uncovered_moment(state, zone, period, line)
+  } by {
+    line_shows_missing_readings(state, zone, period, line)
+  }
+}
+
+spec fn has_uncovered_moment(state: State, zone: ZoneId, period: Period, line: Line) -> Bool {
+  any at: Moment {
+    period.has(at)
+      and facts.role_of(state, line.meter, zone, at) == line.role
+      and not (is_covered(state, line.meter, at) and is_covered(state, line.meter, at + 1us))
+  }
+}
+
+proof fn line_shows_missing_readings(state: State, zone: ZoneId, period: Period, line: Line) {
+  require is_right(state, zone, period, line)
+
+  claim (line.volume is none) == has_uncovered_moment(state, zone, period, line)
+
+  Line { meter, role, extent, .. } = line
+  spans = spans_of(state, meter, zone, role, period.from, period.to)
+  prove adds_up(state, line, spans)
+  last = extent.to - 1us
+  prove spans.any(span => span.has(extent.from)) and spans.any(span => span.has(last))
+  prove period.has(extent.from) and facts.role_of(state, meter, zone, extent.from) == role
+  prove period.has(last)
+    and facts.role_of(state, meter, zone, last) == role
+    and last + 1us == extent.to
+  if line.volume is not none {
+    prove every at: Moment {
+      if extent.from <= at <= extent.to { is_covered(state, meter, at) }
+    } by {
+      facts.is_covered_between(state, meter, extent.from, at, extent.to)
+    }
+
+    prove every at: Moment {
+      if period.has(at) and facts.role_of(state, meter, zone, at) == role { extent.has(at) }
+    } by {
+      prove spans.any(span => span.has(at))
+    }
+  }
+}
+
+// Whether a meter takes on this role or gives it up, within the period or at either end of it, at
+// a moment when it wasn't read.
+pub spec fn is_cut_between_readings(
+  state: State,
+  meter: MeterId,
+  zone: ZoneId,
+  role: Role,
+  period: Period,
+) -> Bool {
+  any at: Moment {
+    counted_before =
+      period.from < at <= period.to and facts.role_of(state, meter, zone, at - 1us) == role
+    counts_after = period.has(at) and facts.role_of(state, meter, zone, at) == role
+    counted_before != counts_after and not is_read(state, meter, at)
+  }
+}
+
+proof fn spans_end_at_cuts(state: State, meter: MeterId, zone: ZoneId, role: Role, period: Period) {
+  spec spans = spans_of(state, meter, zone, role, period.from, period.to)
+  claim is_cut_between_readings(state, meter, zone, role, period)
+    == spans.any(span => is_divided(state, meter, span))
+
+  prove every at: Moment {
+    counted_before =
+      period.from < at <= period.to and facts.role_of(state, meter, zone, at - 1us) == role
+    counts_after = period.has(at) and facts.role_of(state, meter, zone, at) == role
+    (counted_before != counts_after) == spans.any(span => span.from == at or span.to == at)
+  } by {
+    ends_are_where_moments_change(spans, at)
+  }
+}
+
+pub proof fn lines_show_estimates(
+  state: State,
+  zone: ZoneId,
+  role: Role,
+  period: Period,
+  lines: [Line],
+) {
+  require is_survey(state, zone, period, lines)
+  require every line in lines { line.role != role or line.volume is not none }
+
+  claim lines.any(line => line.role == role and balance.is_estimated(line))
+    == any meter: MeterId { is_cut_between_readings(state, meter, zone, role, period) }
+
+  prove every line in lines {
+    if line.role == role {
+      balance.is_estimated(line) == is_cut_between_readings(state, line.meter, zone, role, period)
+    }
+  } by {
+    spans_end_at_cuts(state, line.meter, zone, role, period)
+    prove adds_up(state, line, spans_of(state, line.meter, zone, role, period.from, period.to))
+  }
+
+  prove every meter: MeterId {
+    if is_cut_between_readings(state, meter, zone, role, period) {
+      lines.any(line => line.meter == meter and line.role == role)
+    }
+  } by {
+    prove has_lines_of(state, zone, period, lines, meter)
+  }
 }

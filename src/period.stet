@@ -40,3 +40,11 @@ pub proof fn same_moments_same_spans(ours: [Period], theirs: [Period]) {
     same_moments_same_spans(ours[1..], theirs[1..])
   }
 }
+
+// A span starts or ends at a moment exactly when just one of it and the moment before is in a span.
+pub proof fn ends_are_where_moments_change(spans: [Period], at: Moment) {
+  require are_apart(spans)
+
+  claim spans.any(span => span.from == at or span.to == at)
+    == (spans.any(span => span.from < at <= span.to) != spans.any(span => span.has(at)))
+}

@@ -106,12 +106,6 @@ proof fn span_holds_the_truth(
   dial_is_between_readings(state, dial, meter, span.to)
 }
 
-proof fn is_covered_between(state: State, meter: MeterId, from: Moment, at: Moment, to: Moment) {
-  require is_covered(state, meter, from), is_covered(state, meter, to), from <= at <= to
-
-  claim is_covered(state, meter, at)
-}
-
 // Whatever the dial truly did between its readings, a line's bounds hold the water that passed.
 pub proof fn line_holds_the_truth(
   state: State,
@@ -140,8 +134,8 @@ pub proof fn line_holds_the_truth(
         <= dial(meter, span.to) - dial(meter, span.from)
         <= most_in(state, meter, span)
     } by {
-      is_covered_between(state, meter, extent.from, span.from, extent.to)
-      is_covered_between(state, meter, extent.from, span.to, extent.to)
+      facts.is_covered_between(state, meter, extent.from, span.from, extent.to)
+      facts.is_covered_between(state, meter, extent.from, span.to, extent.to)
       span_holds_the_truth(state, dial, meter, span)
     }
 
