@@ -11,6 +11,7 @@ import ./facts
 import ./flow { Role }
 import ./ids { MeterId, ZoneId }
 import ./line_facts
+import ./network
 import ./period { Period }
 import ./requests
 import ./state { database, State }

@@ -116,3 +116,118 @@ pub proof fn divided_usage_is_labeled(state: State, zone: ZoneId, role: Role, pe
     line_facts.lines_show_estimates(state, zone, role, period, survey.lines(state, zone, period))
   }
 }
+
+// Rule 2. Each total is how far the estimated dials went, over just the moments when their meters
+// had that role for the zone.
+pub proof fn totals_follow_the_moves(state: State, zone: ZoneId, period: Period) {
+  claim if report(state, zone, period) returns reply {
+    reply.zone == zone and follows_the_moves(state, period, reply)
+  }
+
+  if report(state, zone, period) returns _ {
+    lines = survey.lines(state, zone, period)
+    prove every role: Role {
+      if balance.total(lines, role) is some(sum) {
+        sum.liters
+          == water.total(state, (meter, at) => facts.estimate(state, meter, at), zone, role, period)
+      }
+    } by {
+      water.total_is_the_estimate(state, zone, role, period, lines)
+    }
+  }
+}
+
+// Every reply meets this, as was just proved, so it's all that the next two rules ask of one.
+spec fn follows_the_moves(state: State, period: Period, reply: BalanceJson) -> Bool {
+  every role: Role {
+    if reply.total(role) is some(figure) {
+      figure.liters == water.total(
+        state,
+        (meter, at) => facts.estimate(state, meter, at),
+        reply.zone,
+        role,
+        period,
+      )
+    }
+  }
+}
+
+// Rule 1. Over all of the zones, exactly as much is transferred in as out, despite rounding.
+pub proof fn as_much_enters_as_leaves(state: State, period: Period, replies: [BalanceJson]) {
+  require network.is_whole(state, replies.map(reply => reply.zone))
+  require replies.all(reply => follows_the_moves(state, period, reply))
+  require replies.all(
+    reply => reply.transferred_in is not none and reply.transferred_out is not none
+  )
+
+  claim liters_in(replies, :transferred_in) == liters_in(replies, :transferred_out)
+
+  replies_add_up(state, period, replies, :transferred_in)
+  replies_add_up(state, period, replies, :transferred_out)
+  network.transfers_cancel(
+    state,
+    (meter, at) => facts.estimate(state, meter, at),
+    replies.map(reply => reply.zone),
+    period,
+  )
+}
+
+// Rule 5. Over all of the zones, the other totals are what they'd be if no valve had ever moved.
+pub proof fn dividing_makes_no_water(
+  state: State,
+  period: Period,
+  replies: [BalanceJson],
+  role: Role,
+) {
+  require network.is_whole(state, replies.map(reply => reply.zone))
+  require replies.all(reply => follows_the_moves(state, period, reply))
+  require role is :supplied | :exported | :consumed
+  require replies.all(reply => reply.total(role) is not none)
+
+  claim liters_in(replies, role) == water.meter_ids(state).sum(
+    id => network.undivided(
+      state,
+      (meter, at) => facts.estimate(state, meter, at),
+      id,
+      role,
+      period.from,
+      period.to,
+    )
+  )
+
+  replies_add_up(state, period, replies, role)
+  network.parts_make_the_whole(
+    state,
+    (meter, at) => facts.estimate(state, meter, at),
+    replies.map(reply => reply.zone),
+    role,
+    period,
+  )
+}
+
+spec fn liters_in(replies: [BalanceJson], role: Role) -> Int {
+  replies.sum(reply => reply.total(role)?.liters else 0)
+}
+
+proof fn replies_add_up(state: State, period: Period, replies: [BalanceJson], role: Role) {
+  require replies.all(reply => follows_the_moves(state, period, reply))
+  require replies.all(reply => reply.total(role) is not none)
+
+  claim liters_in(replies, role) == network.total(
+    state,
+    (meter, at) => facts.estimate(state, meter, at),
+    replies.map(reply => reply.zone),
+    role,
+    period,
+  )
+
+  prove every reply in replies {
+    reply.total(role)?.liters == water.total(
+      state,
+      (meter, at) => facts.estimate(state, meter, at),
+      reply.zone,
+      role,
+      period,
+    )
+  }
+}

@@ -202,6 +202,57 @@ pub proof fn total_holds_the_truth(
   }
 }
 
+pub proof fn total_is_the_estimate(
+  state: State,
+  zone: ZoneId,
+  role: Role,
+  period: Period,
+  lines: [Line],
+) {
+  require line_facts.is_survey(state, zone, period, lines)
+
+  claim if balance.total(lines, role) is some(sum) {
+    sum.liters == total(state, (meter, at) => facts.estimate(state, meter, at), zone, role, period)
+  }
+
+  lines_miss_no_water(
+    state,
+    (meter, at) => facts.estimate(state, meter, at),
+    zone,
+    role,
+    period,
+    lines,
+  )
+  prove every line in lines {
+    if line.volume is some(counted) {
+      counted.liters == passed(
+        state,
+        (meter, at) => facts.estimate(state, meter, at),
+        line.meter,
+        zone,
+        line.role,
+        period.from,
+        period.to,
+      )
+    }
+  } by {
+    spans_miss_no_water(
+      state,
+      (meter, at) => facts.estimate(state, meter, at),
+      line.meter,
+      zone,
+      line.role,
+      period.from,
+      period.to,
+    )
+    prove line_facts.adds_up(
+      state,
+      line,
+      spans_of(state, line.meter, zone, line.role, period.from, period.to),
+    )
+  }
+}
+
 pub spec fn meter_ids(state: State) -> [MeterId] { state.meters.contents().keys() }
 
 // A zone's lines leave out no meter's water, and count none twice.
