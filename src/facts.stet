@@ -14,6 +14,7 @@ spec fn is_end_of_time(at: Moment) -> Bool { at + 1us == at }
 // A section joins a zone at the moment of a move, and otherwise stays where it was.
 pub spec fn zone_of(state: State, section: SectionId, at: Moment) -> ZoneId? {
   decreases at.micros() + (1 << 59)
+  claim if state.sections.row(section) is not none { result is not none }
   claim if result is some(zone) {
     state.sections.row(section)?.first_zone == zone
       or any moved: Moment { state.moves.row((section, moved))?.zone == zone }
@@ -179,7 +180,25 @@ pub spec fn meters_run_forward(state: State) -> Bool {
   }
 }
 
-pub proof fn a_new_store_runs_forward() { claim meters_run_forward(State {}) }
+// Every zone and section that a row names is stored.
+pub spec fn nothing_dangles(state: State) -> Bool {
+  (every id: SectionId {
+    if state.sections.row(id) is some(section) { state.zones.row(section.first_zone) is not none }
+  })
+    and (every key: (SectionId, Moment) {
+      if state.moves.row(key) is some(move) { state.zones.row(move.zone) is not none }
+    })
+    and every id: MeterId {
+      if state.meters.row(id) is some(meter) {
+        meter.measures.sections().all(section => state.sections.row(section) is not none)
+      }
+    }
+}
+
+// `State.rules` has it proved that every route keeps both of these.
+pub proof fn a_new_store_is_sound() {
+  claim meters_run_forward(State {}) and nothing_dangles(State {})
+}
 
 // Whether two states differ only in their moves from this moment on, as far as a balance can see.
 pub spec fn agree_until(before: State, after: State, limit: Moment) -> Bool {

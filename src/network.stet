@@ -22,6 +22,12 @@ pub spec fn is_whole(state: State, zones: [ZoneId]) -> Bool {
   }
 }
 
+pub proof fn the_stored_zones_are_whole(state: State) {
+  require facts.nothing_dangles(state)
+
+  claim is_whole(state, state.zones.contents().keys())
+}
+
 // The role that a meter has wherever its section is. A link has none of its own.
 spec fn fixed_role(pipe: Pipe) -> Role? {
   match pipe {

@@ -183,9 +183,11 @@ pub State is saved_state.Stored {
     kept_runs_forward = tx.keeps_rule("a meter never runs backward", runs_forward)
     proved require kept_runs_forward
 
-    // That rule only looks at a reading's neighbors, with the route's own helper. This doesn't.
+    // These are about whole tables, so they're only proved. The first doesn't rest on
+    // `contradiction`, which the rule above shares with the route.
     if not tx.skips_proof {
       proved require if facts.meters_run_forward(before) { facts.meters_run_forward(after) }
+      proved require if facts.nothing_dangles(before) { facts.nothing_dangles(after) }
     }
 
     readings_are_kept = by_supervisor or readings.all_old_rows(before.readings, _ => false)
