@@ -1,6 +1,9 @@
 // These tests make up a small town in which every hour's true flow is known, and compare its
 // balances with a plain model that goes through the hours one by one.
+import json
+import server/scenarios
 import ./meter { Inlet, Link, Meter, Outlet }
+import ./scenes
 import ./state { MoveRow, ReadingRow, Section }
 
 const last_hour = 6
@@ -199,4 +202,169 @@ test "a late move changes no balance that ended by its moment" (town: Town, move
       expect lines_for(after, zone, from, move.at) == lines_for(before, zone, from, move.at)
     }
   }
+}
+
+// The whole reply, with the town entered through the routes.
+
+data Figure is json.Json {
+  liters: Int = 0,
+  is_estimate: Bool = false,
+  least: Int = 0,
+  most: Int = 0,
+}
+
+data ModelLine { meter: Text, role: Role, figure: Figure? }
+
+// The dial at the nearest reading, looking an hour at a time in the direction of `step`.
+fn TownMeter.nearest_dial(self, hour: Int, step: Int) -> Int? {
+  var at = hour
+  while 0 <= at <= last_hour {
+    if @was_read(at) { return @true_dial(at) }
+    at += step
+  }
+
+  none
+}
+
+// What the meter counted in these hours, which are in order.
+fn TownMeter.figure(self, hours: [Int]) -> Figure? {
+  var sum = Figure {}
+  for start in hours.filter(hour => not hours.has(hour - 1)) {
+    var end = start
+    while hours.has(end) { end += 1 }
+    sum.liters += (try @guessed_dial(end)) - (try @guessed_dial(start))
+    sum.least += max((try @nearest_dial(end, -1)) - (try @nearest_dial(start, 1)), 0)
+    sum.most += (try @nearest_dial(end, 1)) - (try @nearest_dial(start, -1))
+    if not (@was_read(start) and @was_read(end)) { sum.is_estimate = true }
+  }
+
+  whole = (try @nearest_dial(hours[hours.size - 1] + 1, 1)) - (try @nearest_dial(hours[0], -1))
+  Figure { ..sum, most: min(sum.most, whole) }
+}
+
+fn Town.model_lines(self, zone: Int, from: Int, to: Int) -> List<ModelLine> {
+  var found = List<ModelLine>()
+  for number, meter in @meters {
+    for role in Role.all {
+      var hours = List<Int>()
+      for hour in from..to {
+        if @role_of(meter, zone, hour) == role { hours.push(hour) }
+      }
+
+      if hours.is_empty() { continue }
+      found.push(ModelLine { meter: "meter-{number}", role, figure: meter.figure(hours) })
+    }
+  }
+
+  found.sorted_by(line => copy line.meter)
+}
+
+fn model_total(model: [ModelLine], roles: [Role]) -> Figure? {
+  var sum = Figure {}
+  for line in model.filter(line => roles.has(line.role)) {
+    figure = try line.figure
+    sum.liters += figure.liters
+    sum.least += figure.least
+    sum.most += figure.most
+    if figure.is_estimate { sum.is_estimate = true }
+  }
+
+  sum
+}
+
+fn expect_incomplete(reply: scenarios.Reply, reason: Str, doubtful: [ModelLine]) {
+  var meters = doubtful.map(line => copy line.meter)
+  meters.dedup()
+  expect reply.text_at("status") == "incomplete" and reply.json_at("loss") == "null"
+  expect reply.text_at("incomplete.reason") == reason
+  expect reply.json_at("incomplete.meters") == json.encode(meters)
+}
+
+fn expect_reply(reply: scenarios.Reply, model: [ModelLine]) {
+  for role in Role.all {
+    expect reply.json_at(role.name) == json.encode(model_total(model, [role]))
+  }
+
+  expect reply.int_at("meters.size") == model.size
+  for i, line in model {
+    expect reply.text_at("meters.{i}.meter") == line.meter
+      and reply.text_at("meters.{i}.role") == line.role.name
+      and reply.json_at("meters.{i}.volume") == json.encode(line.figure)
+  }
+
+  unread = model.filter(line => line.figure is none)
+  if not unread.is_empty() { return expect_incomplete(reply, "missing_readings", unread) }
+
+  entered = model_total(model, [:supplied, :transferred_in]) else panic("all were read")
+  left = model_total(model, [:transferred_out, :exported, :consumed]) else panic("all were read")
+  received = model_total(model, [:transferred_in]) else panic("all were read")
+  sent = model_total(model, [:transferred_out]) else panic("all were read")
+  lost = Figure {
+    liters: entered.liters - left.liters,
+    is_estimate: entered.is_estimate or left.is_estimate,
+    least: entered.least - left.most,
+    most: entered.most - left.least,
+  }
+
+  if 0 < lost.liters <= (received.liters - received.least) + (sent.most - sent.liters) {
+    transfers = model.filter(line => line.role is :transferred_in | :transferred_out)
+    return expect_incomplete(
+      reply,
+      "uncertain_transfer",
+      transfers.filter(line => line.figure?.is_estimate == true),
+    )
+  }
+
+  expect reply.json_at("loss") == json.encode(lost) and reply.json_at("incomplete") == "null"
+  if lost.is_estimate {
+    expect reply.text_at("status") == "estimated"
+  } else {
+    expect reply.text_at("status") == "measured"
+  }
+}
+
+fn Town.post(self) {
+  for zone in 0..3 { scenes.add_zone("zone-{zone}") }
+  for section, zone in @first_zones { scenes.add_section("section-{section}", "zone-{zone}") }
+  for number, meter in @meters {
+    id = "meter-{number}"
+    stored = meter.stored()
+    body = json.object()
+      .put("measures", stored.measures)
+      .put("installed_at", stored.installed_at)
+      .put("removed_at", stored.removed_at)
+    expect scenes.post_meter(id, body).status() == 201
+    for hour in reverse 0..last_hour + 1 {
+      if not meter.was_read(hour) { continue }
+      expect scenes.post_reading(id, "{moment(hour)}", meter.true_dial(hour)).status() == 201
+    }
+  }
+
+  for i, move in @moves {
+    first = @moves[..i].first_where(other => other.section == move.section and other.at == move.at)
+    status = if first is none { 201 } else if first?.zone == move.zone { 200 } else { 409 }
+    expect scenes.post_move("section-{move.section}", "zone-{move.zone}", "{moment(move.at)}")
+        .status()
+      == status
+  }
+}
+
+test "the server's whole reply agrees with the model" (drawn: Town, has_all_end_readings: Bool)
+    with scenarios {
+  set_time_limit(120s)
+  var town = copy drawn
+  for edit meter in town.meters {
+    meter.has_end_readings = meter.has_end_readings or has_all_end_readings
+  }
+
+  scenes.with_server(() => {
+    town.post()
+    for (from, to) in [(0, last_hour), (0, 2), (1, 5), (3, 4)] {
+      for zone in 0..3 {
+        reply =
+          scenes.supervisor().get("/zones/zone-{zone}/balance?from={moment(from)}&to={moment(to)}")
+        expect_reply(reply, town.model_lines(zone, from, to))
+      }
+    }
+  })
 }
