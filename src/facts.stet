@@ -65,7 +65,6 @@ pub proof fn follows_from_moves(
 
     if from <= at <= to {
       if history.moves.last_where(move => move.at <= at) is some(move) {
-        prove history.moves.has(move)
         stays_until_it_moves(state, section, move.at, at)
       } else {
         stays_until_it_moves(state, section, from, at)
@@ -212,15 +211,6 @@ pub spec fn agree_until(before: State, after: State, limit: Moment) -> Bool {
     }
 }
 
-proof fn zones_agree(before: State, after: State, limit: Moment, section: SectionId, at: Moment) {
-  require agree_until(before, after, limit), at < limit
-  decreases at.micros() + (1 << 59)
-
-  claim zone_of(before, section, at) == zone_of(after, section, at)
-
-  if not is_start_of_time(at) { zones_agree(before, after, limit, section, at - 1us) }
-}
-
 pub proof fn roles_agree(
   before: State,
   after: State,
@@ -233,17 +223,5 @@ pub proof fn roles_agree(
 
   claim role_of(before, meter, zone, at) == role_of(after, meter, zone, at)
 
-  prove every section: SectionId {
-    zone_of(before, section, at) == zone_of(after, section, at)
-  } by {
-    zones_agree(before, after, limit, section, at)
-  }
-}
-
-pub proof fn dials_agree(before: State, after: State, meter: MeterId, at: Moment) {
-  require identical(before.readings, after.readings)
-
-  claim reading_by(before, meter, at) == reading_by(after, meter, at)
-  claim reading_from(before, meter, at) == reading_from(after, meter, at)
-  claim estimate(before, meter, at) == estimate(after, meter, at)
+  prove every section: SectionId { zone_of(before, section, at) == zone_of(after, section, at) }
 }

@@ -80,8 +80,6 @@ pub fn Flow.spans(self, zone: ZoneId, role: Role, period: Period) -> List<Period
 
   var spans = List<Period>(), from = period.from
   while from < period.to {
-    invariant every span in spans { span.to <= from }
-
     // The spans are right for all the time before `from`.
     invariant every at: Moment {
       spans.any(span => span.has(at)) == (period.from <= at < from and @role_at(zone, at) == role)

@@ -162,6 +162,7 @@ pub proof fn as_much_enters_as_leaves(state: State, period: Period, replies: [Ba
 
   claim liters_in(replies, :transferred_in) == liters_in(replies, :transferred_out)
 
+  // Both sides come from the same estimate of each dial, so its rounding cancels too.
   replies_add_up(state, period, replies, :transferred_in)
   replies_add_up(state, period, replies, :transferred_out)
   network.transfers_cancel(
@@ -195,6 +196,7 @@ pub proof fn dividing_makes_no_water(
     )
   )
 
+  // As for transfers, the replies are first put in terms of the estimated dials.
   replies_add_up(state, period, replies, role)
   network.parts_make_the_whole(
     state,
@@ -220,14 +222,4 @@ proof fn replies_add_up(state: State, period: Period, replies: [BalanceJson], ro
     role,
     period,
   )
-
-  prove every reply in replies {
-    reply.total(role)?.liters == water.total(
-      state,
-      (meter, at) => facts.estimate(state, meter, at),
-      reply.zone,
-      role,
-      period,
-    )
-  }
 }

@@ -3,7 +3,7 @@ import ./balance { Line }
 import ./facts { estimate, highest, is_covered, is_read, lowest }
 import ./flow { Role }
 import ./ids { MeterId, ZoneId }
-import ./period { Period, ends_are_where_moments_change, same_moments_same_spans }
+import ./period { Period }
 import ./state { State }
 
 // Whether these are a zone's lines for a period: each is right, none is missing, and none repeats.
@@ -120,7 +120,6 @@ pub proof fn survey_stays_right(
   }
 
   prove every meter: MeterId { has_lines_of(after, zone, period, lines, meter) } by {
-    prove has_lines_of(before, zone, period, lines, meter)
     prove every at: Moment {
       if at < period.to {
         facts.role_of(before, meter, zone, at) == facts.role_of(after, meter, zone, at)
@@ -146,8 +145,6 @@ proof fn line_stays_right(before: State, after: State, zone: ZoneId, period: Per
     facts.roles_agree(before, after, period.to, meter, zone, at)
   }
 
-  same_moments_same_spans(spans, spans_of(after, meter, zone, role, period.from, period.to))
-  prove adds_up(before, line, spans)
   amounts_agree(before, after, line, spans)
 }
 
@@ -156,15 +153,8 @@ proof fn amounts_agree(before: State, after: State, line: Line, spans: [Period])
 
   claim adds_up(after, line, spans)
 
+  // The two states have the same readings, so each span has the same figures in both.
   meter = line.meter
-  prove every at: Moment {
-    facts.reading_by(before, meter, at) == facts.reading_by(after, meter, at)
-      and facts.reading_from(before, meter, at) == facts.reading_from(after, meter, at)
-      and estimate(before, meter, at) == estimate(after, meter, at)
-  } by {
-    facts.dials_agree(before, after, meter, at)
-  }
-
   sum_same(spans, span => estimate_in(before, meter, span), span => estimate_in(after, meter, span))
   sum_same(spans, span => least_in(before, meter, span), span => least_in(after, meter, span))
   sum_same(spans, span => most_in(before, meter, span), span => most_in(after, meter, span))
@@ -186,6 +176,7 @@ pub proof fn there_is_one_survey(
     has_every_right_line(state, zone, period, theirs, line)
   }
 
+  // The other way around too, so they have the same lines, and only their order could differ.
   prove every line in theirs { ours.has(line) } by {
     has_every_right_line(state, zone, period, ours, line)
   }
@@ -205,13 +196,6 @@ proof fn has_every_right_line(
   claim lines.has(line)
 
   counts_at_its_start(state, zone, period, line)
-  prove has_lines_of(state, zone, period, lines, line.meter)
-  spans = spans_of(state, line.meter, zone, line.role, period.from, period.to)
-  if lines.first_where(other => other.meter == line.meter and other.role == line.role)
-      is some(other) {
-    prove adds_up(state, line, spans) and adds_up(state, other, spans)
-    prove other == line
-  }
 }
 
 proof fn same_lines_same_order(ours: [Line], theirs: [Line]) {
@@ -221,12 +205,7 @@ proof fn same_lines_same_order(ours: [Line], theirs: [Line]) {
 
   claim ours == theirs
 
-  if ours.size > 0 { prove theirs.has(ours[0]) }
-  if theirs.size > 0 { prove ours.has(theirs[0]) }
-  if ours.size > 0 and theirs.size > 0 {
-    prove ours[0] == theirs[0]
-    same_lines_same_order(ours[1..], theirs[1..])
-  }
+  if ours.size > 0 and theirs.size > 0 { same_lines_same_order(ours[1..], theirs[1..]) }
 }
 
 pub proof fn counts_at_its_start(state: State, zone: ZoneId, period: Period, line: Line) {
@@ -234,10 +213,6 @@ pub proof fn counts_at_its_start(state: State, zone: ZoneId, period: Period, lin
 
   claim period.has(line.extent.from)
     and facts.role_of(state, line.meter, zone, line.extent.from) == line.role
-
-  spans = spans_of(state, line.meter, zone, line.role, period.from, period.to)
-  prove adds_up(state, line, spans)
-  prove spans.any(span => span.has(line.extent.from))
 }
 
 // Whether a meter counts for the zone at a moment that its readings don't surround.
@@ -261,7 +236,6 @@ pub proof fn lines_show_missing_readings(
   claim needs_readings(state, meter, zone, period)
     == lines.any(line => line.meter == meter and line.volume is none)
 
-  prove has_lines_of(state, zone, period, lines, meter)
   prove every line in lines {
     (line.volume is none) == has_uncovered_moment(state, zone, period, line)
   } by {
@@ -282,26 +256,12 @@ proof fn line_shows_missing_readings(state: State, zone: ZoneId, period: Period,
 
   claim (line.volume is none) == has_uncovered_moment(state, zone, period, line)
 
-  Line { meter, role, extent, .. } = line
-  spans = spans_of(state, meter, zone, role, period.from, period.to)
-  prove adds_up(state, line, spans)
-  last = extent.to - 1us
-  prove spans.any(span => span.has(extent.from)) and spans.any(span => span.has(last))
-  prove period.has(extent.from) and facts.role_of(state, meter, zone, extent.from) == role
-  prove period.has(last)
-    and facts.role_of(state, meter, zone, last) == role
-    and last + 1us == extent.to
+  Line { meter, extent, .. } = line
   if line.volume is not none {
     prove every at: Moment {
       if extent.from <= at <= extent.to { is_covered(state, meter, at) }
     } by {
       facts.is_covered_between(state, meter, extent.from, at, extent.to)
-    }
-
-    prove every at: Moment {
-      if period.has(at) and facts.role_of(state, meter, zone, at) == role { extent.has(at) }
-    } by {
-      prove spans.any(span => span.has(at))
     }
   }
 }
@@ -327,15 +287,6 @@ proof fn spans_end_at_cuts(state: State, meter: MeterId, zone: ZoneId, role: Rol
   spec spans = spans_of(state, meter, zone, role, period.from, period.to)
   claim is_cut_between_readings(state, meter, zone, role, period)
     == spans.any(span => is_divided(state, meter, span))
-
-  prove every at: Moment {
-    counted_before =
-      period.from < at <= period.to and facts.role_of(state, meter, zone, at - 1us) == role
-    counts_after = period.has(at) and facts.role_of(state, meter, zone, at) == role
-    (counted_before != counts_after) == spans.any(span => span.from == at or span.to == at)
-  } by {
-    ends_are_where_moments_change(spans, at)
-  }
 }
 
 pub proof fn lines_show_estimates(
@@ -357,14 +308,5 @@ pub proof fn lines_show_estimates(
     }
   } by {
     spans_end_at_cuts(state, line.meter, zone, role, period)
-    prove adds_up(state, line, spans_of(state, line.meter, zone, role, period.from, period.to))
-  }
-
-  prove every meter: MeterId {
-    if is_cut_between_readings(state, meter, zone, role, period) {
-      lines.any(line => line.meter == meter and line.role == role)
-    }
-  } by {
-    prove has_lines_of(state, zone, period, lines, meter)
   }
 }

@@ -78,6 +78,7 @@ pub proof fn transfers_cancel(
   claim total(state, dial, zones, :transferred_in, period)
     == total(state, dial, zones, :transferred_out, period)
 
+  // Added up by meter instead of by zone, the two sides match term for term.
   total_by_meter(state, dial, zones, :transferred_in, period)
   total_by_meter(state, dial, zones, :transferred_out, period)
   prove every meter in meter_ids(state) {

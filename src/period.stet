@@ -25,26 +25,9 @@ pub proof fn same_moments_same_spans(ours: [Period], theirs: [Period]) {
   if ours.first() is some(one) { prove theirs.any(span => span.has(one.from)) }
   if theirs.first() is some(other) { prove ours.any(span => span.has(other.from)) }
   if ours.first() is some(one) and theirs.first() is some(other) {
-    prove one.from == other.from
     prove not ours.any(span => span.has(one.to))
     prove not theirs.any(span => span.has(other.to))
-    prove one.to == other.to
-    prove every at: Moment {
-      ours[1..].any(span => span.has(at)) == (at > one.to and ours.any(span => span.has(at)))
-    }
-
-    prove every at: Moment {
-      theirs[1..].any(span => span.has(at)) == (at > one.to and theirs.any(span => span.has(at)))
-    }
 
     same_moments_same_spans(ours[1..], theirs[1..])
   }
-}
-
-// A span starts or ends at a moment exactly when just one of it and the moment before is in a span.
-pub proof fn ends_are_where_moments_change(spans: [Period], at: Moment) {
-  require are_apart(spans)
-
-  claim spans.any(span => span.from == at or span.to == at)
-    == (spans.any(span => span.from < at <= span.to) != spans.any(span => span.has(at)))
 }

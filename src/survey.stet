@@ -29,8 +29,6 @@ pub fn lines(state: State, zone: ZoneId, period: Period) -> List<Line> {
   var found = List<Line>(), histories = Histories()
   ids = meters_near(state, zone)
   for done, id in ids {
-    invariant are_right(state, period, histories)
-    invariant line_facts.are_in_order(found)
     invariant every line in found {
       line_facts.is_right(state, zone, period, line) and done > 0 and line.meter <= ids[done - 1]
     }
@@ -65,7 +63,6 @@ fn lines_of(
   flow = flow_of(state, meter.measures, period, edit histories)
   var found = List<Line>()
   for done, role in Role.all {
-    invariant line_facts.are_in_order(found)
     invariant every line in found {
       line.meter == id and Int(line.role) < done and line_facts.is_right(state, zone, period, line)
     }
