@@ -33,6 +33,8 @@ pub data Meter is Json { measures: Pipe, installed_at: Moment?, removed_at: Mome
 
 // A meter can be read as it's installed, and as it's removed.
 pub fn Meter.can_be_read_at(self, at: Moment) -> Bool {
+  claim result == ((@installed_at else at) <= at <= (@removed_at else at))
+
   is_in_order(@installed_at, at) and is_in_order(at, @removed_at)
 }
 
