@@ -51,6 +51,7 @@
   in the loss's `least` and `most`. Those bounds may be wider than they need to be.
 - A total too large for 64 bits gets 422.
 - An investigation can be opened whatever the balance says, and a zone can have several. A closed
-  one can't be reopened. To retry opening one safely, send an `idempotency-key` header.
+  one can't be reopened. To retry opening one safely, send an `idempotency-key` header, which is
+  remembered for a day.
 - Zones, sections and meters are never deleted.
 - Tokens are read at startup, so revoking one takes a restart. No token may have both roles.

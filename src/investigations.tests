@@ -42,6 +42,16 @@ test "opening an investigation again with the same idempotency-key opens only on
   })
 }
 
+test "an idempotency-key is remembered for a day" {
+  with_mill_lane(() => {
+    id = open_with_key("first").text_at("id")
+    scenarios.wait(23h)
+    expect open_with_key("first").text_at("id") == id
+    scenarios.wait(2h)
+    expect open_with_key("first").text_at("id") != id
+  })
+}
+
 test "whatever fails, a retry with the same idempotency-key leaves one investigation" {
   set_time_limit(120s)
   with_mill_lane(() => {
