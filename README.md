@@ -93,27 +93,44 @@ Each figure has `liters`, `is_estimate`, and `least` and `most`, which bound wha
 
 ## What's proved, and what's tested
 
-Proved, of the calculation, for the moves and readings that it's given:
-- A section is where its latest move put it, and adding a move changes nothing before its moment.
-- At any moment, a link's water leaves one zone exactly when it enters another, and a customer
-  counts for their section's zone alone. The spans of time that are measured are exactly those
-  moments.
-- Usage is divided in proportion to time, the parts add up to the whole, and a part is labeled an
-  estimate. So is any total or loss that includes one.
-- Loss is what entered less what left. It's withheld exactly when a meter's amount is missing or
-  the transfers could explain it. If a zone lost nothing and only its transfers are in doubt, no
-  loss above zero is given.
-- If each meter's true amount is within its bounds, so is the true loss.
+Proved of a balance, from the stored rows to the fields of the reply (src/guarantees.stet and
+src/balances.stet):
+- Each total covers every meter that counts for the zone, once, for just the moments that it does.
+  A section is where its latest move put it. Usage between readings is divided in proportion to time.
+- Loss is what entered less what left. Whatever the dials truly did between readings, the true
+  totals and the true loss are from `least` to `most`, and a figure that isn't an estimate is exact.
+- A zone that lost nothing is never shown a loss above zero because of an estimated transfer. That's
+  if its other totals are right: an estimate of a customer's usage can still show as estimated loss.
+- Over all of the zones, as much is transferred in as out, to the liter, and the other totals add up
+  to what they would with no moves. That's if no zone's total is null.
+- A move changes nothing in the balance for a period that ended by its moment.
+- A balance is incomplete, with no loss, exactly when readings are missing or the transfers could
+  explain the loss. It gives that reason, and names just the meters that are to blame.
+- A total is an estimate exactly when a meter starts or stops counting for it between two readings.
+  The status is `estimated` exactly when a balance is complete and has such a total.
+- Turning those figures into a reply is only refused if one is too large for 64 bits.
 
-It's also proved that no route changes an investigation, except to close it once.
+Proved of every route (src/state.stet):
+- Only a caller who was signed in as a supervisor opens or closes an investigation, or withdraws a
+  reading or a move. Nothing else changes a stored reading or move, and an investigation only
+  changes by being closed, once.
+- No meter runs backward, or is read while it's out of service.
+- Zones, sections and meters are never removed, and sections, moves and meters only name zones and
+  sections that exist.
 
-Checked on every change: only a supervisor opens or closes an investigation or withdraws a reading
-or a move, and no meter runs backward or is read while it's out of service.
+Those rules are also checked on every change, except that a section's or a move's zone exists.
 
-Only tested: finding a zone's meters, moves and readings in the store, and adding up each meter's
-spans, and so that whole balances have equal transfers and are left alone by later moves. Those are
-compared with an hour-by-hour model on generated towns. Sign-in, the replies' JSON, simultaneous
-requests, and surviving crashes and power loss are tested too.
+Where the proofs stop:
+- "True" means that meters are accurate and were read correctly, and that water only crosses a
+  boundary through a meter. The service can't tell if that's so.
+- They take the store's word for what it holds, and in what order.
+- They're about calls that return. That a balance doesn't panic or run out of time is only tested.
+
+Only tested: which role a token gets, that valid requests are accepted and stored as they were sent,
+that a repeat counts once, that the balance route passes on the zone and period that were asked for,
+and the JSON and status codes. Generated towns are entered through the routes, and their replies are
+compared with an hour-by-hour model. Simultaneous requests, and surviving crashes and power loss,
+are tested too.
 
 All rows are kept in memory. With 110,000 meters and 550,000 readings, the server took under 100 MB
 and started in a second, and a balance of 100,000 meters took a second. A balance also takes about
