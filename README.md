@@ -111,9 +111,8 @@ src/balances.stet):
 - Turning those figures into a reply is only refused if one is too large for 64 bits.
 
 Proved of every route (src/state.stet):
-- Only a caller who was signed in as a supervisor opens or closes an investigation, or withdraws a
-  reading or a move. Nothing else changes a stored reading or move, and an investigation only
-  changes by being closed, once.
+- Only a caller who was signed in as a supervisor opens or closes an investigation, or withdraws or
+  changes a stored reading or move. An investigation only changes by being closed, once.
 - No meter runs backward, or is read while it's out of service.
 - Zones, sections and meters are never removed, and sections, moves and meters only name zones and
   sections that exist.
@@ -123,7 +122,8 @@ Those rules are also checked on every change, except that a section's or a move'
 Where the proofs stop:
 - "True" means that meters are accurate and were read correctly, and that water only crosses a
   boundary through a meter. The service can't tell if that's so.
-- They take the store's word for what it holds, and in what order.
+- They take the store's word for what it holds, and in what order. The rules about routes hold from
+  an empty store on, and nothing goes back over rows that were saved some other way.
 - They're about calls that return. That a balance doesn't panic or run out of time is only tested.
 
 Only tested: which role a token gets, that valid requests are accepted and stored as they were sent,
