@@ -132,6 +132,30 @@ test "an estimated transfer isn't reported as a leak" {
   })
 }
 
+// The house used 200 liters before the move and 600 after it, but dividing by time has it the other
+// way around. South would seem to have lost 400 of the 600 that the tee passed to it.
+test "water that went to a moved customer isn't reported as a leak" {
+  with_mill_lane(() => {
+    add_section("trunk", "north")
+    add_meter("works", "supply", into: "trunk")
+    add_meter("tee", "link", from: "trunk", into: "mill")
+    add_meter("house", "customer", from: "mill")
+    add_readings("works", [(1, 0), (5, 800)])
+    add_readings("tee", [(1, 0), (4, 200), (5, 800)])
+    add_readings("house", [(1, 0), (5, 800)])
+    expect post_move("mill", "south", feb(4)).status() == 201
+
+    from = each(1, 4)  // A period that begins with the move has that move in it.
+    south = balance_of("south", from, 5)
+    expect south.json_at("loss") == "null"
+    expect south.json_at("incomplete") == `{"reason":"uncertain_transfer","meters":["house"]}`
+    expect south.json_at("consumed") == `{"liters":200,"is_estimate":true,"least":0,"most":800}`
+
+    add_readings("house", [(4, 200)])
+    expect balance_of("south", from, 5).int_at("loss.liters") == 0
+  })
+}
+
 test "the example in README.md loses 200 liters, and passes 200 more to south" {
   with_mill_lane(() => {
     add_section("trunk", "north")
