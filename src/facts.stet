@@ -95,6 +95,12 @@ pub spec fn pipe_role(state: State, pipe: Pipe, zone: ZoneId, at: Moment) -> Rol
   }
 }
 
+// Whether a move at this very moment changes what a meter's water is to the zone.
+pub spec fn is_moved(state: State, id: MeterId, zone: ZoneId, at: Moment) -> Bool {
+  meter = state.meters.row(id) else return false
+  pipe_role(state, meter.measures, zone, at - 1us) != pipe_role(state, meter.measures, zone, at)
+}
+
 pub spec fn is_read(state: State, meter: MeterId, at: Moment) -> Bool {
   state.readings.row((meter, at)) is not none
 }

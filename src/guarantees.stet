@@ -60,6 +60,22 @@ pub proof fn transfer_is_never_a_leak(
   }
 }
 
+// Rule 1. However the valves moved during a period, and whichever readings were missed then, a zone
+// that lost nothing is shown no loss. Only the estimates at the period's own ends have to be right.
+pub proof fn a_move_never_makes_a_leak(
+  state: State,
+  dial: fn(MeterId, Moment) -> Int,
+  zone: ZoneId,
+  period: Period,
+) {
+  require water.is_possible(state, dial), water.lost(state, dial, zone, period) <= 0
+  require every meter: MeterId { water.ends_are_right(state, dial, meter, zone, period) }
+
+  claim if report(state, zone, period) returns reply and reply.loss is some(lost) {
+    lost.liters <= 0
+  }
+}
+
 // Rule 3. Moves from the end of a period on don't change its balance, whether they're reported or
 // withdrawn.
 pub proof fn later_moves_change_nothing(before: State, after: State, zone: ZoneId, period: Period) {

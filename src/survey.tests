@@ -204,6 +204,39 @@ test "a late move changes no balance that ended by its moment" (town: Town, move
   }
 }
 
+// A line for a meter that was read exactly, and accounts for all that the zone truly lost or
+// gained.
+fn Town.remainder(self, zone: Int) -> Line {
+  liters = Role.all.sum(role => {
+    counted = @expected(zone, role, 0, last_hour) else panic("every meter was read at its ends")
+    if role is :supplied | :transferred_in { counted.truth } else { -counted.truth }
+  })
+
+  Line {
+    meter: "remainder",
+    role: if liters < 0 { :supplied } else { :consumed },
+    extent: Period { from: moment(0), to: moment(last_hour) },
+    volume: Volume {
+      liters: liters.abs(),
+      least: liters.abs(),
+      most: liters.abs(),
+      is_estimate: false,
+    },
+  }
+}
+
+test "with readings at a period's ends, no moves show a loss in a zone that lost nothing" (
+  town: Town,
+) {
+  var read_town = copy town
+  for edit meter in read_town.meters { meter.has_end_readings = true }
+  state = read_town.stored()
+  for zone in 0..3 {
+    found = lines_for(state, zone, 0, last_hour) + [read_town.remainder(zone)]
+    if balance.loss(found) is :known(lost) { expect lost.liters <= 0 }
+  }
+}
+
 // The whole reply, with the town entered through the routes.
 
 data Figure is json.Json {

@@ -21,6 +21,27 @@ pub spec fn is_possible(state: State, dial: fn(MeterId, Moment) -> Int) -> Bool 
   }
 }
 
+// Whether a meter's dial is rightly estimated at each end of a period where it counts for the zone,
+// as it is if it was read then. Nothing is asked of a link, or of a meter at the moment of a move.
+pub spec fn ends_are_right(
+  state: State,
+  dial: fn(MeterId, Moment) -> Int,
+  meter: MeterId,
+  zone: ZoneId,
+  period: Period,
+) -> Bool {
+  Period { from, to } = period
+  counts_at_start = role_of(state, meter, zone, from) is some(:supplied)
+      | some(:exported)
+      | some(:consumed)
+    and not facts.is_moved(state, meter, zone, from)
+  counts_at_end =
+    role_of(state, meter, zone, to - 1us) is some(:supplied) | some(:exported) | some(:consumed)
+
+  (if counts_at_start { facts.estimate(state, meter, from) == dial(meter, from) })
+    and (if counts_at_end { facts.estimate(state, meter, to) == dial(meter, to) })
+}
+
 // How far a meter's dial went from `from` until `to`, while it had this role for the zone.
 pub spec fn passed(
   state: State,
