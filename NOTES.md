@@ -7,8 +7,11 @@
   after its last.
 - **When is it "impossible to separate transfer from leakage"?** Taken to be in two cases: a meter
   that counts for the zone has no reading on one side of the time that it's needed for, or the
-  estimated loss is above zero and could be nothing but error in the estimated transfers. An unread
-  customer's meter makes a balance incomplete too, since that water would otherwise look lost.
+  estimated loss is above zero and could be nothing but error in the estimated transfers. Those
+  include the usage of a section that moved in the period, if its meters weren't read at the move.
+  So moving a large section unread can withhold a real loss. The alternative is to show it as an
+  estimate, and sometimes report a leak in a zone that has none. An unread customer's meter makes a
+  balance incomplete too, since that water would otherwise look lost.
 - **May a technician see balances, and may a supervisor post readings?** A supervisor may do
   everything. A technician posts readings and moves, and sees the network, but not balances or
   investigations.
@@ -47,8 +50,8 @@
   to the zone that it's already in is accepted, since an earlier move may not be reported yet.
 - A balance is worked out afresh each time, so a late or withdrawn reading can change an old one.
 - A loss below zero is shown as it is. It means that a meter, or an estimate, is off.
-- Only doubt about transfers makes an estimated balance incomplete. Doubt about other meters shows
-  in the loss's `least` and `most`. Those bounds may be wider than they need to be.
+- Only doubt about transfers and moves makes an estimated balance incomplete. Other doubt shows in
+  the loss's `least` and `most`. Those bounds may be wider than they need to be.
 - A total too large for 64 bits gets 422.
 - An investigation can be opened whatever the balance says, and a zone can have several. A closed
   one can't be reopened. To retry opening one safely, send an `idempotency-key` header, which is

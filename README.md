@@ -37,18 +37,20 @@ Then, in another shell:
 
 The works supplied 1,000 liters and the house used 800, so the network lost 200. For the last of the
 four days, Mill Lane was in south, and its water crossed the boundary through the tee. Nobody read
-the tee at the move, so north's missing water could all have gone to south. The reply has
-`"status":"incomplete"`, no loss, and `"incomplete":{"reason":"uncertain_transfer","meters":["tee"]}`.
-Send that reading, and ask again:
+the tee or the house at the move, so the readings don't say which zone lost the water. The reply has
+`"status":"incomplete"`, no loss, and
+`"incomplete":{"reason":"uncertain_transfer","meters":["house","tee"]}`. Send those readings, and
+ask again:
 
     tess /meters/tee/readings --json '{"at":"2026-06-04T00:00:00Z","liters":600}'
+    tess /meters/house/readings --json '{"at":"2026-06-04T00:00:00Z","liters":600}'
 
     sam '/zones/north/balance?from=2026-06-01T00:00:00Z&to=2026-06-05T00:00:00Z'
     sam '/zones/south/balance?from=2026-06-01T00:00:00Z&to=2026-06-05T00:00:00Z'
 
 North's `transferred_out` and south's `transferred_in` are now both exactly 200 liters, and neither
-zone counts them as loss. North has `"loss":{"liters":200,"is_estimate":true,"least":0,"most":800}`,
-and south lost 0. Both are `estimated`, since the house's usage was divided by time.
+zone counts them as loss. North has `"loss":{"liters":200,"is_estimate":false,"least":200,"most":200}`,
+and south lost 0. Both are `measured`.
 
 ## Routes
 
@@ -88,8 +90,9 @@ Each figure has `liters`, `is_estimate`, and `least` and `most`, which bound wha
   divided in proportion to time.
 - `incomplete`: `loss` is null, and `incomplete` has the `meters` that need readings and a `reason`.
   With `missing_readings`, some meter's readings don't cover the time that it counts for, and its
-  total is null too. With `uncertain_transfer`, the apparent loss could all be water that passed
-  between zones.
+  total is null too. With `uncertain_transfer`, the apparent loss could all be water that an
+  estimate put in the wrong zone. Such an estimate is of a link on the boundary, or of a meter whose
+  section moved during the period, between two of its readings.
 
 ## What's proved, and what's tested
 
@@ -99,13 +102,15 @@ src/balances.stet):
   A section is where its latest move put it. Usage between readings is divided in proportion to time.
 - Loss is what entered less what left. Whatever the dials truly did between readings, the true
   totals and the true loss are from `least` to `most`, and a figure that isn't an estimate is exact.
-- A zone that lost nothing is never shown a loss above zero because of an estimated transfer. That's
-  if its other totals are right: an estimate of a customer's usage can still show as estimated loss.
+- A zone that lost nothing is never shown a loss above zero because of an estimated transfer, or of
+  a move in the period. It can be if a supply, export or customer meter wasn't read at an end of the
+  period, and that loss is labeled an estimate.
 - Over all of the zones, as much is transferred in as out, to the liter, and the other totals add up
   to what they would with no moves. That's if no zone's total is null.
 - A move changes nothing in the balance for a period that ended by its moment.
-- A balance is incomplete, with no loss, exactly when readings are missing or the transfers could
-  explain the loss. It gives that reason, and names just the meters that are to blame.
+- A balance is incomplete, with no loss, exactly when readings are missing, or water in the wrong
+  zone could explain all of the loss. It gives that reason, and names the meters that lack readings,
+  or else every meter whose water was divided between zones by an estimate.
 - A total is an estimate exactly when a meter starts or stops counting for it between two readings.
   The status is `estimated` exactly when a balance is complete and has such a total.
 - Turning those figures into a reply is only refused if one is too large for 64 bits.

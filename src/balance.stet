@@ -5,8 +5,12 @@ import ./period { Period }
 import ./volume { Volume }
 
 // What one meter counted for a zone in one role. `extent` runs from the first moment that it had
-// that role to the last, and `volume` is none if its readings don't cover that.
-pub data Line { meter: MeterId, role: Role, extent: Period, volume: Volume? }
+// that role to the last, and `volume` is none if its readings don't cover that. `straddles_move`
+// says that a move in the period gave it that role, or took it away, between two of its readings.
+pub data Line { meter: MeterId, role: Role, extent: Period, volume: Volume?, straddles_move: Bool }
+
+// Whether an error in this line's estimate puts water on the wrong side of a boundary.
+pub fn Line.is_between_zones(self) -> Bool { @role.is_transfer or @straddles_move }
 
 pub type Loss = known(Volume) | missing_readings | uncertain_transfer
 
@@ -43,7 +47,7 @@ pub fn loss(lines: [Line]) -> Loss {
   }
 
   var lost = volume.zero
-  var transfer_doubt: i128 = 0  // how much of `lost` may be error in the estimated transfers
+  var transfer_doubt: i128 = 0  // how much of `lost` may be water that's in the wrong zone
   for done, line in lines {
     invariant lost.liters - transfer_doubt
       == lines[..done].sum(each => gain_with_least_transfer(each))
@@ -51,7 +55,7 @@ pub fn loss(lines: [Line]) -> Loss {
     counted = line.volume else return :missing_readings
     gained = if line.role.enters { counted } else { counted.negated() }
     lost = lost.plus(gained)
-    if line.role.is_transfer { transfer_doubt += gained.liters - gained.least }
+    if line.is_between_zones() { transfer_doubt += gained.liters - gained.least }
   }
 
   if 0 < lost.liters <= transfer_doubt { :uncertain_transfer } else { :known(lost) }
@@ -63,7 +67,7 @@ pub proof fn transfer_is_never_taken_for_a_leak(truths: [(Line, Int)]) {
   require every (line, truth) in truths {
     line.volume is some(counted)
       and counted.least <= truth <= counted.most
-      and (line.role is :transferred_in | :transferred_out or truth == counted.liters)
+      and (is_transfer(line) or truth == counted.liters)
   }
 
   require truths.sum(((line, truth)) => gain(line.role, truth)) == 0
@@ -109,7 +113,30 @@ pub proof fn loss_follows_from_totals(lines: [Line]) {
   )
   sum_by_role(lines, least_gain, least_of, least_of, most_of, most_of)
   sum_by_role(lines, most_gain, most_of, most_of, least_of, least_of)
-  sum_by_role(lines, gain_with_least_transfer, liters_of, least_of, most_of, liters_of)
+  sum_by_role(lines, gain_with_least_through_links, liters_of, least_of, most_of, liters_of)
+  sum_le(lines, gain_with_least_transfer, gain_with_least_through_links)
+}
+
+// If only its transfers are in doubt, a zone is only shown a loss when it truly lost something.
+pub proof fn a_loss_above_zero_is_real(lines: [Line], truth: fn(Line) -> Int) {
+  require every line in lines {
+    if line.volume is some(counted) {
+      counted.least <= truth(line) <= counted.most
+        and (is_transfer(line) or truth(line) == counted.liters)
+    }
+  }
+
+  claim if loss(lines) is :known(lost) and lost.liters > 0 {
+    sum_of(lines, :supplied, truth) + sum_of(lines, :transferred_in, truth)
+      > sum_of(lines, :transferred_out, truth)
+        + sum_of(lines, :exported, truth)
+        + sum_of(lines, :consumed, truth)
+  }
+
+  if loss(lines) is :known(_) {
+    sum_by_role(lines, line => gain(line.role, truth(line)), truth, truth, truth, truth)
+    sum_le(lines, gain_with_least_transfer, line => gain(line.role, truth(line)))
+  }
 }
 
 proof fn sum_by_role(
@@ -153,7 +180,7 @@ spec fn total_of(lines: [Line], role: Role) -> Sum {
   }
 }
 
-spec fn sum_of(lines: [Line], role: Role, amount: fn(Line) -> Int) -> Int {
+pub spec fn sum_of(lines: [Line], role: Role, amount: fn(Line) -> Int) -> Int {
   lines.sum(line => if line.role == role { amount(line) } else { 0 })
 }
 
@@ -168,9 +195,12 @@ pub spec fn is_estimated(line: Line) -> Bool {
   line.volume is some(counted) and counted.is_estimate
 }
 
-pub spec fn is_estimated_transfer(line: Line) -> Bool {
-  line.role is :transferred_in | :transferred_out and is_estimated(line)
+// A move transfers the water of a section's own meters, as surely as a link does.
+pub spec fn is_transfer(line: Line) -> Bool {
+  line.role is :transferred_in | :transferred_out or line.straddles_move
 }
+
+pub spec fn is_estimated_transfer(line: Line) -> Bool { is_transfer(line) and is_estimated(line) }
 
 spec fn gain(role: Role, liters: Int) -> Int {
   if role is :supplied | :transferred_in { liters } else { -liters }
@@ -187,6 +217,10 @@ spec fn most_gain(line: Line) -> Int {
 }
 
 spec fn gain_with_least_transfer(line: Line) -> Int {
+  if is_transfer(line) { least_gain(line) } else { gain(line.role, liters_of(line)) }
+}
+
+spec fn gain_with_least_through_links(line: Line) -> Int {
   if line.role is :transferred_in | :transferred_out {
     least_gain(line)
   } else {

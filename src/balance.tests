@@ -12,6 +12,7 @@ fn line(role: Role, counted: Volume?) -> Line {
     role,
     extent: Period { from: Moment.epoch(), to: Moment.epoch() + 1h },
     volume: counted,
+    straddles_move: false,
   }
 }
 
@@ -51,4 +52,12 @@ test "a loss is only given if the transfer can't explain all of it" {
   received = line(:transferred_in, about(200, 50, 400))
   expect loss([received, line(:consumed, exactly(50))]) == :uncertain_transfer
   expect loss([received, line(:consumed, exactly(49))]) == :known(about(151, 1, 351))
+}
+
+test "a loss is only given if the usage that straddles a move can't explain all of it" {
+  used = line(:consumed, about(200, 0, 400))
+  moved = Line { ..used, straddles_move: true }
+  expect loss([line(:supplied, exactly(400)), moved]) == :uncertain_transfer
+  expect loss([line(:supplied, exactly(401)), moved]) == :known(about(201, 1, 401))
+  expect loss([line(:supplied, exactly(400)), used]) == :known(about(200, 0, 400))
 }

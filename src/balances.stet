@@ -125,7 +125,7 @@ fn shortfall(loss: Loss, lines: [Line]) -> Shortfall? {
       reason: :uncertain_transfer,
       meters: meters_where(
         lines,
-        line => line.role.is_transfer and line.volume?.is_estimate == true,
+        line => line.is_between_zones() and line.volume?.is_estimate == true,
       ),
     }
   }

@@ -167,15 +167,16 @@ test "the example in README.md loses 200 liters, and passes 200 more to south" {
     add_readings("house", [(1, 0), (5, 800)])
     expect post_move("mill", "south", feb(4)).status() == 201
     expect balance_of("north", 1, 5).json_at("incomplete")
-      == `{"reason":"uncertain_transfer","meters":["tee"]}`
+      == `{"reason":"uncertain_transfer","meters":["house","tee"]}`
 
     add_readings("tee", [(4, 600)])
+    add_readings("house", [(4, 600)])
     (north, south) = (balance_of("north", 1, 5), balance_of("south", 1, 5))
     passed = `{"liters":200,"is_estimate":false,"least":200,"most":200}`
     expect north.json_at("transferred_out") == passed and south.json_at("transferred_in") == passed
-    expect north.json_at("loss") == `{"liters":200,"is_estimate":true,"least":0,"most":800}`
+    expect north.json_at("loss") == `{"liters":200,"is_estimate":false,"least":200,"most":200}`
     expect south.int_at("loss.liters") == 0
-    expect north.text_at("status") == "estimated" and south.text_at("status") == "estimated"
+    expect north.text_at("status") == "measured" and south.text_at("status") == "measured"
   })
 }
 
@@ -213,6 +214,7 @@ fn full_meters(role: Role, count: Int, rest: Int) -> List<Line> {
     role,
     extent: first_hour(),
     volume: Volume { liters, least: liters, most: liters, is_estimate: false },
+    straddles_move: false,
   })
 }
 

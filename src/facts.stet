@@ -170,6 +170,10 @@ pub spec fn estimate(state: State, meter: MeterId, at: Moment) -> Int {
   before.liters + ((after.liters - before.liters) * elapsed).floor_div(interval)
 }
 
+pub proof fn a_reading_is_its_own_estimate(state: State, meter: MeterId, at: Moment) {
+  claim if state.readings.row((meter, at)) is some(row) { estimate(state, meter, at) == row.liters }
+}
+
 // No reading is lower than an earlier one of the same meter, however many lie between them.
 pub spec fn meters_run_forward(state: State) -> Bool {
   every meter: MeterId {
@@ -228,6 +232,11 @@ pub proof fn roles_agree(
   require agree_until(before, after, limit), at < limit
 
   claim role_of(before, meter, zone, at) == role_of(after, meter, zone, at)
+  claim is_moved(before, meter, zone, at) == is_moved(after, meter, zone, at)
+
+  prove every section: SectionId {
+    zone_of(before, section, at - 1us) == zone_of(after, section, at - 1us)
+  }
 
   prove every section: SectionId { zone_of(before, section, at) == zone_of(after, section, at) }
 }

@@ -74,6 +74,10 @@ pub proof fn a_move_never_makes_a_leak(
   claim if report(state, zone, period) returns reply and reply.loss is some(lost) {
     lost.liters <= 0
   }
+
+  if report(state, zone, period) returns _ {
+    water.shown_loss_is_real(state, dial, zone, period, survey.lines(state, zone, period))
+  }
 }
 
 // Rule 3. Moves from the end of a period on don't change its balance, whether they're reported or

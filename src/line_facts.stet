@@ -15,7 +15,25 @@ pub spec fn is_survey(state: State, zone: ZoneId, period: Period, lines: [Line])
 
 pub spec fn is_right(state: State, zone: ZoneId, period: Period, line: Line) -> Bool {
   opaque
-  adds_up(state, line, spans_of(state, line.meter, zone, line.role, period.from, period.to))
+  spans = spans_of(state, line.meter, zone, line.role, period.from, period.to)
+  adds_up(state, line, spans)
+    and line.straddles_move
+      == spans.any(span => straddles_move(state, line.meter, zone, period, span))
+}
+
+// Whether a span begins or ends unread, other than where the period alone cuts it. A move at the
+// very start of a period is in that period, and one at its end is in the next.
+pub spec fn straddles_move(
+  state: State,
+  meter: MeterId,
+  zone: ZoneId,
+  period: Period,
+  span: Period,
+) -> Bool {
+  is_cut_at_start = span.from == period.from and not facts.is_moved(state, meter, zone, period.from)
+  is_cut_at_end = span.to == period.to
+  not ((is_cut_at_start or is_read(state, meter, span.from))
+    and (is_cut_at_end or is_read(state, meter, span.to)))
 }
 
 // Whether there's a line for each role that the meter had, even for a moment.
@@ -145,6 +163,7 @@ proof fn line_stays_right(before: State, after: State, zone: ZoneId, period: Per
     facts.roles_agree(before, after, period.to, meter, zone, at)
   }
 
+  facts.roles_agree(before, after, period.to, meter, zone, period.from)
   amounts_agree(before, after, line, spans)
 }
 

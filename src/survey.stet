@@ -11,13 +11,14 @@ import ./period { Period, same_moments_same_spans }
 import ./state { State }
 import ./volume { Volume }
 
-// A section's history is fetched once, and shared by all of its meters.
+// A section's history is fetched once, and shared by all of its meters. It begins just before the
+// period, so that it shows a move at the period's very start.
 type Histories = Map<SectionId, Frozen<History>>
 
 spec fn are_right(state: State, period: Period, histories: Histories) -> Bool {
   every id, history in histories {
     every at: Moment {
-      if period.has(at) { facts.zone_of(state, id, at) == history.zone_at(at) }
+      if period.from - 1us <= at < period.to { facts.zone_of(state, id, at) == history.zone_at(at) }
     }
   }
 }
@@ -61,6 +62,8 @@ fn lines_of(
   meter = state.meters.get(id) else panic("an index only lists stored meters")
   service = meter.service_during(period) else return []
   flow = flow_of(state, meter.measures, period, edit histories)
+  starts_with_move = flow.role_at(zone, period.from - 1us) != flow.role_at(zone, period.from)
+  prove starts_with_move == facts.is_moved(state, id, zone, period.from)
   var found = List<Line>()
   for done, role in Role.all {
     invariant every line in found {
@@ -78,7 +81,11 @@ fn lines_of(
       spans,
       line_facts.spans_of(state, id, zone, role, period.from, period.to),
     )
-    if line_of(state, id, role, spans) is some(line) { found.push(line) }
+    straddles_move = is_unread_at_a_move(state, id, spans, period, starts_with_move)
+    if line_of(state, id, role, spans, straddles_move) is some(line) {
+      prove line_facts.is_right(state, zone, period, line)
+      found.push(line)
+    }
   }
 
   found
@@ -150,7 +157,7 @@ fn flow_of(state: State, pipe: Pipe, period: Period, edit histories: Histories) 
   claim are_right(state, period, histories)
   claim every zone: ZoneId {
     every at: Moment {
-      if period.has(at) {
+      if period.from - 1us <= at < period.to {
         result.role_at(zone, at) == facts.pipe_role(state, pipe, zone, at)
       }
     }
@@ -158,7 +165,7 @@ fn flow_of(state: State, pipe: Pipe, period: Period, edit histories: Histories) 
 
   for id in pipe.sections() {
     if not histories.has(id) {
-      histories[id] = Frozen.of(state.history(id, period.from, period.to))
+      histories[id] = Frozen.of(state.history(id, period.from - 1us, period.to))
     }
   }
 
@@ -170,15 +177,47 @@ fn flow_of(state: State, pipe: Pipe, period: Period, edit histories: Histories) 
   }
 }
 
-fn line_of(state: State, meter: MeterId, role: Role, spans: [Period]) -> Line? {
+// Inside a period, a span begins and ends with a move. Or else its meter was installed or removed
+// then, and without that reading the line has no volume anyway.
+fn is_unread_at_a_move(
+  state: State,
+  meter: MeterId,
+  spans: [Period],
+  period: Period,
+  starts_with_move: Bool,
+) -> Bool {
+  claim every zone: ZoneId {
+    if starts_with_move == facts.is_moved(state, meter, zone, period.from) {
+      result == spans.any(span => line_facts.straddles_move(state, meter, zone, period, span))
+    }
+  }
+
+  spans.any(span => {
+    ((span.from != period.from or starts_with_move) and not state.readings.has((meter, span.from)))
+      or (span.to != period.to and not state.readings.has((meter, span.to)))
+  })
+}
+
+fn line_of(
+  state: State,
+  meter: MeterId,
+  role: Role,
+  spans: [Period],
+  straddles_move: Bool,
+) -> Line? {
   claim (result is none) == spans.is_empty()
   claim if result is some(line) {
-    line.meter == meter and line.role == role and line_facts.adds_up(state, line, spans)
+    line.meter == meter
+      and line.role == role
+      and line.straddles_move == straddles_move
+      and line_facts.adds_up(state, line, spans)
   }
 
   extent = Period { from: (try spans.first()).from, to: (try spans.last()).to }
   whole = counted(state, meter, extent)
-  if spans.size == 1 or whole is none { return Line { meter, role, extent, volume: whole } }
+  if spans.size == 1 or whole is none {
+    return Line { meter, role, extent, volume: whole, straddles_move }
+  }
 
   var sum = volume.zero
   for span in spans {
@@ -193,6 +232,7 @@ fn line_of(state: State, meter: MeterId, role: Role, spans: [Period]) -> Line? {
     role,
     extent,
     volume: whole.map(all => Volume { ..sum, most: min(sum.most, all.most) }),
+    straddles_move,
   }
 }
 

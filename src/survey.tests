@@ -222,6 +222,7 @@ fn Town.remainder(self, zone: Int) -> Line {
       most: liters.abs(),
       is_estimate: false,
     },
+    straddles_move: false,
   }
 }
 
@@ -246,7 +247,7 @@ data Figure is json.Json {
   most: Int = 0,
 }
 
-data ModelLine { meter: Text, role: Role, figure: Figure? }
+data ModelLine { meter: Text, role: Role, figure: Figure?, is_between_zones: Bool }
 
 // The dial at the nearest reading, looking an hour at a time in the direction of `step`.
 fn TownMeter.nearest_dial(self, hour: Int, step: Int) -> Int? {
@@ -275,6 +276,12 @@ fn TownMeter.figure(self, hours: [Int]) -> Figure? {
   Figure { ..sum, most: min(sum.most, whole) }
 }
 
+// Whether the meter's section joined or left the zone as this hour began, with no reading taken.
+fn Town.moved_unread(self, meter: TownMeter, zone: Int, hour: Int) -> Bool {
+  (@zone_of(meter.section, hour - 1) == zone) != (@zone_of(meter.section, hour) == zone)
+    and not meter.was_read(hour)
+}
+
 fn Town.model_lines(self, zone: Int, from: Int, to: Int) -> List<ModelLine> {
   var found = List<ModelLine>()
   for number, meter in @meters {
@@ -285,7 +292,18 @@ fn Town.model_lines(self, zone: Int, from: Int, to: Int) -> List<ModelLine> {
       }
 
       if hours.is_empty() { continue }
-      found.push(ModelLine { meter: "meter-{number}", role, figure: meter.figure(hours) })
+      var is_between_zones = role is :transferred_in | :transferred_out
+      for hour in max(from, meter.start())..min(to, meter.end()) {
+        has_hour_beside = hours.has(hour) or hours.has(hour - 1)
+        if has_hour_beside and @moved_unread(meter, zone, hour) { is_between_zones = true }
+      }
+
+      found.push(ModelLine {
+        meter: "meter-{number}",
+        role,
+        figure: meter.figure(hours),
+        is_between_zones,
+      })
     }
   }
 
@@ -330,8 +348,9 @@ fn expect_reply(reply: scenarios.Reply, model: [ModelLine]) {
 
   entered = model_total(model, [:supplied, :transferred_in]) else panic("all were read")
   left = model_total(model, [:transferred_out, :exported, :consumed]) else panic("all were read")
-  received = model_total(model, [:transferred_in]) else panic("all were read")
-  sent = model_total(model, [:transferred_out]) else panic("all were read")
+  doubtful = model.filter(line => line.is_between_zones and line.figure?.is_estimate == true)
+  received = model_total(doubtful, [:supplied, :transferred_in]) else panic("all were read")
+  sent = model_total(doubtful, [:transferred_out, :exported, :consumed]) else panic("all were read")
   lost = Figure {
     liters: entered.liters - left.liters,
     is_estimate: entered.is_estimate or left.is_estimate,
@@ -340,12 +359,7 @@ fn expect_reply(reply: scenarios.Reply, model: [ModelLine]) {
   }
 
   if 0 < lost.liters <= (received.liters - received.least) + (sent.most - sent.liters) {
-    transfers = model.filter(line => line.role is :transferred_in | :transferred_out)
-    return expect_incomplete(
-      reply,
-      "uncertain_transfer",
-      transfers.filter(line => line.figure?.is_estimate == true),
-    )
+    return expect_incomplete(reply, "uncertain_transfer", doubtful)
   }
 
   expect reply.json_at("loss") == json.encode(lost) and reply.json_at("incomplete") == "null"

@@ -173,6 +173,45 @@ pub proof fn line_holds_the_truth(
   }
 }
 
+// A line that's no transfer is only estimated at the period's ends, so it's right if they are.
+proof fn line_is_the_truth(
+  state: State,
+  dial: fn(MeterId, Moment) -> Int,
+  zone: ZoneId,
+  period: Period,
+  line: Line,
+) {
+  require is_possible(state, dial), is_right(state, zone, period, line)
+  require ends_are_right(state, dial, line.meter, zone, period)
+
+  claim if line.volume is some(counted) and not balance.is_transfer(line) {
+    counted.liters == passed(state, dial, line.meter, zone, line.role, period.from, period.to)
+  }
+
+  Line { meter, role, .. } = line
+  spans = spans_of(state, meter, zone, role, period.from, period.to)
+  prove line_facts.adds_up(state, line, spans)
+  if line.volume is not none and not balance.is_transfer(line) {
+    spans_miss_no_water(state, dial, meter, zone, role, period.from, period.to)
+    prove every span in spans {
+      line_facts.estimate_in(state, meter, span) == dial(meter, span.to) - dial(meter, span.from)
+    } by {
+      prove not line_facts.straddles_move(state, meter, zone, period, span)
+      prove span.has(span.from) and span.has(span.to - 1us)
+      prove role_of(state, meter, zone, span.from) == role
+      prove role_of(state, meter, zone, span.to - 1us) == role
+      facts.a_reading_is_its_own_estimate(state, meter, span.from)
+      facts.a_reading_is_its_own_estimate(state, meter, span.to)
+    }
+
+    sum_same(
+      spans,
+      span => line_facts.estimate_in(state, meter, span),
+      span => dial(meter, span.to) - dial(meter, span.from),
+    )
+  }
+}
+
 // The same water, through all of the stored meters.
 pub spec fn total(
   state: State,
@@ -220,6 +259,48 @@ pub proof fn total_holds_the_truth(
     }
   } by {
     line_holds_the_truth(state, dial, zone, period, line)
+  }
+}
+
+pub proof fn shown_loss_is_real(
+  state: State,
+  dial: fn(MeterId, Moment) -> Int,
+  zone: ZoneId,
+  period: Period,
+  lines: [Line],
+) {
+  require is_possible(state, dial), line_facts.is_survey(state, zone, period, lines)
+  require every meter: MeterId { ends_are_right(state, dial, meter, zone, period) }
+
+  claim if balance.loss(lines) is :known(shown) and shown.liters > 0 {
+    lost(state, dial, zone, period) > 0
+  }
+
+  prove every line in lines {
+    if line.volume is some(counted) {
+      truth = passed(state, dial, line.meter, zone, line.role, period.from, period.to)
+      counted.least <= truth <= counted.most
+        and (balance.is_transfer(line) or truth == counted.liters)
+    }
+  } by {
+    line_holds_the_truth(state, dial, zone, period, line)
+    line_is_the_truth(state, dial, zone, period, line)
+  }
+
+  if balance.loss(lines) is :known(_) {
+    balance.a_loss_above_zero_is_real(
+      lines,
+      line => passed(state, dial, line.meter, zone, line.role, period.from, period.to),
+    )
+    prove every role: Role {
+      total(state, dial, zone, role, period) == balance.sum_of(
+        lines,
+        role,
+        line => passed(state, dial, line.meter, zone, line.role, period.from, period.to),
+      )
+    } by {
+      lines_miss_no_water(state, dial, zone, role, period, lines)
+    }
   }
 }
 
