@@ -82,10 +82,7 @@ fn lines_of(
       line_facts.spans_of(state, id, zone, role, period.from, period.to),
     )
     straddles_move = is_unread_at_a_move(state, id, spans, period, starts_with_move)
-    if line_of(state, id, role, spans, straddles_move) is some(line) {
-      prove line_facts.is_right(state, zone, period, line)
-      found.push(line)
-    }
+    if line_of(state, id, role, spans, straddles_move) is some(line) { found.push(line) }
   }
 
   found

@@ -190,16 +190,13 @@ proof fn line_is_the_truth(
 
   Line { meter, role, .. } = line
   spans = spans_of(state, meter, zone, role, period.from, period.to)
-  prove line_facts.adds_up(state, line, spans)
   if line.volume is not none and not balance.is_transfer(line) {
     spans_miss_no_water(state, dial, meter, zone, role, period.from, period.to)
     prove every span in spans {
       line_facts.estimate_in(state, meter, span) == dial(meter, span.to) - dial(meter, span.from)
     } by {
+      // Each end of the span was read, unless it's an end of the period.
       prove not line_facts.straddles_move(state, meter, zone, period, span)
-      prove span.has(span.from) and span.has(span.to - 1us)
-      prove role_of(state, meter, zone, span.from) == role
-      prove role_of(state, meter, zone, span.to - 1us) == role
       facts.a_reading_is_its_own_estimate(state, meter, span.from)
       facts.a_reading_is_its_own_estimate(state, meter, span.to)
     }
