@@ -30,6 +30,20 @@ test "a move that's sent twice counts once, however its time is written" {
   })
 }
 
+fn post_valve(valve: Str) -> scenarios.Reply {
+  body = json.object().put("zone", "south").put("at", feb(10)).put("valve", valve)
+  technician().post("/sections/mill/moves", body.finish())
+}
+
+test "a move that names another valve isn't taken for a repeat" {
+  with_mill_lane(() => {
+    expect post_valve("V17").status() == 201
+    expect post_valve("V17").status() == 200
+    expect post_valve("V18").status() == 409
+    expect technician().get("/sections/mill/moves").text_at("items.0.valve") == "V17"
+  })
+}
+
 test "of two moves at the same moment to different zones, only one is kept" {
   with_mill_lane(() => {
     zones: List<Text> = ["north", "south"]
