@@ -1,3 +1,4 @@
+import json
 import server/access_test { Customer }
 import server/request_search
 import server/scenarios { anonymous, kill, start }
@@ -89,5 +90,51 @@ test "a list comes in pages" {
     second = technician().get("/zones?limit=1&cursor={first.text_at("next")}")
     expect first.text_at("items.0.id") == "north" and second.text_at("items.0.id") == "south"
     expect second.json_at("next") == "null"
+  })
+}
+
+// There are few of each, so that reports often meet.
+type Day = Int where 1 <= it <= 2
+type Dial = Int where 0 <= it <= 2
+type Zone = north | south
+type Valve = v17 | v18
+type Report = reading(Day, Dial) | move(Day, Zone, Valve?)
+
+Zone is json.Json
+Valve is json.Json
+
+fn Report.path(self) -> Text {
+  if self is :reading(_, _) { "/meters/house/readings" } else { "/sections/mill/moves" }
+}
+
+fn Report.body(self) -> Text {
+  match self {
+    :reading(day, liters) => json.object().put("at", feb(day)).put("liters", liters).finish()
+    :move(day, zone, valve) =>
+      json.object().put("at", feb(day)).put("zone", zone).put("valve", valve).finish()
+  }
+}
+
+data Listed { at: Text, liters: Dial?, zone: Zone?, valve: Valve? }
+data Listing is json.Json { items: List<Listed> }
+
+// Whether one stored row has every value that the report gave.
+fn Report.is_stored(self) -> Bool {
+  json.decode<Listing>(technician().get(@path()).body).items.any(row => match self {
+    :reading(day, liters) => row.at == feb(day) and row.liters == liters
+    :move(day, zone, valve) =>
+      row.at == feb(day) and row.zone == zone and (valve is none or row.valve == valve)
+  })
+}
+
+test "a reading or a move is acknowledged exactly when all that it says is kept" (
+  reports: [Report; 6],
+) {
+  scenes.with_mill_lane(() => {
+    scenes.add_meter("house", "customer", from: "mill")
+    statuses = reports[..].map(report => technician().post(report.path(), report.body()).status())
+    for i, report in reports {
+      if report.is_stored() { expect statuses[i] is 200 | 201 } else { expect statuses[i] == 409 }
+    }
   })
 }
