@@ -44,7 +44,8 @@
 - `PUT /meters/:id` replaces the whole description, for the past as well. It's refused if the meter
   has readings from outside the new time in service.
 - Sending the same reading or move again gets 200. A different one for the same moment gets 409,
-  until a supervisor withdraws the first.
+  until a supervisor withdraws the first. A move differs if it names another zone, or a valve that
+  the first didn't, so name all of a move's valves in its one `valve`.
 - A reading or a move more than 5 minutes ahead of the server's clock gets 422.
 - A move names only the zone that the section joins, and holds until the section's next move. One
   to the zone that it's already in is accepted, since an earlier move may not be reported yet.

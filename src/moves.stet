@@ -47,8 +47,11 @@ fn record(caller: Employee, request: Request, id: SectionId, new: NewMove) -> Re
     requests.check_known("zone", state.zones.has(new.zone))
     requests.check_has_happened(new.at, tx.now)
     if state.moves.get((id, new.at)) is some(known) {
-      if known.zone == new.zone { return http.json_of(200, move_json(new.at, known)) }
-      fail error.conflict("the section moved to another zone at that moment", code: "move_differs")
+      if known.zone == new.zone and (new.valve is none or known.valve == new.valve) {
+        return http.json_of(200, move_json(new.at, known))
+      }
+
+      fail error.conflict("that moment's move has another zone or valve", code: "move_differs")
     }
 
     row = MoveRow { zone: new.zone, valve: new.valve, reported_by: tx.user_id, reported_at: tx.now }
