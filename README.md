@@ -122,7 +122,7 @@ Proved of every route (src/state.stet):
 - Zones, sections and meters are never removed, and sections, moves and meters only name zones and
   sections that exist.
 
-Those rules are also checked on every change, except that a section's or a move's zone exists.
+Those rules are also checked on every change, except that what a section or a move names exists.
 
 Where the proofs stop:
 - "True" means that meters are accurate and were read correctly, and that water only crosses a

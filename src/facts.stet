@@ -195,7 +195,9 @@ pub spec fn nothing_dangles(state: State) -> Bool {
     if state.sections.row(id) is some(section) { state.zones.row(section.first_zone) is not none }
   })
     and (every key: (SectionId, Moment) {
-      if state.moves.row(key) is some(move) { state.zones.row(move.zone) is not none }
+      if state.moves.row(key) is some(move) {
+        state.sections.row(key.0) is not none and state.zones.row(move.zone) is not none
+      }
     })
     and every id: MeterId {
       if state.meters.row(id) is some(meter) {
