@@ -33,6 +33,27 @@ test "a meter that makes no sense is refused" {
   })
 }
 
+// The access test in main.tests notes that it misses one of the kinds, but doesn't say which.
+test "only a supervisor adds or changes any kind of meter" {
+  (kind, from, into) = each(
+    ("supply", "", "mill"),
+    ("customer", "mill", ""),
+    ("export", "mill", ""),
+    ("link", "mill", "hill"),
+  )
+  with_mill_lane(() => {
+    add_section("hill", "south")
+    new = meter_body(kind, from, into).put("id", "m").finish()
+    expect scenarios.anonymous().post("/meters", new).status() == 401
+    expect technician().post("/meters", new).status() == 403
+    expect supervisor().post("/meters", new).status() == 201
+
+    changed = meter_body(kind, from, into).put("removed_at", feb(9)).finish()
+    expect technician().put("/meters/m", changed).status() == 403
+    expect supervisor().put("/meters/m", changed).status() == 200
+  })
+}
+
 test "only a supervisor records that a meter was removed" {
   with_mill_lane(() => {
     add_meter("house", "customer", from: "mill")
