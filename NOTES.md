@@ -4,7 +4,9 @@
 - **What if a period starts or ends between two readings?** The spec speaks only of readings that
   straddle a move, but offers a balance "for any period". Such usage is divided in the same way, in
   proportion to time, and labeled an estimate. Nothing is guessed before a meter's first reading or
-  after its last.
+  after its last. So a zone that lost nothing can show an estimated loss, with `least` at or below
+  0, even if all of its water came from another zone. The alternative is to withhold such a loss,
+  but then most balances would be incomplete wherever customers are read on different days.
 - **When is it "impossible to separate transfer from leakage"?** Taken to be in two cases: a meter
   that counts for the zone has no reading on one side of the time that it's needed for, or the
   estimated loss is above zero and could be nothing but error in the estimated transfers. Those
@@ -12,12 +14,19 @@
   So moving a large section unread can withhold a real loss. The alternative is to show it as an
   estimate, and sometimes report a leak in a zone that has none. An unread customer's meter makes a
   balance incomplete too, since that water would otherwise look lost.
+- **Should every estimated transfer make a balance incomplete?** Taken to be no, since the spec allows
+  estimates. Say that 200 liters are estimated to have left a zone, of a possible 0 to 400. If it was
+  supplied 401, its loss is an estimated 201, of which 200 may be transferred water. If it was
+  supplied 200, its loss is an estimated 0, which may hide a leak of 200. `least` and `most` show
+  both. The alternative is no loss figure until the boundary is read at each move and each end.
 - **May a technician see balances, and may a supervisor post readings?** A supervisor may do
   everything. A technician posts readings and moves, and sees the network, but not balances or
   investigations.
 - **Can water pass between zones without a meter?** Taken to be no: a boundary is a shut valve or a
   meter. An open pipe with no meter should be entered as a meter that has no readings, which makes
-  both zones' balances incomplete.
+  both zones' balances incomplete. That goes for the time between a meter's removal and its
+  replacement's installation too, or water that passed then shows as a `measured` loss. The
+  alternative is to make every such gap incomplete, even if the pipe was shut.
 
 ## Rules that must always hold
 1. Water passed between zones leaves one and enters the other in equal amounts, and is never

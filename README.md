@@ -104,7 +104,8 @@ src/balances.stet):
   totals and the true loss are from `least` to `most`, and a figure that isn't an estimate is exact.
 - A zone that lost nothing is never shown a loss above zero because of an estimated transfer, or of
   a move in the period. It can be if a supply, export or customer meter wasn't read at an end of the
-  period, and that loss is labeled an estimate.
+  period, and that loss is labeled an estimate. In a zone that did lose water, an estimated loss can
+  be too high or too low by water that was put in the wrong zone.
 - Over all of the zones, as much is transferred in as out, to the liter, and the other totals add up
   to what they would with no moves. That's if no zone's total is null.
 - A move changes nothing in the balance for a period that ended by its moment.
@@ -139,4 +140,5 @@ are tested too.
 
 All rows are kept in memory. With 110,000 meters and 550,000 readings, the server took under 100 MB
 and started in a second, and a balance of 100,000 meters took a second. A balance also takes about
-2.5 s for each million pairs of a meter and a move of its section in the period.
+2.5 s for each million pairs of a meter and a move of its section in the period, and gets 504
+after 30 s.
