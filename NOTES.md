@@ -14,11 +14,11 @@
   So moving a large section unread can withhold a real loss. The alternative is to show it as an
   estimate, and sometimes report a leak in a zone that has none. An unread customer's meter makes a
   balance incomplete too, since that water would otherwise look lost.
-- **Should every estimated transfer make a balance incomplete?** Taken to be no, since the spec allows
-  estimates. Say that 200 liters are estimated to have left a zone, of a possible 0 to 400. If it was
-  supplied 401, its loss is an estimated 201, of which 200 may be transferred water. If it was
-  supplied 200, its loss is an estimated 0, which may hide a leak of 200. `least` and `most` show
-  both. The alternative is no loss figure until the boundary is read at each move and each end.
+- **Should every estimated transfer make a balance incomplete?** Taken to be no, since the spec
+  allows estimates. Say that 200 liters are estimated to have left a zone, of a possible 0 to 400.
+  If it was supplied 401, its loss is an estimated 201, of which 200 may be transferred water. If it
+  was supplied 200, its loss is an estimated 0, which may hide a leak of 200. `least` and `most`
+  show both. The alternative is no loss figure until the boundary is read at each move and each end.
 - **May a technician see balances, and may a supervisor post readings?** A supervisor may do
   everything. A technician posts readings and moves, and sees the network, but not balances or
   investigations.

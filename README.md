@@ -102,16 +102,15 @@ src/balances.stet):
   A section is where its latest move put it. Usage between readings is divided in proportion to time.
 - Loss is what entered less what left. Whatever the dials truly did between readings, the true
   totals and the true loss are from `least` to `most`, and a figure that isn't an estimate is exact.
-- A zone that lost nothing is never shown a loss above zero because of an estimated transfer, or of
-  a move in the period. It can be if a supply, export or customer meter wasn't read at an end of the
-  period, and that loss is labeled an estimate. In a zone that did lose water, an estimated loss can
-  be too high or too low by water that was put in the wrong zone.
+- A zone that lost nothing is never shown a loss above zero, however its transfers were estimated
+  and its valves moved. That's if its supply, export and customer meters were read at the period's
+  ends. In a zone that did lose water, an estimated loss can include some that was transferred.
 - Over all of the zones, as much is transferred in as out, to the liter, and the other totals add up
   to what they would with no moves. That's if no zone's total is null.
 - A move changes nothing in the balance for a period that ended by its moment.
-- A balance is incomplete, with no loss, exactly when readings are missing, or water in the wrong
-  zone could explain all of the loss. It gives that reason, and names the meters that lack readings,
-  or else every meter whose water was divided between zones by an estimate.
+- A balance is incomplete, with no loss, exactly when readings are missing, or a loss above zero
+  could all be error in estimates that put water in the wrong zone, going by their bounds. It gives
+  that reason, and names every meter that lacks readings, or else every one with such an estimate.
 - A total is an estimate exactly when a meter starts or stops counting for it between two readings.
   The status is `estimated` exactly when a balance is complete and has such a total.
 - Turning those figures into a reply is only refused if one is too large for 64 bits.
