@@ -11,9 +11,10 @@
   that counts for the zone has no reading on one side of the time that it's needed for, or the
   estimated loss is above zero and could be nothing but error in the estimated transfers. Those
   include the usage of a section that moved in the period, if its meters weren't read at the move.
-  So moving a large section unread can withhold a real loss. The alternative is to show it as an
-  estimate, and sometimes report a leak in a zone that has none. An unread customer's meter makes a
-  balance incomplete too, since that water would otherwise look lost.
+  So moving a large section unread can withhold a real loss, even if the link that feeds it was
+  read. The alternative is to show that loss as an estimate, and sometimes report a leak in a zone
+  that has none. An unread customer's meter makes a balance incomplete too, since that water would
+  otherwise look lost.
 - **Should every estimated transfer make a balance incomplete?** Taken to be no, since the spec
   allows estimates. Say that 200 liters are estimated to have left a zone, of a possible 0 to 400.
   If it was supplied 401, its loss is an estimated 201, of which 200 may be transferred water. If it

@@ -97,7 +97,16 @@ fn add_district(api: web.Client) {
 }
 
 data Figure is json.Json { liters: Int }
-data Balance is json.Json { loss: Figure, transferred_in: Figure, transferred_out: Figure }
+data Shortfall is json.Json { reason: Text, meters: List<Text> }
+
+data Balance is json.Json {
+  incomplete: Shortfall?,
+  loss: Figure?,
+  supplied: Figure,
+  transferred_in: Figure,
+  transferred_out: Figure,
+  consumed: Figure,
+}
 
 fn balance(api: web.Client, zone: Str) -> Balance {
   api.get_json<Balance>("/zones/{zone}/balance?from={day(0)}&to={day(moves)}")
@@ -109,7 +118,7 @@ fn check_largest_total(api: web.Client) {
   post(api, "/zones", json.object().put("id", "sea").put("name", "sea"))
   post(api, "/sections", json.object().put("id", "bay").put("name", "bay").put("zone", "sea"))
   _ = tasks.map_index(9223, 32, n => add_meter(api, "river-{n}", supply_into("bay"), largest))
-  if balance(api, "sea").loss.liters != 9223 * largest { panic("the largest total is wrong") }
+  if balance(api, "sea").loss?.liters != 9223 * largest { panic("the largest total is wrong") }
 
   add_meter(api, "rain", supply_into("bay"), largest)
   reply = api.send("/zones/sea/balance?from={day(0)}&to={day(moves)}", web.Request {})
@@ -128,7 +137,15 @@ fn main() {
   _ = exec.stop(server, :kill, 0s)
   server = start()
   (north, south) = (balance(api, "north"), balance(api, "south"))
-  if north.loss.liters != 1000 * moves or south.loss.liters != 0 { panic("a loss is wrong") }
+  unaccounted = north.supplied.liters - north.transferred_out.liters - north.consumed.liters
+  if unaccounted != 1000 * moves or south.loss?.liters != 0 { panic("a loss is wrong") }
+
+  // No house was read at a move, and their usage could explain far more than north's leak.
+  why = north.incomplete else panic("north's balance should be incomplete")
+  if north.loss is not none or why.reason != "uncertain_transfer" or why.meters.size != customers {
+    panic("north's loss should wait for the houses' readings")
+  }
+
   transferred = 300 * customers * moves / 2
   if north.transferred_out.liters != transferred or south.transferred_in.liters != transferred {
     panic("the transfer is wrong")
