@@ -138,3 +138,31 @@ test "a reading or a move is acknowledged exactly when all that it says is kept"
     }
   })
 }
+
+fn rows_at(path: Str) -> List<Listed> { json.decode<Listing>(technician().get(path).body).items }
+
+test "withdrawing a reading or a move leaves all the others as they were" {
+  day = each(1..=3)
+  path = each("/meters/house/readings", "/sections/mill/moves")
+  scenes.with_mill_lane(() => {
+    scenes.add_section("hill", "south")
+    for (meter, section) in [("house", "mill"), ("farm", "hill")] {
+      scenes.add_meter(meter, "customer", from: section)
+      scenes.add_readings(meter, [(1, 0), (2, 1), (3, 2)])
+      for moved in 1..=3 {
+        expect scenes.post_move(section, "south", feb(moved)).status() == 201
+      }
+    }
+
+    lists: List<Text> = [
+      "/meters/house/readings",
+      "/meters/farm/readings",
+      "/sections/mill/moves",
+      "/sections/hill/moves",
+    ]
+
+    kept = lists.map(list => rows_at(list).filter(row => list != path or row.at != feb(day)))
+    expect supervisor().delete("{path}/{feb(day)}").status() == 204
+    expect lists.map(list => rows_at(list)) == kept
+  })
+}
