@@ -195,6 +195,17 @@ test "a meter and its replacement each count for their own time" {
   })
 }
 
+test "mending a meter that was entered on the wrong section mends past balances too" {
+  with_town(() => {
+    add_meter("house", "customer", from: "mill")
+    add_readings("house", [(1, 0), (5, 700)])
+    expect supervisor().put("/meters/house", meter_body("export", from: "hill").finish()).status()
+      == 200
+    expect balance_of("north", 1, 5).int_at("consumed.liters") == 0
+    expect balance_of("south", 1, 5).int_at("exported.liters") == 700
+  })
+}
+
 test "a balance is for a supervisor, a known zone and a period that runs forward" {
   with_town(() => {
     expect technician().get("/zones/north/balance?from={feb(1)}&to={feb(5)}").status() == 403
