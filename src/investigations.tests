@@ -21,6 +21,19 @@ test "only a supervisor opens or closes an investigation" {
   })
 }
 
+test "an investigation keeps its zone, its period and both of its notes" {
+  with_mill_lane(() => {
+    id = open_investigation(supervisor(), "south").text_at("id")
+    expect close_as(supervisor(), id, "Mended a joint") == 200
+
+    kept = supervisor().get("/investigations/{id}")
+    expect kept.text_at("zone") == "south"
+    expect kept.text_at("from") == scenes.feb(1) and kept.text_at("to") == scenes.feb(5)
+    expect kept.text_at("opened.note") == "High night flow" and kept.text_at("opened.by") == "sam"
+    expect kept.text_at("closed.note") == "Mended a joint"
+  })
+}
+
 fn open_with_key(key: Str) -> scenarios.Reply {
   open_investigation(supervisor().with_header("idempotency-key", key), "north")
 }

@@ -139,6 +139,17 @@ test "a reading or a move is acknowledged exactly when all that it says is kept"
   })
 }
 
+test "a reading or a move stays in the name of whoever reported it first" {
+  report = each(Report.reading(1, 0), Report.move(1, :south, none))
+  (first, second) = each(("sam", "tess"), ("tess", "sam"))
+  scenes.with_mill_lane(() => {
+    scenes.add_meter("house", "customer", from: "mill")
+    expect signed_in(first).post(report.path(), report.body()).status() == 201
+    expect signed_in(second).post(report.path(), report.body()).status() == 200
+    expect technician().get(report.path()).text_at("items.0.reported_by") == first
+  })
+}
+
 fn rows_at(path: Str) -> List<Listed> { json.decode<Listing>(technician().get(path).body).items }
 
 test "withdrawing a reading or a move leaves all the others as they were" {
