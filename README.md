@@ -75,6 +75,10 @@ Supervisors may use every route, and technicians those marked T.
 takes `from` one, and a `link` runs `from` one `into` another. A link is a transfer whenever its
 sections are in different zones.
 
+**A pipe with no meter in service is taken to be shut,** even between a meter's removal and its
+replacement's installation. Water that passes then can show as a `measured` loss. If the pipe was
+open, enter a meter with no readings for that time, which makes the balance incomplete.
+
 Times are RFC 3339. A list has `items` and `next`, and takes `limit` and `cursor`. A refusal has an
 `error` code and a `message`. `GET /healthz` needs no token.
 
