@@ -19,8 +19,16 @@ pub fn total(lines: [Line], role: Role) -> Volume? {
   claim (result is none) == lines.any(line => line.role == role and line.volume is none)
   claim if result is some(sum) {
     sum.liters == lines.sum(line => if line.role == role { liters_of(line) } else { 0 })
-      and sum.least == lines.sum(line => if line.role == role { least_of(line) } else { 0 })
-      and sum.most == lines.sum(line => if line.role == role { most_of(line) } else { 0 })
+      and is_bound(
+        sum.least,
+        lines.any(line => line.role == role and lacks_least(line)),
+        lines.sum(line => if line.role == role { least_of(line) } else { 0 }),
+      )
+      and is_bound(
+        sum.most,
+        lines.any(line => line.role == role and lacks_most(line)),
+        lines.sum(line => if line.role == role { most_of(line) } else { 0 }),
+      )
       and sum.is_estimate == lines.any(line => line.role == role and is_estimated(line))
   }
 
@@ -37,17 +45,19 @@ pub fn loss(lines: [Line]) -> Loss {
   claim (result is :uncertain_transfer)
     == (lines.all(line => line.volume is not none)
       and lines.sum(line => gain(line.role, liters_of(line))) > 0
-      and lines.sum(line => gain_with_least_transfer(line)) <= 0)
+      and (lines.any(line => is_unbounded_transfer(line))
+        or lines.sum(line => gain_with_least_transfer(line)) <= 0))
   claim if result is :uncertain_transfer { lines.any(line => is_estimated_transfer(line)) }
   claim if result is :known(lost) {
     lost.liters == lines.sum(line => gain(line.role, liters_of(line)))
-      and lost.least == lines.sum(line => least_gain(line))
-      and lost.most == lines.sum(line => most_gain(line))
+      and is_bound(lost.least, lines.any(lacks_least_gain), lines.sum(least_gain))
+      and is_bound(lost.most, lines.any(lacks_most_gain), lines.sum(most_gain))
       and lost.is_estimate == lines.any(line => is_estimated(line))
   }
 
   var lost = volume.zero
   var transfer_doubt: i128 = 0  // how much of `lost` may be water that's in the wrong zone
+  var is_doubt_unbounded = false
   for done, line in lines {
     invariant lost.liters - transfer_doubt
       == lines[..done].sum(each => gain_with_least_transfer(each))
@@ -55,10 +65,16 @@ pub fn loss(lines: [Line]) -> Loss {
     counted = line.volume else return :missing_readings
     gained = if line.role.enters { counted } else { counted.negated() }
     lost = lost.plus(gained)
-    if line.is_between_zones() { transfer_doubt += gained.liters - gained.least }
+    if line.is_between_zones() {
+      match gained.least {
+        some(least) => transfer_doubt += gained.liters - least
+        none => is_doubt_unbounded = true
+      }
+    }
   }
 
-  if 0 < lost.liters <= transfer_doubt { :uncertain_transfer } else { :known(lost) }
+  could_be_transfer = is_doubt_unbounded or lost.liters <= transfer_doubt
+  if lost.liters > 0 and could_be_transfer { :uncertain_transfer } else { :known(lost) }
 }
 
 // Each line is paired with the amount that truly passed its meter. If the zone lost nothing, and
@@ -66,7 +82,7 @@ pub fn loss(lines: [Line]) -> Loss {
 pub proof fn transfer_is_never_taken_for_a_leak(truths: [(Line, Int)]) {
   require every (line, truth) in truths {
     line.volume is some(counted)
-      and counted.least <= truth <= counted.most
+      and counted.allows(truth)
       and (is_transfer(line) or truth == counted.liters)
   }
 
@@ -77,12 +93,10 @@ pub proof fn transfer_is_never_taken_for_a_leak(truths: [(Line, Int)]) {
 
 // Whatever truly passed each meter within its range, the true loss is within the loss's range.
 pub proof fn true_loss_is_in_range(truths: [(Line, Int)]) {
-  require every (line, truth) in truths {
-    line.volume is some(counted) and counted.least <= truth <= counted.most
-  }
+  require every (line, truth) in truths { line.volume is some(counted) and counted.allows(truth) }
 
   claim if loss(truths.map(((line, _)) => line)) is :known(lost) {
-    lost.least <= truths.sum(((line, truth)) => gain(line.role, truth)) <= lost.most
+    lost.allows(truths.sum(((line, truth)) => gain(line.role, truth)))
   }
 }
 
@@ -98,9 +112,19 @@ pub proof fn loss_follows_from_totals(lines: [Line]) {
 
   claim if loss(lines) is :known(lost) {
     lost.liters == untransferred + received.liters - sent.liters
-      and lost.least == supplied.least + received.least - sent.most - exported.most - consumed.most
-      and lost.most == supplied.most + received.most - sent.least - exported.least - consumed.least
-      and (lost.liters <= 0 or untransferred + received.least - sent.most > 0)
+      and is_bound(
+        lost.least,
+        lines.any(lacks_least_gain),
+        supplied.least + received.least - sent.most - exported.most - consumed.most,
+      )
+      and is_bound(
+        lost.most,
+        lines.any(lacks_most_gain),
+        supplied.most + received.most - sent.least - exported.least - consumed.least,
+      )
+      and if lost.liters > 0 {
+        not lines.any(is_unbounded_transfer) and untransferred + received.least - sent.most > 0
+      }
   }
 
   sum_by_role(
@@ -121,8 +145,7 @@ pub proof fn loss_follows_from_totals(lines: [Line]) {
 pub proof fn a_loss_above_zero_is_real(lines: [Line], truth: fn(Line) -> Int) {
   require every line in lines {
     if line.volume is some(counted) {
-      counted.least <= truth(line) <= counted.most
-        and (is_transfer(line) or truth(line) == counted.liters)
+      counted.allows(truth(line)) and (is_transfer(line) or truth(line) == counted.liters)
     }
   }
 
@@ -188,8 +211,16 @@ pub spec fn liters_of(line: Line) -> Int {
   if line.volume is some(counted) { counted.liters } else { 0 }
 }
 
-pub spec fn least_of(line: Line) -> Int { line.volume?.least else 0 }
-pub spec fn most_of(line: Line) -> Int { line.volume?.most else 0 }
+// A bound that a line lacks adds no doubt to these, so each claim also says when one is lacking.
+pub spec fn least_of(line: Line) -> Int { line.volume?.least else liters_of(line) }
+pub spec fn most_of(line: Line) -> Int { line.volume?.most else liters_of(line) }
+
+spec fn lacks_least(line: Line) -> Bool { line.volume is some(counted) and counted.least is none }
+pub spec fn lacks_most(line: Line) -> Bool { line.volume is some(counted) and counted.most is none }
+
+pub spec fn is_bound(bound: i128?, is_lacking: Bool, amount: Int) -> Bool {
+  if bound is some(limit) { not is_lacking and limit == amount } else { is_lacking }
+}
 
 pub spec fn is_estimated(line: Line) -> Bool {
   line.volume is some(counted) and counted.is_estimate
@@ -207,14 +238,22 @@ spec fn gain(role: Role, liters: Int) -> Int {
 }
 
 spec fn least_gain(line: Line) -> Int {
-  counted = line.volume else return 0
-  min(gain(line.role, counted.least), gain(line.role, counted.most))
+  min(gain(line.role, least_of(line)), gain(line.role, most_of(line)))
 }
 
 spec fn most_gain(line: Line) -> Int {
-  counted = line.volume else return 0
-  max(gain(line.role, counted.least), gain(line.role, counted.most))
+  max(gain(line.role, least_of(line)), gain(line.role, most_of(line)))
 }
+
+spec fn lacks_least_gain(line: Line) -> Bool {
+  if line.role is :supplied | :transferred_in { lacks_least(line) } else { lacks_most(line) }
+}
+
+spec fn lacks_most_gain(line: Line) -> Bool {
+  if line.role is :supplied | :transferred_in { lacks_most(line) } else { lacks_least(line) }
+}
+
+spec fn is_unbounded_transfer(line: Line) -> Bool { is_transfer(line) and lacks_least_gain(line) }
 
 spec fn gain_with_least_transfer(line: Line) -> Int {
   if is_transfer(line) { least_gain(line) } else { gain(line.role, liters_of(line)) }

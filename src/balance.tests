@@ -2,7 +2,7 @@ fn exactly(liters: Int) -> Volume {
   Volume { liters, least: liters, most: liters, is_estimate: false }
 }
 
-fn about(liters: Int, least: Int, most: Int) -> Volume {
+fn about(liters: Int, least: i128?, most: i128?) -> Volume {
   Volume { liters, least, most, is_estimate: true }
 }
 
@@ -60,4 +60,20 @@ test "a loss is only given if the usage that straddles a move can't explain all 
   expect loss([line(:supplied, exactly(400)), moved]) == :uncertain_transfer
   expect loss([line(:supplied, exactly(401)), moved]) == :known(about(201, 1, 401))
   expect loss([line(:supplied, exactly(400)), used]) == :known(about(200, 0, 400))
+}
+
+test "usage that has no most leaves its total with no most, and the loss with no least" {
+  lines = [
+    line(:supplied, exactly(500)),
+    line(:consumed, about(200, 50, none)),
+    line(:consumed, exactly(100)),
+  ]
+  expect total(lines, :consumed) == about(300, 150, none)
+  expect loss(lines) == :known(about(200, none, 350))
+}
+
+test "usage that straddles a move and has no most could explain any loss" {
+  moved = Line { ..line(:consumed, about(200, 0, none)), straddles_move: true }
+  expect loss([line(:supplied, exactly(each(201, 1_000_000))), moved]) == :uncertain_transfer
+  expect loss([line(:supplied, exactly(200)), moved]) == :known(about(0, none, 200))
 }

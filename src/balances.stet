@@ -21,7 +21,8 @@ import ./water
 
 pub fn add_routes(edit router: http.Router<Text>) { router.read("GET /zones/:id/balance", show) }
 
-data Figure is Json { liters: Int, is_estimate: Bool, least: Int, most: Int }
+data Figure { liters: Int, is_estimate: Bool, least: Int?, most: Int? }
+Figure is Json { writes_null = true }
 
 data LineJson { meter: MeterId, role: Role, from: Moment, to: Moment, volume: Figure? }
 LineJson is Json { writes_null = true }
@@ -146,8 +147,8 @@ fn figure(amount: Volume?) -> Figure? {
   Figure {
     liters: as_int(known.liters),
     is_estimate: known.is_estimate,
-    least: as_int(known.least),
-    most: as_int(known.most),
+    least: known.least.map(least => as_int(least)),
+    most: known.most.map(most => as_int(most)),
   }
 }
 
@@ -219,12 +220,13 @@ spec fn shows(shown: Figure?, amount: Volume?) -> Bool {
   known = amount else return shown is none
   shown is some(it)
     and it.liters == known.liters
-    and it.least == known.least
-    and it.most == known.most
+    and balance.is_bound(known.least, it.least is none, it.least else 0)
+    and balance.is_bound(known.most, it.most is none, it.most else 0)
     and it.is_estimate == known.is_estimate
 }
 
 spec fn fits(amount: Volume?) -> Bool {
   known = amount else return true
-  Int.min_value() <= known.least and known.most <= Int.max_value()
+  Int.min_value() <= (known.least else known.liters)
+    and (known.most else known.liters) <= Int.max_value()
 }

@@ -23,7 +23,7 @@ pub proof fn figures_hold_the_truth(
     balance.loss_follows_from_totals(lines)
     prove every role: Role {
       if balance.total(lines, role) is some(sum) {
-        sum.least <= water.total(state, dial, zone, role, period) <= sum.most
+        sum.allows(water.total(state, dial, zone, role, period))
       }
     } by {
       water.total_holds_the_truth(state, dial, zone, role, period, lines)
@@ -33,7 +33,8 @@ pub proof fn figures_hold_the_truth(
 
 spec fn holds(shown: Figure?, truth: Int) -> Bool {
   figure = shown else return true
-  figure.least <= truth <= figure.most and (figure.is_estimate or figure.liters == truth)
+  (figure.least else truth) <= truth <= (figure.most else truth)
+    and (figure.is_estimate or figure.liters == truth)
 }
 
 // Rule 1. However wrong the estimates of its transfers are, a zone that lost nothing is shown no

@@ -224,13 +224,11 @@ fn line_of(
   }
 
   // Spans between the same two readings can't each have had all of that water.
-  Line {
-    meter,
-    role,
-    extent,
-    volume: whole.map(all => Volume { ..sum, most: min(sum.most, all.most) }),
-    straddles_move,
+  if sum.most is some(most) and whole?.most is some(cap) {
+    sum = Volume { ..sum, most: min(most, cap) }
   }
+
+  Line { meter, role, extent, volume: sum, straddles_move }
 }
 
 fn counted(state: State, meter: MeterId, span: Period) -> Volume? {

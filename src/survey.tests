@@ -172,7 +172,9 @@ test "every total agrees with the model, and its range holds the truth" (
         expect actual is some(total)
           and total.liters == expected.liters
           and total.is_estimate == expected.is_estimate
-          and total.least <= expected.truth <= total.most
+          and total.least is some(least)
+          and total.most is some(most)
+          and least <= expected.truth <= most
           and (total.is_estimate or total.least == total.most)
       } else {
         expect actual is none and balance.loss(found) == :missing_readings

@@ -1,9 +1,14 @@
 import ./dial { Dial }
 
-// An amount of water. The readings allow any true amount from `least` to `most`. It's an i128,
-// since enough meters would add up to more than an Int holds.
-pub data Volume { liters: i128, least: i128, most: i128, is_estimate: Bool }
-  where least <= liters <= most, is_estimate or least == most
+// An amount of water. The readings allow any true amount from `least` to `most`, and a bound is
+// none if they don't set one. It's an i128, since enough meters would add up to more than an Int.
+pub data Volume { liters: i128, least: i128?, most: i128?, is_estimate: Bool }
+  where (least else liters) <= liters <= (most else liters),
+    is_estimate or (least == liters and most == liters)
+
+pub spec fn Volume.allows(self, truth: Int) -> Bool {
+  (if @least is some(least) { least <= truth }) and (if @most is some(most) { truth <= most })
+}
 
 pub const zero = Volume { liters: 0, least: 0, most: 0, is_estimate: false }
 
@@ -15,7 +20,7 @@ pub fn between(start: Dial, end: Dial) -> Volume {
   claim result.is_estimate == (start.is_estimate or end.is_estimate)
   claim every true_start in start.least..=start.most {
     every true_end in end.least..=end.most {
-      if true_start <= true_end { result.least <= true_end - true_start <= result.most }
+      if true_start <= true_end { result.allows(true_end - true_start) }
     }
   }
 
@@ -30,14 +35,21 @@ pub fn between(start: Dial, end: Dial) -> Volume {
 pub fn Volume.plus(self, other: Volume) -> Volume {
   Volume {
     liters: @liters + other.liters,
-    least: @least + other.least,
-    most: @most + other.most,
+    least: add_bounds(@least, other.least),
+    most: add_bounds(@most, other.most),
     is_estimate: @is_estimate or other.is_estimate,
   }
 }
 
+fn add_bounds(one: i128?, other: i128?) -> i128? { (try one) + (try other) }
+
 pub fn Volume.negated(self) -> Volume {
-  Volume { liters: -@liters, least: -@most, most: -@least, is_estimate: @is_estimate }
+  Volume {
+    liters: -@liters,
+    least: @most.map(most => -most),
+    most: @least.map(least => -least),
+    is_estimate: @is_estimate,
+  }
 }
 
 // When a move splits a meter's usage between two zones, the parts add up to the whole.

@@ -138,9 +138,7 @@ pub proof fn line_holds_the_truth(
   require is_possible(state, dial), is_right(state, zone, period, line)
 
   claim if line.volume is some(counted) {
-    counted.least
-      <= passed(state, dial, line.meter, zone, line.role, period.from, period.to)
-      <= counted.most
+    counted.allows(passed(state, dial, line.meter, zone, line.role, period.from, period.to))
   }
 
   Line { meter, role, extent, .. } = line
@@ -244,15 +242,13 @@ pub proof fn total_holds_the_truth(
   require is_possible(state, dial), line_facts.is_survey(state, zone, period, lines)
 
   claim if balance.total(lines, role) is some(sum) {
-    sum.least <= total(state, dial, zone, role, period) <= sum.most
+    sum.allows(total(state, dial, zone, role, period))
   }
 
   lines_miss_no_water(state, dial, zone, role, period, lines)
   prove every line in lines {
     if line.volume is some(counted) {
-      counted.least
-        <= passed(state, dial, line.meter, zone, line.role, period.from, period.to)
-        <= counted.most
+      counted.allows(passed(state, dial, line.meter, zone, line.role, period.from, period.to))
     }
   } by {
     line_holds_the_truth(state, dial, zone, period, line)
@@ -276,8 +272,7 @@ pub proof fn shown_loss_is_real(
   prove every line in lines {
     if line.volume is some(counted) {
       truth = passed(state, dial, line.meter, zone, line.role, period.from, period.to)
-      counted.least <= truth <= counted.most
-        and (balance.is_transfer(line) or truth == counted.liters)
+      counted.allows(truth) and (balance.is_transfer(line) or truth == counted.liters)
     }
   } by {
     line_holds_the_truth(state, dial, zone, period, line)
