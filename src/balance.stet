@@ -1,13 +1,26 @@
 // Adding up a zone's meters, and deciding whether that says how much was lost.
+import json { Json }
 import ./flow { Role }
 import ./ids { MeterId }
 import ./period { Period }
 import ./volume { Volume }
 
+pub type Basis = own_average
+
+// The liters of a line that fall after its meter's last reading, and what they're based on.
+pub data Projection is Json { basis: Basis, liters: Int }
+
 // What one meter counted for a zone in one role. `extent` runs from the first moment that it had
-// that role to the last, and `volume` is none if its readings don't cover that. `straddles_move`
-// says that a move in the period gave it that role, or took it away, between two of its readings.
-pub data Line { meter: MeterId, role: Role, extent: Period, volume: Volume?, straddles_move: Bool }
+// that role to the last, and `volume` is none if neither its readings nor a projection cover that.
+// `straddles_move` says that a move in the period gave it that role, or took it away, unread.
+pub data Line {
+  meter: MeterId,
+  role: Role,
+  extent: Period,
+  volume: Volume?,
+  straddles_move: Bool,
+  projection: Projection? = none,
+}
 
 // Whether an error in this line's estimate puts water on the wrong side of a boundary.
 pub fn Line.is_between_zones(self) -> Bool { @role.is_transfer or @straddles_move }

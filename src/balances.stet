@@ -6,7 +6,7 @@ import json { Json }
 import server/http { Request }
 import server/verbs { Verbs }
 import ./access { Supervisor }
-import ./balance { Line, Loss }
+import ./balance { Line, Loss, Projection }
 import ./facts
 import ./flow { Role }
 import ./ids { MeterId, ZoneId }
@@ -24,10 +24,18 @@ pub fn add_routes(edit router: http.Router<Text>) { router.read("GET /zones/:id/
 data Figure { liters: Int, is_estimate: Bool, least: Int?, most: Int? }
 Figure is Json { writes_null = true }
 
-data LineJson { meter: MeterId, role: Role, from: Moment, to: Moment, volume: Figure? }
+data LineJson {
+  meter: MeterId,
+  role: Role,
+  from: Moment,
+  to: Moment,
+  volume: Figure?,
+  projection: Projection?,
+}
+
 LineJson is Json { writes_null = true }
 
-type Status = measured | estimated | incomplete
+type Status = measured | estimated | provisional | incomplete
 type Reason = missing_readings | uncertain_transfer
 
 // `meters` are those that need more readings.
@@ -45,24 +53,28 @@ data BalanceJson {
   transferred_out: Figure?,
   exported: Figure?,
   consumed: Figure?,
+  projected_liters: Int,
   meters: List<LineJson>,
 }
 
 BalanceJson is Json { writes_null = true }
 
-data PeriodQuery is http.Query { from: Moment, to: Moment }
+// A query's Bool would also take other words, such as "yes".
+type Flag = Text where it == "true" or it == "false", "must be true or false"
 
-fn show(_: Supervisor, request: Request, id: ZoneId, query: PeriodQuery) -> BalanceJson {
+data BalanceQuery is http.Query { from: Moment, to: Moment, provisional: Flag = "false" }
+
+fn show(_: Supervisor, request: Request, id: ZoneId, query: BalanceQuery) -> BalanceJson {
   period = requests.checked_period(query.from, query.to)
   database.read(request, state => {
     if not state.zones.has(id) { fail error.not_found() }
-    report(state, id, period)
+    report(state, id, period, query.provisional == "true")
   })
 }
 
 // guarantees.stet says what's proved of this.
-fn report(state: State, zone: ZoneId, period: Period) -> BalanceJson {
-  balance_json(zone, period, survey.lines(state, zone, period))
+fn report(state: State, zone: ZoneId, period: Period, is_provisional: Bool) -> BalanceJson {
+  balance_json(zone, period, survey.lines(state, zone, period, is_provisional))
 }
 
 fn balance_json(zone: ZoneId, period: Period, lines: [Line]) -> BalanceJson {
@@ -81,7 +93,7 @@ fn balance_json(zone: ZoneId, period: Period, lines: [Line]) -> BalanceJson {
     zone,
     from: period.from,
     to: period.to,
-    status: status_of(loss),
+    status: status_of(loss, lines),
     incomplete: shortfall(loss, lines),
     loss: figure(known_loss),
     supplied: figure(balance.total(lines, :supplied)),
@@ -89,18 +101,21 @@ fn balance_json(zone: ZoneId, period: Period, lines: [Line]) -> BalanceJson {
     transferred_out: figure(balance.total(lines, :transferred_out)),
     exported: figure(balance.total(lines, :exported)),
     consumed: figure(balance.total(lines, :consumed)),
+    projected_liters: as_int(lines.sum(line => i128(line.projection?.liters else 0))),
     meters: lines.map(line => LineJson {
       meter: line.meter,
       role: line.role,
       from: line.extent.from,
       to: line.extent.to,
       volume: figure(line.volume),
+      projection: line.projection,
     }),
   }
 }
 
-fn status_of(loss: Loss) -> Status {
+fn status_of(loss: Loss, lines: [Line]) -> Status {
   match loss {
+    :known(_) if lines.any(line => line.projection is not none) => :provisional
     :known(lost) => if lost.is_estimate { :estimated } else { :measured }
     :missing_readings | :uncertain_transfer => :incomplete
   }

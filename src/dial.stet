@@ -6,9 +6,15 @@ pub type Liters = Int where 0 <= it <= 999_999_999_999_999
 
 pub data Reading is Json { at: Moment, liters: Liters }
 
-// A dial never runs backward, so its true value was from `least` to `most`.
-pub data Dial { liters: Liters, least: Liters, most: Liters, is_estimate: Bool }
-  where least <= liters <= most, is_estimate or least == most
+// A dial never runs backward, so its true value was from `least` to `most`. After its last reading
+// it has no `most`, and can be projected past the largest reading.
+pub data Dial { liters: Int, least: Liters, most: Liters?, is_estimate: Bool }
+  where least <= liters <= (most else liters), is_estimate or most == least
+
+// How far the dial is taken to have gone since its last reading.
+pub fn Dial.projected(self) -> Int {
+  if @most is none { @liters - @least } else { 0 }
+}
 
 // `before` is the last reading at or before this moment, and `after` is the first at or after it.
 // Usage between them is divided in proportion to time, and rounded down to a whole liter.
@@ -16,8 +22,14 @@ pub fn dial_at(before: Reading, after: Reading, at: Moment) -> Dial {
   require before.at <= at <= after.at and before.liters <= after.liters
 
   claim result.is_estimate == (before.at < at < after.at)
-  claim if at == before.at { result.least == result.most == before.liters }
-  claim if before.at < at == after.at { result.least == result.most == after.liters }
+  claim if at == before.at {
+    result.least == before.liters and result.most == before.liters
+  }
+
+  claim if before.at < at == after.at {
+    result.least == after.liters and result.most == after.liters
+  }
+
   claim if result.is_estimate {
     whole_time = after.at.micros() - before.at.micros()
     share = result.liters - before.liters

@@ -12,14 +12,14 @@ pub proof fn figures_hold_the_truth(
 ) {
   require water.is_possible(state, dial)
 
-  claim if report(state, zone, period) returns reply {
+  claim if report(state, zone, period, false) returns reply {
     holds(reply.loss, water.lost(state, dial, zone, period)) and every role: Role {
       holds(reply.total(role), water.total(state, dial, zone, role, period))
     }
   }
 
-  if report(state, zone, period) returns _ {
-    lines = survey.lines(state, zone, period)
+  if report(state, zone, period, false) returns _ {
+    lines = survey.lines(state, zone, period, false)
     balance.loss_follows_from_totals(lines)
     prove every role: Role {
       if balance.total(lines, role) is some(sum) {
@@ -47,7 +47,7 @@ pub proof fn transfer_is_never_a_leak(
 ) {
   require water.is_possible(state, dial), water.lost(state, dial, zone, period) <= 0
 
-  claim if report(state, zone, period) returns reply
+  claim if report(state, zone, period, false) returns reply
       and reply.supplied?.liters == water.total(state, dial, zone, :supplied, period)
       and reply.exported?.liters == water.total(state, dial, zone, :exported, period)
       and reply.consumed?.liters == water.total(state, dial, zone, :consumed, period)
@@ -55,9 +55,9 @@ pub proof fn transfer_is_never_a_leak(
     lost.liters <= 0
   }
 
-  if report(state, zone, period) returns _ {
+  if report(state, zone, period, false) returns _ {
     figures_hold_the_truth(state, dial, zone, period)
-    balance.loss_follows_from_totals(survey.lines(state, zone, period))
+    balance.loss_follows_from_totals(survey.lines(state, zone, period, false))
   }
 }
 
@@ -72,12 +72,12 @@ pub proof fn a_move_never_makes_a_leak(
   require water.is_possible(state, dial), water.lost(state, dial, zone, period) <= 0
   require every meter: MeterId { water.ends_are_right(state, dial, meter, zone, period) }
 
-  claim if report(state, zone, period) returns reply and reply.loss is some(lost) {
+  claim if report(state, zone, period, false) returns reply and reply.loss is some(lost) {
     lost.liters <= 0
   }
 
-  if report(state, zone, period) returns _ {
-    water.shown_loss_is_real(state, dial, zone, period, survey.lines(state, zone, period))
+  if report(state, zone, period, false) returns _ {
+    water.shown_loss_is_real(state, dial, zone, period, survey.lines(state, zone, period, false))
   }
 }
 
@@ -86,13 +86,15 @@ pub proof fn a_move_never_makes_a_leak(
 pub proof fn later_moves_change_nothing(before: State, after: State, zone: ZoneId, period: Period) {
   require facts.agree_until(before, after, period.to)
 
-  claim if report(before, zone, period) returns first
-      and report(after, zone, period) returns second {
+  claim if report(before, zone, period, false) returns first
+      and report(after, zone, period, false) returns second {
     first == second
   }
 
-  if report(before, zone, period) returns _ and report(after, zone, period) returns _ {
-    (ours, theirs) = (survey.lines(before, zone, period), survey.lines(after, zone, period))
+  if report(before, zone, period, false) returns _
+      and report(after, zone, period, false) returns _ {
+    (ours, theirs) =
+      (survey.lines(before, zone, period, false), survey.lines(after, zone, period, false))
     line_facts.survey_stays_right(before, after, zone, period, ours)
     line_facts.there_is_one_survey(after, zone, period, ours, theirs)
   }
@@ -101,7 +103,7 @@ pub proof fn later_moves_change_nothing(before: State, after: State, zone: ZoneI
 // Rule 4. A meter needs readings if it counts at some moment, and wasn't read both by then and
 // afterward. The reply says so exactly when one does, names just those meters, and gives no loss.
 pub proof fn missing_readings_are_reported(state: State, zone: ZoneId, period: Period) {
-  claim if report(state, zone, period) returns reply {
+  claim if report(state, zone, period, false) returns reply {
     (every meter: MeterId {
       line_facts.needs_readings(state, meter, zone, period)
         == (reply.incomplete is some(why)
@@ -113,8 +115,8 @@ pub proof fn missing_readings_are_reported(state: State, zone: ZoneId, period: P
       and (if reply.incomplete is some(why) { not why.meters.is_empty() })
   }
 
-  if report(state, zone, period) returns _ {
-    lines = survey.lines(state, zone, period)
+  if report(state, zone, period, false) returns _ {
+    lines = survey.lines(state, zone, period, false)
     prove every meter: MeterId {
       line_facts.needs_readings(state, meter, zone, period)
         == lines.any(line => line.meter == meter and line.volume is none)
@@ -127,26 +129,32 @@ pub proof fn missing_readings_are_reported(state: State, zone: ZoneId, period: P
 // Rule 5. A total is an estimate exactly when some meter starts or stops counting for it at a
 // moment when it wasn't read.
 pub proof fn divided_usage_is_labeled(state: State, zone: ZoneId, role: Role, period: Period) {
-  claim if report(state, zone, period) returns reply and reply.total(role) is some(figure) {
+  claim if report(state, zone, period, false) returns reply and reply.total(role) is some(figure) {
     figure.is_estimate == any meter: MeterId {
       line_facts.is_cut_between_readings(state, meter, zone, role, period)
     }
   }
 
-  if report(state, zone, period) returns reply and reply.total(role) is not none {
-    line_facts.lines_show_estimates(state, zone, role, period, survey.lines(state, zone, period))
+  if report(state, zone, period, false) returns reply and reply.total(role) is not none {
+    line_facts.lines_show_estimates(
+      state,
+      zone,
+      role,
+      period,
+      survey.lines(state, zone, period, false),
+    )
   }
 }
 
 // Rule 2. Each total is how far the estimated dials went, over just the moments when their meters
 // had that role for the zone.
 pub proof fn totals_follow_the_moves(state: State, zone: ZoneId, period: Period) {
-  claim if report(state, zone, period) returns reply {
+  claim if report(state, zone, period, false) returns reply {
     reply.zone == zone and follows_the_moves(state, period, reply)
   }
 
-  if report(state, zone, period) returns _ {
-    lines = survey.lines(state, zone, period)
+  if report(state, zone, period, false) returns _ {
+    lines = survey.lines(state, zone, period, false)
     prove every role: Role {
       if balance.total(lines, role) is some(sum) {
         sum.liters

@@ -104,6 +104,16 @@ pub fn State.first_reading_from(self, meter: MeterId, at: Moment) -> Reading? {
   Reading { at: row.key().1, liters: row.value().liters }
 }
 
+pub fn State.first_reading(self, meter: MeterId) -> Reading? {
+  row = try @readings.all().under(meter).first()
+  Reading { at: row.key().1, liters: row.value().liters }
+}
+
+pub fn State.last_reading(self, meter: MeterId) -> Reading? {
+  row = try @readings.all().under(meter).reversed().first()
+  Reading { at: row.key().1, liters: row.value().liters }
+}
+
 // Returns a neighboring reading that would make the meter run backward, if this one were stored.
 pub fn State.contradiction(self, meter: MeterId, reading: Reading) -> Reading? {
   if @last_reading_by(meter, reading.at - 1us) is some(earlier)

@@ -1,8 +1,9 @@
 // Finds the meters that count for a zone in a period, and what each of them counted.
-import ./balance { Line }
+import ./balance { Line, Projection }
 import ./dial { Dial }
 import ./facts
 import ./flow { Flow, Role }
+import ./forecast { Forecast }
 import ./history { History }
 import ./ids { MeterId, SectionId, ZoneId }
 import ./line_facts
@@ -23,8 +24,8 @@ spec fn are_right(state: State, period: Period, histories: Histories) -> Bool {
   }
 }
 
-// The lines are in the order of their meters' ids.
-pub fn lines(state: State, zone: ZoneId, period: Period) -> List<Line> {
+// The lines are in the order of their meters' ids. Only provisional ones are ever projected.
+pub fn lines(state: State, zone: ZoneId, period: Period, is_provisional: Bool) -> List<Line> {
   claim line_facts.is_survey(state, zone, period, result)
 
   var found = List<Line>(), histories = Histories()
@@ -36,7 +37,7 @@ pub fn lines(state: State, zone: ZoneId, period: Period) -> List<Line> {
 
     invariant every i in 0..done { line_facts.has_lines_of(state, zone, period, found, ids[i]) }
 
-    found.append(lines_of(state, id, zone, period, edit histories))
+    found.append(lines_of(state, id, zone, period, is_provisional, edit histories))
   }
 
   found
@@ -48,6 +49,7 @@ fn lines_of(
   id: MeterId,
   zone: ZoneId,
   period: Period,
+  is_provisional: Bool,
   edit histories: Histories,
 ) -> List<Line> {
   proved require are_right(state, period, histories)
@@ -61,6 +63,7 @@ fn lines_of(
 
   meter = state.meters.get(id) else panic("an index only lists stored meters")
   service = meter.service_during(period) else return []
+  until_removal = Period { from: period.from, to: service.to }
   flow = flow_of(state, meter.measures, period, edit histories)
   starts_with_move = flow.role_at(zone, period.from - 1us) != flow.role_at(zone, period.from)
   prove starts_with_move == facts.is_moved(state, id, zone, period.from)
@@ -81,8 +84,11 @@ fn lines_of(
       spans,
       line_facts.spans_of(state, id, zone, role, period.from, period.to),
     )
-    straddles_move = is_unread_at_a_move(state, id, spans, period, starts_with_move)
-    if line_of(state, id, role, spans, straddles_move) is some(line) { found.push(line) }
+    if spans.is_empty() { continue }
+
+    straddles_move = is_unread_at_a_move(state, id, spans, until_removal, starts_with_move)
+    forecast = if is_provisional { Forecast.of(state, id) } else { none }
+    found.push(line_of(state, id, role, spans, straddles_move, forecast))
   }
 
   found
@@ -174,8 +180,8 @@ fn flow_of(state: State, pipe: Pipe, period: Period, edit histories: Histories) 
   }
 }
 
-// Inside a period, a span begins and ends with a move. Or else its meter was installed or removed
-// then, and without that reading the line has no volume anyway.
+// `period` stops at the meter's removal, which is no move. Inside it, a span begins and ends with a
+// move. Or else its meter was installed then, and without that reading it has no volume anyway.
 fn is_unread_at_a_move(
   state: State,
   meter: MeterId,
@@ -201,47 +207,78 @@ fn line_of(
   role: Role,
   spans: [Period],
   straddles_move: Bool,
-) -> Line? {
-  claim (result is none) == spans.is_empty()
-  claim if result is some(line) {
-    line.meter == meter
-      and line.role == role
-      and line.straddles_move == straddles_move
-      and line_facts.adds_up(state, line, spans)
+  forecast: Forecast?,
+) -> Line {
+  require not spans.is_empty()
+
+  claim result.meter == meter
+    and result.role == role
+    and result.straddles_move == straddles_move
+    and line_facts.adds_up(state, result, spans)
+
+  extent = Period { from: spans[0].from, to: spans[spans.size - 1].to }
+  whole = counted(state, meter, extent, forecast)
+    else return Line { meter, role, extent, volume: none, straddles_move }
+  usage = if spans.size == 1 {
+    whole
+  } else {
+    counted_in_parts(state, meter, spans, whole, forecast)
   }
 
-  extent = Period { from: (try spans.first()).from, to: (try spans.last()).to }
-  whole = counted(state, meter, extent)
-  if spans.size == 1 or whole is none {
-    return Line { meter, role, extent, volume: whole, straddles_move }
+  projection = if forecast is some(ahead) and extent.to > ahead.last.at {
+    Projection { basis: ahead.basis(), liters: usage.projected }
+  } else {
+    none
   }
 
-  var sum = volume.zero
+  Line { meter, role, extent, volume: usage.volume, straddles_move, projection }
+}
+
+// `projected` is how many of the volume's liters fall after the meter's last reading.
+data Usage { volume: Volume, projected: Int }
+
+// `whole` is what the meter counted from the start of the first span to the end of the last.
+fn counted_in_parts(
+  state: State,
+  meter: MeterId,
+  spans: [Period],
+  whole: Usage,
+  forecast: Forecast?,
+) -> Usage {
+  var sum = volume.zero, projected = 0
   for span in spans {
-    sum = sum.plus(
-      counted(state, meter, span) else panic("readings that cover the whole cover each part")
-    )
+    part =
+      counted(state, meter, span, forecast) else panic("what covers the whole covers each part")
+    sum = sum.plus(part.volume)
+    projected += part.projected
   }
 
   // Spans between the same two readings can't each have had all of that water.
-  if sum.most is some(most) and whole?.most is some(cap) {
+  if sum.most is some(most) and whole.volume.most is some(cap) {
     sum = Volume { ..sum, most: min(most, cap) }
   }
 
-  Line { meter, role, extent, volume: sum, straddles_move }
+  Usage { volume: sum, projected }
 }
 
-fn counted(state: State, meter: MeterId, span: Period) -> Volume? {
+fn counted(state: State, meter: MeterId, span: Period, forecast: Forecast?) -> Usage? {
   claim (result is not none)
     == (facts.is_covered(state, meter, span.from) and facts.is_covered(state, meter, span.to))
-  claim if result is some(found) {
+  claim if result?.volume is some(found) {
     found.liters == line_facts.estimate_in(state, meter, span)
       and found.least == line_facts.least_in(state, meter, span)
       and found.most == line_facts.most_in(state, meter, span)
       and found.is_estimate == line_facts.is_divided(state, meter, span)
   }
 
-  volume.between(try dial_of(state, meter, span.from), try dial_of(state, meter, span.to))
+  start = try read_or_projected(state, meter, span.from, forecast)
+  end = try read_or_projected(state, meter, span.to, forecast)
+  Usage { volume: volume.between(start, end), projected: end.projected() - start.projected() }
+}
+
+fn read_or_projected(state: State, meter: MeterId, at: Moment, forecast: Forecast?) -> Dial? {
+  if forecast is some(ahead) and at > ahead.last.at { return ahead.dial_at(at) }
+  dial_of(state, meter, at)
 }
 
 // Returns none before a meter's first reading and after its last, where nothing is guessed.

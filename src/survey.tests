@@ -154,7 +154,7 @@ fn TownMeter.stored(self) -> Meter {
 }
 
 fn lines_for(state: State, zone: Int, from: Int, to: Int) -> List<Line> {
-  lines(state, zone_id(zone), Period { from: moment(from), to: moment(to) })
+  lines(state, zone_id(zone), Period { from: moment(from), to: moment(to) }, false)
 }
 
 test "every total agrees with the model, and its range holds the truth" (

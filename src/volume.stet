@@ -18,16 +18,16 @@ pub fn between(start: Dial, end: Dial) -> Volume {
 
   claim result.liters == end.liters - start.liters
   claim result.is_estimate == (start.is_estimate or end.is_estimate)
-  claim every true_start in start.least..=start.most {
-    every true_end in end.least..=end.most {
+  claim every true_start in start.least..=(start.most else Int.max_value()) {
+    every true_end in end.least..=(end.most else Int.max_value()) {
       if true_start <= true_end { result.allows(true_end - true_start) }
     }
   }
 
   Volume {
     liters: end.liters - start.liters,
-    least: max(end.least - start.most, 0),
-    most: end.most - start.least,
+    least: if start.most is some(most) { max(end.least - most, 0) } else { 0 },
+    most: end.most.map(most => i128(most - start.least)),
     is_estimate: start.is_estimate or end.is_estimate,
   }
 }

@@ -1,0 +1,187 @@
+// Provisional balances, through the routes. Day 0 is the first day of 2024.
+import server/scenarios { Reply }
+import ./scenes {
+  add_meter, add_section, meter_body, post_meter, post_move, post_reading, supervisor, technician,
+}
+
+with scenarios
+
+fn on_day(n: Int) -> Moment { Moment.from_seconds(1_704_067_200) + 24h * n }
+
+// Each reading is a day and the liters on the dial.
+fn add_readings(meter: Str, readings: [(Int, Int)]) {
+  for (n, liters) in readings {
+    expect post_reading(meter, "{on_day(n)}", liters).status() == 201
+  }
+}
+
+fn add_house(id: Str, readings: [(Int, Int)], section: Str = "mill") {
+  add_meter(id, "customer", from: section)
+  add_readings(id, readings)
+}
+
+// Runs a scene in which the meter `works` supplies mill, and has these readings.
+fn with_works(readings: [(Int, Int)], scene: fn()) {
+  scenes.with_mill_lane(() => {
+    add_meter("works", "supply", into: "mill")
+    add_readings("works", readings)
+    scene()
+  })
+}
+
+fn path(from: Int, to: Int, zone: Str = "north") -> Text {
+  "/zones/{zone}/balance?from={on_day(from)}&to={on_day(to)}"
+}
+
+fn provisional(from: Int, to: Int, zone: Str = "north") -> Reply {
+  supervisor().get("{path(from, to, zone)}&provisional=true")
+}
+
+const h_is_missing = `{"reason":"missing_readings","meters":["h"]}`
+
+test "an unread house is projected at its own average, until its reading comes" {
+  with_works([(80, 0), (100, 5000)], () => {
+    add_house("h", [(0, 0), (30, 6000), (90, 9010)])
+    early = provisional(80, 100)
+    used = `{"liters":1502,"is_estimate":true,"least":0,"most":null}`
+    expect early.text_at("status") == "provisional" and early.json_at("incomplete") == "null"
+    expect early.json_at("meters.0.volume") == used and early.json_at("consumed") == used
+    expect early.json_at("meters.0.projection") == `{"basis":"own_average","liters":1000}`
+    expect early.json_at("meters.1.projection") == "null"
+    expect early.int_at("projected_liters") == 1000
+    expect early.json_at("loss") == `{"liters":3498,"is_estimate":true,"least":null,"most":5000}`
+
+    ordinary = supervisor().get(path(80, 100))
+    expect ordinary.text_at("status") == "incomplete"
+    expect ordinary.json_at("incomplete") == h_is_missing
+    expect ordinary.int_at("projected_liters") == 0
+    expect supervisor().get("{path(80, 100)}&provisional=false").body == ordinary.body
+    expect technician().get("/meters/h/readings").int_at("items.size") == 3
+
+    add_readings("h", [(100, 10_500)])
+    late = provisional(80, 100)
+    expect late.body == supervisor().get(path(80, 100)).body
+    expect late.text_at("status") == "estimated"
+    expect late.int_at("consumed.liters") == 1992 and late.int_at("loss.liters") == 3008
+    expect late.json_at("meters.0.projection") == "null" and late.int_at("projected_liters") == 0
+  })
+}
+
+test "the option is true or false, and gives a technician nothing" {
+  with_works([], () => {
+    for value in ["yes", "no", "on", "off", "1", "0", "True", "TRUE", "null", "", "true%20"] {
+      expect (value, supervisor().get("{path(80, 100)}&provisional={value}").status())
+        == (value, 400)
+    }
+
+    expect technician().get("{path(80, 100)}&provisional=true").status() == 403
+  })
+}
+
+test "a projected entry's least is what its readings prove" {
+  with_works([(10, 0), (100, 9000)], () => {
+    add_house("h", [(0, 0), (30, 6000), (90, 9000)])
+    reply = provisional(10, 100)
+    expect reply.json_at("consumed")
+      == `{"liters":8000,"is_estimate":true,"least":3000,"most":null}`
+    expect reply.json_at("loss") == `{"liters":1000,"is_estimate":true,"least":null,"most":6000}`
+  })
+}
+
+test "a projection of no water still makes a balance provisional" {
+  with_works([(90, 0), (100, 800)], () => {
+    add_house("h", [(0, 0), (90, 89)])
+    reply = provisional(90, 100)
+    expect reply.text_at("status") == "provisional" and reply.int_at("projected_liters") == 0
+    expect reply.json_at("consumed") == `{"liters":0,"is_estimate":true,"least":0,"most":null}`
+  })
+}
+
+test "only a customer's use after their last reading is projected" {
+  with_works([(0, 0), (90, 9000)], () => {
+    add_section("hill", "south")
+    add_meter("border", "export", from: "mill")
+    add_meter("bridge", "link", from: "mill", into: "hill")
+    for id in ["border", "bridge"] { add_readings(id, [(0, 0), (90, 9000)]) }
+    add_house("h", [(0, 0), (90, 9000)])
+    add_house("late", [(95, 0), (100, 500)])
+    add_house("unread", [])
+
+    reply = provisional(90, 100)
+    expect reply.text_at("status") == "incomplete" and reply.json_at("loss") == "null"
+    expect reply.json_at("incomplete")
+      == `{"reason":"missing_readings","meters":["border","bridge","late","unread","works"]}`
+    expect reply.json_at("meters.2.projection") == `{"basis":"own_average","liters":1000}`
+    expect reply.int_at("projected_liters") == 1000
+  })
+}
+
+test "a meter that was removed unread is projected up to its removal" {
+  with_works([(90, 0), (100, 800)], () => {
+    expect post_meter("h", meter_body("customer", from: "mill").put("removed_at", on_day(95)))
+        .status()
+      == 201
+    add_readings("h", [(0, 0), (90, 9000)])
+    reply = provisional(90, 100)
+    expect reply.text_at("status") == "provisional" and reply.int_at("loss.liters") == 300
+    expect reply.int_at("meters.0.projection.liters") == 500
+
+    // A move at that moment takes none of its water, so it adds no doubt.
+    expect post_move("mill", "south", "{on_day(95)}").status() == 201
+    add_readings("works", [(95, 700)])
+    expect provisional(90, 100).int_at("loss.liters") == 200
+  })
+}
+
+// Runs a scene in which mill is fed from north's trunk, through the link `tee`.
+fn with_tee(scene: fn()) {
+  scenes.with_mill_lane(() => {
+    add_section("trunk", "north")
+    add_meter("works", "supply", into: "trunk")
+    add_meter("tee", "link", from: "trunk", into: "mill")
+    add_readings("works", [(90, 0), (95, 700), (100, 1500)])
+    add_readings("tee", [(90, 0), (95, 500), (100, 1200)])
+    add_house("h", [(0, 0), (90, 9000)])
+    scene()
+  })
+}
+
+const h_is_uncertain = `{"reason":"uncertain_transfer","meters":["h"]}`
+
+test "projected use follows a move, and withholds the loss until it's read at that move" {
+  with_tee(() => {
+    before = provisional(90, 95)
+    expect before.text_at("status") == "provisional" and before.int_at("loss.liters") == 200
+    expect post_move("mill", "south", "{on_day(95)}").status() == 201
+    expect provisional(90, 95).body == before.body
+    for zone in ["north", "south"] {
+      reply = provisional(90, 100, zone)
+      expect reply.int_at("projected_liters") == 500 and reply.text_at("status") == "incomplete"
+      expect reply.json_at("incomplete") == h_is_uncertain
+    }
+
+    // A period that begins with the move has that move in it, and a later one doesn't.
+    expect provisional(95, 100, "south").json_at("incomplete") == h_is_uncertain
+    add_readings("tee", [(96, 600)])
+    expect provisional(96, 100, "south").text_at("status") == "provisional"
+
+    add_readings("h", [(95, 9500)])
+    (north, south) = (provisional(90, 100), provisional(90, 100, "south"))
+    expect north.text_at("status") == "measured" and north.int_at("loss.liters") == 300
+    expect south.text_at("status") == "provisional" and south.int_at("loss.liters") == 200
+    expect south.int_at("transferred_in.liters") == 700 and south.int_at("projected_liters") == 500
+  })
+}
+
+test "a projected entry has just the liters of its stays in the zone" {
+  with_tee(() => {
+    for (n, zone) in [(92, "south"), (95, "north")] {
+      expect post_move("mill", zone, "{on_day(n)}").status() == 201
+    }
+
+    north = provisional(85, 100)
+    expect north.json_at("consumed") == `{"liters":1200,"is_estimate":true,"least":0,"most":null}`
+    expect north.int_at("projected_liters") == 700
+    expect provisional(85, 100, "south").int_at("projected_liters") == 300
+  })
+}
