@@ -1,6 +1,6 @@
 // How a customer's dial is taken to go on after its last reading. Nothing here is ever stored.
 import ./balance { Basis }
-import ./dial { Dial, Reading }
+import ./dial { Dial, Liters, Reading }
 import ./ids { MeterId }
 import ./state { State }
 
@@ -10,8 +10,8 @@ const shortest_average = day * 28
 // Fifty-two weeks, so that a day is compared with the same day of the week.
 const year = day * 364
 
-// A rate is in liters a day.
-type Pace = own_average(rate: Size)
+// `start` is the dial a year before its last reading, and a rate is in liters a day.
+type Pace = last_year(start: Int) | own_average(rate: Size)
 
 pub type Forecast { pub readonly last: Reading, pace: Pace }
 
@@ -19,7 +19,15 @@ pub type Forecast { pub readonly last: Reading, pace: Pace }
 pub fn Forecast.of(state: State, id: MeterId) -> Forecast? {
   if state.meters.get(id)?.measures is not some(:customer(_)) { return none }
   (first, last) = (try state.first_reading(id), try state.last_reading(id))
+  if last.at - first.at >= year {
+    return Forecast { last, pace: :last_year(dial_a_year_before(state, id, last.at)) }
+  }
+
   Forecast { last, pace: :own_average(try daily_rate(first, last)) }
+}
+
+fn dial_a_year_before(state: State, id: MeterId, at: Moment) -> Int {
+  state.dial_at(id, at - year)?.liters else panic("its readings cover the year before their last")
 }
 
 // Returns none if the readings are too close together to average.
@@ -31,17 +39,19 @@ fn daily_rate(first: Reading, last: Reading) -> Size? {
 
 pub fn Forecast.basis(self) -> Basis {
   match @pace {
+    :last_year(_) => :last_year
     :own_average(_) => :own_average
   }
 }
 
 // Returns none more than a year after the last reading.
-pub fn Forecast.dial_at(self, at: Moment) -> Dial? {
+pub fn Forecast.dial_at(self, state: State, id: MeterId, at: Moment) -> Dial? {
   require at > @last.at
 
   elapsed = at - @last.at
   if elapsed > year { return none }
   advance = match @pace {
+    :last_year(start) => dial_a_year_before(state, id, at) - start
     :own_average(rate) => rate.mul_div(elapsed.micros(), day.micros(), :floor)
       else panic("a year at the highest rate fits in an Int")
   }

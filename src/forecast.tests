@@ -97,6 +97,47 @@ test "a projection of no water still makes a balance provisional" {
   })
 }
 
+test "a house with a year of readings repeats that year, and no more" {
+  with_works([(364, 0), (384, 1000), (404, 5500), (728, 60_000), (729, 60_000)], () => {
+    add_house("h", [(0, 0), (30, 3000), (60, 12_000), (364, 50_000)])
+    reply = provisional(384, 404)
+    expect reply.json_at("meters.0.projection") == `{"basis":"last_year","liters":4000}`
+    expect reply.int_at("loss.liters") == 500
+    expect provisional(364, 728).int_at("projected_liters") == 50_000
+
+    too_long = supervisor()
+      .get("/zones/north/balance?from={on_day(364)}&to={on_day(728) + 1s}&provisional=true")
+    expect too_long.text_at("status") == "incomplete"
+    expect too_long.json_at("incomplete") == h_is_missing
+    expect too_long.json_at("meters.0.projection") == "null"
+  })
+}
+
+test "a basis needs its whole span of readings, to the microsecond" {
+  (span, projection) = each(
+    (24h * 364, `{"basis":"last_year","liters":1000}`),
+    (24h * 364 - 1us, `{"basis":"own_average","liters":1000}`),
+    (24h * 28, `{"basis":"own_average","liters":13000}`),
+    (24h * 28 - 1us, "null"),
+  )
+
+  with_works([], () => {
+    add_house("h", [(400, 36_400)])
+    expect post_reading("h", "{on_day(400) - span}", 0).status() == 201
+    expect provisional(400, 410).json_at("meters.0.projection") == projection
+  })
+}
+
+test "the fastest dial can be projected for a year, past the largest reading" {
+  largest = 999_999_999_999_999
+  (first_day, liters) = each((36, largest), (372, largest / 28 * 364))
+  with_works([], () => {
+    add_house("h", [(first_day, 0), (400, largest)])
+    expect provisional(400, 764).int_at("consumed.liters") == liters
+    expect provisional(400, 765).json_at("consumed") == "null"
+  })
+}
+
 test "only a customer's use after their last reading is projected" {
   with_works([(0, 0), (90, 9000)], () => {
     add_section("hill", "south")

@@ -3,7 +3,7 @@
 import server/saved_state { Tx }
 import server/store
 import ./access { supervisor_role }
-import ./dial { Liters, Reading }
+import ./dial { Dial, Liters, Reading }
 import ./facts
 import ./history { History, Move }
 import ./ids { MeterId, Name, SectionId, ZoneId }
@@ -112,6 +112,19 @@ pub fn State.first_reading(self, meter: MeterId) -> Reading? {
 pub fn State.last_reading(self, meter: MeterId) -> Reading? {
   row = try @readings.all().under(meter).reversed().first()
   Reading { at: row.key().1, liters: row.value().liters }
+}
+
+// Returns none before a meter's first reading and after its last, where nothing is guessed.
+pub fn State.dial_at(self, meter: MeterId, at: Moment) -> Dial? {
+  claim (result is not none) == facts.is_covered(self, meter, at)
+  claim if result is some(found) {
+    found.liters == facts.estimate(self, meter, at)
+      and found.least == facts.lowest(self, meter, at)
+      and found.most == facts.highest(self, meter, at)
+      and found.is_estimate == not facts.is_read(self, meter, at)
+  }
+
+  dial.dial_at(try @last_reading_by(meter, at), try @first_reading_from(meter, at), at)
 }
 
 // Returns a neighboring reading that would make the meter run backward, if this one were stored.

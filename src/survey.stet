@@ -277,19 +277,6 @@ fn counted(state: State, meter: MeterId, span: Period, forecast: Forecast?) -> U
 }
 
 fn read_or_projected(state: State, meter: MeterId, at: Moment, forecast: Forecast?) -> Dial? {
-  if forecast is some(ahead) and at > ahead.last.at { return ahead.dial_at(at) }
-  dial_of(state, meter, at)
-}
-
-// Returns none before a meter's first reading and after its last, where nothing is guessed.
-fn dial_of(state: State, meter: MeterId, at: Moment) -> Dial? {
-  claim (result is not none) == facts.is_covered(state, meter, at)
-  claim if result is some(found) {
-    found.liters == facts.estimate(state, meter, at)
-      and found.least == facts.lowest(state, meter, at)
-      and found.most == facts.highest(state, meter, at)
-      and found.is_estimate == not facts.is_read(state, meter, at)
-  }
-
-  dial.dial_at(try state.last_reading_by(meter, at), try state.first_reading_from(meter, at), at)
+  if forecast is some(ahead) and at > ahead.last.at { return ahead.dial_at(state, meter, at) }
+  state.dial_at(meter, at)
 }
