@@ -5,7 +5,7 @@ import ./ids { MeterId }
 import ./period { Period }
 import ./volume { Volume }
 
-pub type Basis = last_year | own_average
+pub type Basis = last_year | own_average | section_median
 
 // The liters of a line that fall after its meter's last reading, and what they're based on.
 pub data Projection is Json { basis: Basis, liters: Int }

@@ -1,7 +1,7 @@
 // How a customer's dial is taken to go on after its last reading. Nothing here is ever stored.
 import ./balance { Basis }
 import ./dial { Dial, Liters, Reading }
-import ./ids { MeterId }
+import ./ids { MeterId, SectionId }
 import ./state { State }
 
 const day = 24h
@@ -11,19 +11,40 @@ const shortest_average = day * 28
 const year = day * 364
 
 // `start` is the dial a year before its last reading, and a rate is in liters a day.
-type Pace = last_year(start: Int) | own_average(rate: Size)
+type Pace = last_year(start: Int) | own_average(rate: Size) | section_median(rate: Size)
 
 pub type Forecast { pub readonly last: Reading, pace: Pace }
 
+// A section's median rate is worked out once for a balance, and shared by all of its new meters.
+pub type Medians = Map<SectionId, Size?>
+
 // Returns none unless this is a customer's meter, with readings and a basis.
-pub fn Forecast.of(state: State, id: MeterId) -> Forecast? {
-  if state.meters.get(id)?.measures is not some(:customer(_)) { return none }
+pub fn Forecast.of(state: State, id: MeterId, edit medians: Medians) -> Forecast? {
+  section = try customers_section(state, id)
   (first, last) = (try state.first_reading(id), try state.last_reading(id))
   if last.at - first.at >= year {
     return Forecast { last, pace: :last_year(dial_a_year_before(state, id, last.at)) }
   }
 
-  Forecast { last, pace: :own_average(try daily_rate(first, last)) }
+  if daily_rate(first, last) is some(rate) { return Forecast { last, pace: :own_average(rate) } }
+
+  if not medians.has(section) { medians[section] = median_rate(state, section) }
+  Forecast { last, pace: :section_median(try medians[section]) }
+}
+
+fn customers_section(state: State, id: MeterId) -> SectionId? {
+  if (try state.meters.get(id)).measures is :customer(outlet) { outlet.from } else { none }
+}
+
+// Of two middle rates, this is the lower. Returns none if no customer on the section has a rate.
+fn median_rate(state: State, section: SectionId) -> Size? {
+  rates = state.meters_on(section).filter_map(id => customers_rate(state, id)).sorted()
+  if rates.is_empty() { none } else { rates[(rates.size - 1) / 2] }
+}
+
+fn customers_rate(state: State, id: MeterId) -> Size? {
+  if customers_section(state, id) is none { return none }
+  daily_rate(try state.first_reading(id), try state.last_reading(id))
 }
 
 fn dial_a_year_before(state: State, id: MeterId, at: Moment) -> Int {
@@ -41,6 +62,7 @@ pub fn Forecast.basis(self) -> Basis {
   match @pace {
     :last_year(_) => :last_year
     :own_average(_) => :own_average
+    :section_median(_) => :section_median
   }
 }
 
@@ -52,8 +74,11 @@ pub fn Forecast.dial_at(self, state: State, id: MeterId, at: Moment) -> Dial? {
   if elapsed > year { return none }
   advance = match @pace {
     :last_year(start) => dial_a_year_before(state, id, at) - start
-    :own_average(rate) => rate.mul_div(elapsed.micros(), day.micros(), :floor)
-      else panic("a year at the highest rate fits in an Int")
+    :own_average(rate) | :section_median(rate) => rate.mul_div(
+      elapsed.micros(),
+      day.micros(),
+      :floor,
+    ) else panic("a year at the highest rate fits in an Int")
   }
 
   Dial { liters: @last.liters + advance, least: @last.liters, most: none, is_estimate: true }

@@ -113,6 +113,44 @@ test "a house with a year of readings repeats that year, and no more" {
   })
 }
 
+test "a new house takes the lower median rate of its own section" {
+  with_works([(90, 0), (100, 20_000)], () => {
+    expect post_meter("h", meter_body("customer", from: "mill").put("installed_at", on_day(63)))
+        .status()
+      == 201
+    add_readings("h", [(63, 0), (90, 27)])
+    add_section("hill", "north")
+    add_house("other", [(0, 0), (100, 0)], section: "hill")
+    expect provisional(90, 100).json_at("incomplete") == h_is_missing
+
+    for n in [9, 1, 3, 2] { add_house("house-{n}", [(0, 0), (100, n * 10_000)]) }
+    reply = provisional(90, 100)
+    expect reply.json_at("meters.0.projection") == `{"basis":"section_median","liters":2000}`
+    expect reply.int_at("projected_liters") == 2000 and reply.int_at("consumed.liters") == 17_000
+  })
+}
+
+test "a median counts removed customers, but no other kind of meter and no new one" {
+  with_works([(0, 0), (100, 0)], () => {
+    add_section("hill", "north")
+    add_meter("border", "export", from: "mill")
+    add_meter("bridge", "link", from: "mill", into: "hill")
+    for id in ["border", "bridge"] { add_readings(id, [(0, 0), (100, 0)]) }
+    expect post_meter("old", meter_body("customer", from: "mill").put("removed_at", on_day(28)))
+        .status()
+      == 201
+    add_readings("old", [(0, 0), (28, 2827)])
+    add_house("h", [(90, 0)])
+    add_house("h2", [(70, 0), (90, 0)])
+
+    // Each section has its own median, in the same balance.
+    add_house("h3", [(90, 0)], section: "hill")
+    add_house("neighbor", [(0, 0), (400, 2800)], section: "hill")
+    reply = provisional(90, 100)
+    expect [1, 2, 3].map(i => reply.int_at("meters.{i}.projection.liters")) == [1000, 1000, 70]
+  })
+}
+
 test "a basis needs its whole span of readings, to the microsecond" {
   (span, projection) = each(
     (24h * 364, `{"basis":"last_year","liters":1000}`),

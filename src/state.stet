@@ -88,6 +88,14 @@ pub fn State.history(self, id: SectionId, from: Moment, to: Moment) -> History {
   history
 }
 
+pub fn State.meters_on(self, section: SectionId) -> List<MeterId> {
+  claim every id: MeterId {
+    if @meters.row(id) is some(meter) and meter.measures.sections().has(section) { result.has(id) }
+  }
+
+  @meters.all_with_key(it => it.section, section).keys()
+}
+
 // The meter's last reading at or before this moment.
 pub fn State.last_reading_by(self, meter: MeterId, at: Moment) -> Reading? {
   claim result == facts.reading_by(self, meter, at)

@@ -3,7 +3,7 @@ import ./balance { Line, Projection }
 import ./dial { Dial }
 import ./facts
 import ./flow { Flow, Role }
-import ./forecast { Forecast }
+import ./forecast { Forecast, Medians }
 import ./history { History }
 import ./ids { MeterId, SectionId, ZoneId }
 import ./line_facts
@@ -28,7 +28,7 @@ spec fn are_right(state: State, period: Period, histories: Histories) -> Bool {
 pub fn lines(state: State, zone: ZoneId, period: Period, is_provisional: Bool) -> List<Line> {
   claim line_facts.is_survey(state, zone, period, result)
 
-  var found = List<Line>(), histories = Histories()
+  var found = List<Line>(), histories = Histories(), medians = Medians()
   ids = meters_near(state, zone)
   for done, id in ids {
     invariant every line in found {
@@ -37,7 +37,7 @@ pub fn lines(state: State, zone: ZoneId, period: Period, is_provisional: Bool) -
 
     invariant every i in 0..done { line_facts.has_lines_of(state, zone, period, found, ids[i]) }
 
-    found.append(lines_of(state, id, zone, period, is_provisional, edit histories))
+    found.append(lines_of(state, id, zone, period, is_provisional, edit histories, edit medians))
   }
 
   found
@@ -51,6 +51,7 @@ fn lines_of(
   period: Period,
   is_provisional: Bool,
   edit histories: Histories,
+  edit medians: Medians,
 ) -> List<Line> {
   proved require are_right(state, period, histories)
   claim are_right(state, period, histories)
@@ -87,7 +88,7 @@ fn lines_of(
     if spans.is_empty() { continue }
 
     straddles_move = is_unread_at_a_move(state, id, spans, until_removal, starts_with_move)
-    forecast = if is_provisional { Forecast.of(state, id) } else { none }
+    forecast = if is_provisional { Forecast.of(state, id, edit medians) } else { none }
     found.push(line_of(state, id, role, spans, straddles_move, forecast))
   }
 
@@ -114,20 +115,10 @@ fn meters_near(state: State, zone: ZoneId) -> List<MeterId> {
       }
     }
 
-    ids.extend(meters_on(state, section))
+    ids.extend(state.meters_on(section))
   }
 
   ids.keys().sorted()
-}
-
-fn meters_on(state: State, section: SectionId) -> List<MeterId> {
-  claim every id: MeterId {
-    if state.meters.row(id) is some(meter) and meter.measures.sections().has(section) {
-      result.has(id)
-    }
-  }
-
-  state.meters.all_with_key(it => it.section, section).keys()
 }
 
 fn sections_ever_in(state: State, zone: ZoneId) -> Set<SectionId> {
