@@ -138,7 +138,7 @@ Where the proofs stop:
 Only tested: which role a token gets, that valid requests are accepted and stored as they were sent,
 that a repeat counts once, that the balance route passes on the zone and period that were asked for,
 and the JSON and status codes. Generated towns are entered through the routes, and their replies are
-compared with an hour-by-hour model. Simultaneous requests, and surviving crashes and power loss,
+compared with a step-by-step model. Simultaneous requests, and surviving crashes and power loss,
 are tested too.
 
 All rows are kept in memory. With 110,000 meters and 550,000 readings, the server took under 100 MB

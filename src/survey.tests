@@ -1,27 +1,29 @@
-// These tests make up a small town in which every hour's true flow is known, and compare its
-// balances with a plain model that goes through the hours one by one.
+// These tests make up a small town in which every term's true flow is known, and compare its
+// balances with a plain model that goes through the terms one by one.
 import json
 import server/scenarios
 import ./meter { Inlet, Link, Meter, Outlet }
 import ./scenes
 import ./state { MoveRow, ReadingRow, Section }
 
-const last_hour = 6
+// A term is a third of 364 days, so that it isn't a whole number of days.
+const hours_in_term = 2912
+const last_term = 6
 
-type Hour = Int where 0 <= it <= last_hour
+type Term = Int where 0 <= it <= last_term
 type Place = Int where 0 <= it <= 2  // one of three zones, or of three sections
 type Kind = supply | customer | export | link_up | link_down
 
-data TownMove { section: Place, zone: Place, at: Hour }
+data TownMove { section: Place, zone: Place, at: Term }
 
 data TownMeter {
   kind: Kind,
   section: Place,
-  hourly: [u8; last_hour],
-  is_read: [Bool; last_hour + 1],
+  used: [u16; last_term],
+  is_read: [Bool; last_term + 1],
   has_end_readings: Bool,
-  installed: Hour?,
-  removed: Hour?,
+  installed: Term?,
+  removed: Term?,
 }
 
 // The moves are in the order that they're reported. A second one for the same moment is refused.
@@ -32,20 +34,20 @@ fn TownMeter.far_section(self) -> Int {
 }
 
 fn TownMeter.start(self) -> Int { @installed else 0 }
-fn TownMeter.end(self) -> Int { max(@start(), @removed else last_hour) }
-fn TownMeter.true_dial(self, hour: Int) -> Int { @hourly[..hour].sum(liters => Int(liters)) }
+fn TownMeter.end(self) -> Int { max(@start(), @removed else last_term) }
+fn TownMeter.true_dial(self, term: Int) -> Int { @used[..term].sum(liters => Int(liters)) }
 
-fn TownMeter.was_read(self, hour: Int) -> Bool {
-  is_end = hour == @start() or hour == @end()
-  @start() <= hour <= @end() and (@is_read[hour] or (is_end and @has_end_readings))
+fn TownMeter.was_read(self, term: Int) -> Bool {
+  is_end = term == @start() or term == @end()
+  @start() <= term <= @end() and (@is_read[term] or (is_end and @has_end_readings))
 }
 
 // The model.
 
-fn Town.zone_of(self, section: Int, hour: Int) -> Int {
+fn Town.zone_of(self, section: Int, term: Int) -> Int {
   var zone: Int = @first_zones[section], since = -1
   for move in @moves {
-    if move.section == section and since < move.at <= hour {
+    if move.section == section and since < move.at <= term {
       zone = move.zone
       since = move.at
     }
@@ -54,9 +56,9 @@ fn Town.zone_of(self, section: Int, hour: Int) -> Int {
   zone
 }
 
-fn Town.role_of(self, meter: TownMeter, zone: Int, hour: Int) -> Role? {
-  if not meter.start() <= hour < meter.end() { return none }
-  (near, far) = (@zone_of(meter.section, hour), @zone_of(meter.far_section(), hour))
+fn Town.role_of(self, meter: TownMeter, zone: Int, term: Int) -> Role? {
+  if not meter.start() <= term < meter.end() { return none }
+  (near, far) = (@zone_of(meter.section, term), @zone_of(meter.far_section(), term))
   match meter.kind {
     :supply if near == zone => :supplied
     :customer if near == zone => :consumed
@@ -67,16 +69,16 @@ fn Town.role_of(self, meter: TownMeter, zone: Int, hour: Int) -> Role? {
   }
 }
 
-fn TownMeter.guessed_dial(self, hour: Int) -> Int? {
+fn TownMeter.guessed_dial(self, term: Int) -> Int? {
   var before: Int? = none, after: Int? = none
-  for each in 0..=last_hour {
-    if @was_read(each) and each <= hour { before = each }
-    if @was_read(each) and each >= hour and after is none { after = each }
+  for each in 0..=last_term {
+    if @was_read(each) and each <= term { before = each }
+    if @was_read(each) and each >= term and after is none { after = each }
   }
 
   (from, to) = (try before, try after)
   if from == to { return @true_dial(from) }
-  @true_dial(from) + (@true_dial(to) - @true_dial(from)) * (hour - from) / (to - from)
+  @true_dial(from) + (@true_dial(to) - @true_dial(from)) * (term - from) / (to - from)
 }
 
 data Expected { liters: Int = 0, truth: Int = 0, is_estimate: Bool = false }
@@ -84,13 +86,13 @@ data Expected { liters: Int = 0, truth: Int = 0, is_estimate: Bool = false }
 fn Town.expected(self, zone: Int, role: Role, from: Int, to: Int) -> Expected? {
   var sum = Expected {}
   for meter in @meters {
-    for hour in from..to {
-      if @role_of(meter, zone, hour) != role { continue }
-      sum.liters += (try meter.guessed_dial(hour + 1)) - (try meter.guessed_dial(hour))
-      sum.truth += Int(meter.hourly[hour])
-      starts = hour == from or @role_of(meter, zone, hour - 1) != role
-      ends = hour + 1 == to or @role_of(meter, zone, hour + 1) != role
-      if (starts and not meter.was_read(hour)) or (ends and not meter.was_read(hour + 1)) {
+    for term in from..to {
+      if @role_of(meter, zone, term) != role { continue }
+      sum.liters += (try meter.guessed_dial(term + 1)) - (try meter.guessed_dial(term))
+      sum.truth += Int(meter.used[term])
+      starts = term == from or @role_of(meter, zone, term - 1) != role
+      ends = term + 1 == to or @role_of(meter, zone, term + 1) != role
+      if (starts and not meter.was_read(term)) or (ends and not meter.was_read(term + 1)) {
         sum.is_estimate = true
       }
     }
@@ -101,7 +103,7 @@ fn Town.expected(self, zone: Int, role: Role, from: Int, to: Int) -> Expected? {
 
 // The same town, in the store.
 
-fn moment(hour: Int) -> Moment { Moment.epoch() + 1h * hour }
+fn moment(term: Int) -> Moment { Moment.epoch() + 1h * (hours_in_term * term) }
 fn zone_id(zone: Int) -> ZoneId { ZoneId("zone-{zone}") }
 fn section_id(section: Int) -> SectionId { SectionId("section-{section}") }
 
@@ -123,14 +125,14 @@ fn Town.stored(self) -> State {
   for number, meter in @meters {
     id = MeterId("meter-{number}")
     state.meters.insert(id, meter.stored())
-    for hour in 0..=last_hour {
+    for term in 0..=last_term {
       row = ReadingRow {
-        liters: meter.true_dial(hour),
+        liters: meter.true_dial(term),
         reported_by: "tess",
-        reported_at: moment(hour),
+        reported_at: moment(term),
       }
 
-      if meter.was_read(hour) { state.readings.insert((id, moment(hour)), row) }
+      if meter.was_read(term) { state.readings.insert((id, moment(term)), row) }
     }
   }
 
@@ -148,7 +150,7 @@ fn TownMeter.stored(self) -> Meter {
 
   Meter {
     measures,
-    installed_at: @installed.map(hour => moment(hour)),
+    installed_at: @installed.map(term => moment(term)),
     removed_at: @removed.map(_ => moment(@end())),
   }
 }
@@ -159,10 +161,10 @@ fn lines_for(state: State, zone: Int, from: Int, to: Int) -> List<Line> {
 
 test "every total agrees with the model, and its range holds the truth" (
   town: Town,
-  one: Hour,
-  other: Hour,
+  one: Term,
+  other: Term,
 ) {
-  (from, to) = if one == other { (0, last_hour) } else { (min(one, other), max(one, other)) }
+  (from, to) = if one == other { (0, last_term) } else { (min(one, other), max(one, other)) }
   state = town.stored()
   for zone in 0..3 {
     found = lines_for(state, zone, from, to)
@@ -187,7 +189,7 @@ test "as much enters zones as leaves them, through each meter" (town: Town) {
   var read_town = copy town
   for edit meter in read_town.meters { meter.has_end_readings = true }
   state = read_town.stored()
-  for to in 1..=last_hour {
+  for to in 1..=last_term {
     all_lines = [0, 1, 2].flat_map(zone => lines_for(state, zone, to / 2, to))
     for id in state.meters.all().keys() {
       own = all_lines.filter(line => line.meter == id)
@@ -210,14 +212,14 @@ test "a late move changes no balance that ended by its moment" (town: Town, move
 // gained.
 fn Town.remainder(self, zone: Int) -> Line {
   liters = Role.all.sum(role => {
-    counted = @expected(zone, role, 0, last_hour) else panic("every meter was read at its ends")
+    counted = @expected(zone, role, 0, last_term) else panic("every meter was read at its ends")
     if role is :supplied | :transferred_in { counted.truth } else { -counted.truth }
   })
 
   Line {
     meter: "remainder",
     role: if liters < 0 { :supplied } else { :consumed },
-    extent: Period { from: moment(0), to: moment(last_hour) },
+    extent: Period { from: moment(0), to: moment(last_term) },
     volume: Volume {
       liters: liters.abs(),
       least: liters.abs(),
@@ -235,7 +237,7 @@ test "with readings at a period's ends, no moves show a loss in a zone that lost
   for edit meter in read_town.meters { meter.has_end_readings = true }
   state = read_town.stored()
   for zone in 0..3 {
-    found = lines_for(state, zone, 0, last_hour) + [read_town.remainder(zone)]
+    found = lines_for(state, zone, 0, last_term) + [read_town.remainder(zone)]
     if balance.loss(found) is :known(lost) { expect lost.liters <= 0 }
   }
 }
@@ -251,10 +253,10 @@ data Figure is json.Json {
 
 data ModelLine { meter: Text, role: Role, figure: Figure?, is_between_zones: Bool }
 
-// The dial at the nearest reading, looking an hour at a time in the direction of `step`.
-fn TownMeter.nearest_dial(self, hour: Int, step: Int) -> Int? {
-  var at = hour
-  while 0 <= at <= last_hour {
+// The dial at the nearest reading, looking a term at a time in the direction of `step`.
+fn TownMeter.nearest_dial(self, term: Int, step: Int) -> Int? {
+  var at = term
+  while 0 <= at <= last_term {
     if @was_read(at) { return @true_dial(at) }
     at += step
   }
@@ -262,48 +264,48 @@ fn TownMeter.nearest_dial(self, hour: Int, step: Int) -> Int? {
   none
 }
 
-// What the meter counted in these hours, which are in order.
-fn TownMeter.figure(self, hours: [Int]) -> Figure? {
+// What the meter counted in these terms, which are in order.
+fn TownMeter.figure(self, terms: [Int]) -> Figure? {
   var sum = Figure {}
-  for start in hours.filter(hour => not hours.has(hour - 1)) {
+  for start in terms.filter(term => not terms.has(term - 1)) {
     var end = start
-    while hours.has(end) { end += 1 }
+    while terms.has(end) { end += 1 }
     sum.liters += (try @guessed_dial(end)) - (try @guessed_dial(start))
     sum.least += max((try @nearest_dial(end, -1)) - (try @nearest_dial(start, 1)), 0)
     sum.most += (try @nearest_dial(end, 1)) - (try @nearest_dial(start, -1))
     if not (@was_read(start) and @was_read(end)) { sum.is_estimate = true }
   }
 
-  whole = (try @nearest_dial(hours[hours.size - 1] + 1, 1)) - (try @nearest_dial(hours[0], -1))
+  whole = (try @nearest_dial(terms[terms.size - 1] + 1, 1)) - (try @nearest_dial(terms[0], -1))
   Figure { ..sum, most: min(sum.most, whole) }
 }
 
-// Whether the meter's section joined or left the zone as this hour began, with no reading taken.
-fn Town.moved_unread(self, meter: TownMeter, zone: Int, hour: Int) -> Bool {
-  (@zone_of(meter.section, hour - 1) == zone) != (@zone_of(meter.section, hour) == zone)
-    and not meter.was_read(hour)
+// Whether the meter's section joined or left the zone as this term began, with no reading taken.
+fn Town.moved_unread(self, meter: TownMeter, zone: Int, term: Int) -> Bool {
+  (@zone_of(meter.section, term - 1) == zone) != (@zone_of(meter.section, term) == zone)
+    and not meter.was_read(term)
 }
 
 fn Town.model_lines(self, zone: Int, from: Int, to: Int) -> List<ModelLine> {
   var found = List<ModelLine>()
   for number, meter in @meters {
     for role in Role.all {
-      var hours = List<Int>()
-      for hour in from..to {
-        if @role_of(meter, zone, hour) == role { hours.push(hour) }
+      var terms = List<Int>()
+      for term in from..to {
+        if @role_of(meter, zone, term) == role { terms.push(term) }
       }
 
-      if hours.is_empty() { continue }
+      if terms.is_empty() { continue }
       var is_between_zones = role is :transferred_in | :transferred_out
-      for hour in max(from, meter.start())..min(to, meter.end()) {
-        has_hour_beside = hours.has(hour) or hours.has(hour - 1)
-        if has_hour_beside and @moved_unread(meter, zone, hour) { is_between_zones = true }
+      for term in max(from, meter.start())..min(to, meter.end()) {
+        has_term_beside = terms.has(term) or terms.has(term - 1)
+        if has_term_beside and @moved_unread(meter, zone, term) { is_between_zones = true }
       }
 
       found.push(ModelLine {
         meter: "meter-{number}",
         role,
-        figure: meter.figure(hours),
+        figure: meter.figure(terms),
         is_between_zones,
       })
     }
@@ -383,9 +385,9 @@ fn Town.post(self) {
       .put("installed_at", stored.installed_at)
       .put("removed_at", stored.removed_at)
     expect scenes.post_meter(id, body).status() == 201
-    for hour in reverse 0..last_hour + 1 {
-      if not meter.was_read(hour) { continue }
-      expect scenes.post_reading(id, "{moment(hour)}", meter.true_dial(hour)).status() == 201
+    for term in reverse 0..last_term + 1 {
+      if not meter.was_read(term) { continue }
+      expect scenes.post_reading(id, "{moment(term)}", meter.true_dial(term)).status() == 201
     }
   }
 
@@ -408,7 +410,7 @@ test "the server's whole reply agrees with the model" (drawn: Town, has_all_end_
 
   scenes.with_server(() => {
     town.post()
-    for (from, to) in [(0, last_hour), (0, 2), (1, 5), (3, 4)] {
+    for (from, to) in [(0, last_term), (0, 2), (1, 5), (3, 4)] {
       for zone in 0..3 {
         reply =
           scenes.supervisor().get("/zones/zone-{zone}/balance?from={moment(from)}&to={moment(to)}")
