@@ -27,7 +27,12 @@ data TownMeter {
 }
 
 // The moves are in the order that they're reported. A second one for the same moment is refused.
-data Town { first_zones: [Place; 3], moves: List<TownMove>, meters: List<TownMeter> }
+data Town {
+  first_zones: [Place; 3],
+  moves: List<TownMove>,
+  meters: List<TownMeter>,
+  is_provisional: Bool,
+}
 
 fn TownMeter.far_section(self) -> Int {
   (@section + if @kind is :link_up { 1 } else { 2 }) % 3
@@ -40,6 +45,18 @@ fn TownMeter.true_dial(self, term: Int) -> Int { @used[..term].sum(liters => Int
 fn TownMeter.was_read(self, term: Int) -> Bool {
   is_end = term == @start() or term == @end()
   @start() <= term <= @end() and (@is_read[term] or (is_end and @has_end_readings))
+}
+
+// The same town before its customers' last visit, with only their use left to project.
+fn Town.before_the_visit(self) -> Town {
+  var town = Town { ..self, is_provisional: true }
+  for edit meter in town.meters {
+    meter.has_end_readings = meter.kind is not :customer
+    start = meter.start()
+    meter.is_read[start] = true
+  }
+
+  town
 }
 
 // The model.
@@ -81,14 +98,66 @@ fn TownMeter.guessed_dial(self, term: Int) -> Int? {
   @true_dial(from) + (@true_dial(to) - @true_dial(from)) * (term - from) / (to - from)
 }
 
-data Expected { liters: Int = 0, truth: Int = 0, is_estimate: Bool = false }
+fn TownMeter.terms_read(self) -> List<Int> { [0, 1, 2, 3, 4, 5, 6].filter(term => @was_read(term)) }
+
+fn TownMeter.hours_read(self) -> Int {
+  terms = @terms_read()
+  ((terms.last() else 0) - (terms.first() else 0)) * hours_in_term
+}
+
+fn TownMeter.daily_rate(self) -> Int? {
+  if @kind is not :customer or @hours_read() < 28 * 24 { return none }
+  terms = @terms_read()
+  (@true_dial(try terms.last()) - @true_dial(terms[0])) * 24 / @hours_read()
+}
+
+// The lowest rate that at least half of the section's rates are no higher than.
+fn Town.median_rate(self, section: Int) -> Int? {
+  rates = @meters.filter(meter => meter.section == section).filter_map(meter => meter.daily_rate())
+  rates.filter(rate => 2 * rates.count(other => other <= rate) >= rates.size).min()
+}
+
+// `liters` is how far the dial is taken to have gone since its last reading.
+data ModelProjection is json.Json { basis: Text, liters: Int }
+
+fn Town.projection(self, meter: TownMeter, term: Int) -> ModelProjection? {
+  last = try meter.terms_read().last()
+  hours = (term - last) * hours_in_term
+  if not (@is_provisional and meter.kind is :customer and 0 < hours <= 364 * 24) { return none }
+  if meter.hours_read() >= 364 * 24 {
+    liters = (try meter.guessed_dial(term - 3)) - (try meter.guessed_dial(last - 3))
+    return ModelProjection { basis: "last_year", liters }
+  }
+
+  if meter.daily_rate() is some(rate) {
+    return ModelProjection { basis: "own_average", liters: rate * hours / 24 }
+  }
+
+  ModelProjection {
+    basis: "section_median",
+    liters: (try @median_rate(meter.section)) * hours / 24,
+  }
+}
+
+fn Town.dial(self, meter: TownMeter, term: Int) -> Int? {
+  projection = @projection(meter, term) else return meter.guessed_dial(term)
+  (try meter.nearest_dial(term, -1)) + projection.liters
+}
+
+data Expected {
+  liters: Int = 0,
+  truth: Int = 0,
+  is_estimate: Bool = false,
+  is_projected: Bool = false,
+}
 
 fn Town.expected(self, zone: Int, role: Role, from: Int, to: Int) -> Expected? {
   var sum = Expected {}
   for meter in @meters {
     for term in from..to {
       if @role_of(meter, zone, term) != role { continue }
-      sum.liters += (try meter.guessed_dial(term + 1)) - (try meter.guessed_dial(term))
+      sum.liters += (try @dial(meter, term + 1)) - (try @dial(meter, term))
+      if @projection(meter, term + 1) is not none { sum.is_projected = true }
       sum.truth += Int(meter.used[term])
       starts = term == from or @role_of(meter, zone, term - 1) != role
       ends = term + 1 == to or @role_of(meter, zone, term + 1) != role
@@ -155,8 +224,8 @@ fn TownMeter.stored(self) -> Meter {
   }
 }
 
-fn lines_for(state: State, zone: Int, from: Int, to: Int) -> List<Line> {
-  lines(state, zone_id(zone), Period { from: moment(from), to: moment(to) }, false)
+fn Town.lines_for(self, state: State, zone: Int, from: Int, to: Int) -> List<Line> {
+  lines(state, zone_id(zone), Period { from: moment(from), to: moment(to) }, @is_provisional)
 }
 
 test "every total agrees with the model, and its range holds the truth" (
@@ -167,7 +236,7 @@ test "every total agrees with the model, and its range holds the truth" (
   (from, to) = if one == other { (0, last_term) } else { (min(one, other), max(one, other)) }
   state = town.stored()
   for zone in 0..3 {
-    found = lines_for(state, zone, from, to)
+    found = town.lines_for(state, zone, from, to)
     for role in Role.all {
       actual = balance.total(found, role)
       if town.expected(zone, role, from, to) is some(expected) {
@@ -175,8 +244,8 @@ test "every total agrees with the model, and its range holds the truth" (
           and total.liters == expected.liters
           and total.is_estimate == expected.is_estimate
           and total.least is some(least)
-          and total.most is some(most)
-          and least <= expected.truth <= most
+          and (total.most is none) == expected.is_projected
+          and least <= expected.truth <= (total.most else expected.truth)
           and (total.is_estimate or total.least == total.most)
       } else {
         expect actual is none and balance.loss(found) == :missing_readings
@@ -190,7 +259,7 @@ test "as much enters zones as leaves them, through each meter" (town: Town) {
   for edit meter in read_town.meters { meter.has_end_readings = true }
   state = read_town.stored()
   for to in 1..=last_term {
-    all_lines = [0, 1, 2].flat_map(zone => lines_for(state, zone, to / 2, to))
+    all_lines = [0, 1, 2].flat_map(zone => town.lines_for(state, zone, to / 2, to))
     for id in state.meters.all().keys() {
       own = all_lines.filter(line => line.meter == id)
       expect balance.total(own, :transferred_in) is some(entered)
@@ -203,7 +272,8 @@ test "a late move changes no balance that ended by its moment" (town: Town, move
   (before, after) = (town.stored(), Town { ..town, moves: town.moves + [move] }.stored())
   for zone in 0..3 {
     for from in 0..move.at {
-      expect lines_for(after, zone, from, move.at) == lines_for(before, zone, from, move.at)
+      expect town.lines_for(after, zone, from, move.at)
+        == town.lines_for(before, zone, from, move.at)
     }
   }
 }
@@ -237,21 +307,40 @@ test "with readings at a period's ends, no moves show a loss in a zone that lost
   for edit meter in read_town.meters { meter.has_end_readings = true }
   state = read_town.stored()
   for zone in 0..3 {
-    found = lines_for(state, zone, 0, last_term) + [read_town.remainder(zone)]
+    found = town.lines_for(state, zone, 0, last_term) + [read_town.remainder(zone)]
     if balance.loss(found) is :known(lost) { expect lost.liters <= 0 }
+  }
+}
+
+test "moves neither make nor lose projected water" (drawn: Town) {
+  town = drawn.before_the_visit()
+  with_and_without = [town.stored(), Town { ..town, moves: [] }.stored()]
+  for to in 1..=last_term {
+    sums = with_and_without[..].map(state => {
+      all_lines = [0, 1, 2].flat_map(zone => town.lines_for(state, zone, to / 2, to))
+      used = try balance.total(all_lines, :consumed)
+      some((used.liters, all_lines.sum(line => line.projection?.liters else 0)))
+    })
+
+    expect sums[0] == sums[1]
   }
 }
 
 // The whole reply, with the town entered through the routes.
 
-data Figure is json.Json {
-  liters: Int = 0,
-  is_estimate: Bool = false,
-  least: Int = 0,
-  most: Int = 0,
-}
+data Figure { liters: Int = 0, is_estimate: Bool = false, least: Int? = 0, most: Int? = 0 }
+Figure is json.Json { writes_null = true }
 
-data ModelLine { meter: Text, role: Role, figure: Figure?, is_between_zones: Bool }
+fn plus(one: Int?, other: Int?) -> Int? { (try one) + (try other) }
+fn minus(one: Int?, other: Int?) -> Int? { (try one) - (try other) }
+
+data ModelLine {
+  meter: Text,
+  role: Role,
+  figure: Figure?,
+  projection: ModelProjection?,
+  is_between_zones: Bool,
+}
 
 // The dial at the nearest reading, looking a term at a time in the direction of `step`.
 fn TownMeter.nearest_dial(self, term: Int, step: Int) -> Int? {
@@ -265,19 +354,30 @@ fn TownMeter.nearest_dial(self, term: Int, step: Int) -> Int? {
 }
 
 // What the meter counted in these terms, which are in order.
-fn TownMeter.figure(self, terms: [Int]) -> Figure? {
+fn Town.figure(self, meter: TownMeter, terms: [Int]) -> Figure? {
   var sum = Figure {}
   for start in terms.filter(term => not terms.has(term - 1)) {
     var end = start
     while terms.has(end) { end += 1 }
-    sum.liters += (try @guessed_dial(end)) - (try @guessed_dial(start))
-    sum.least += max((try @nearest_dial(end, -1)) - (try @nearest_dial(start, 1)), 0)
-    sum.most += (try @nearest_dial(end, 1)) - (try @nearest_dial(start, -1))
-    if not (@was_read(start) and @was_read(end)) { sum.is_estimate = true }
+    sum.liters += (try @dial(meter, end)) - (try @dial(meter, start))
+    proved = minus(meter.nearest_dial(end, -1), meter.nearest_dial(start, 1)) else 0
+    sum.least = plus(sum.least, max(proved, 0))
+    sum.most = plus(sum.most, minus(meter.nearest_dial(end, 1), meter.nearest_dial(start, -1)))
+    if not (meter.was_read(start) and meter.was_read(end)) { sum.is_estimate = true }
   }
 
-  whole = (try @nearest_dial(terms[terms.size - 1] + 1, 1)) - (try @nearest_dial(terms[0], -1))
-  Figure { ..sum, most: min(sum.most, whole) }
+  most = sum.most else return sum
+  whole = minus(meter.nearest_dial(terms[terms.size - 1] + 1, 1), meter.nearest_dial(terms[0], -1))
+  Figure { ..sum, most: min(most, try whole) }
+}
+
+fn Town.projection_in(self, meter: TownMeter, terms: [Int]) -> ModelProjection? {
+  at_end = try @projection(meter, terms[terms.size - 1] + 1)
+  liters = terms.sum(term => {
+    (@projection(meter, term + 1)?.liters else 0) - (@projection(meter, term)?.liters else 0)
+  })
+
+  ModelProjection { basis: at_end.basis, liters }
 }
 
 // Whether the meter's section joined or left the zone as this term began, with no reading taken.
@@ -302,10 +402,12 @@ fn Town.model_lines(self, zone: Int, from: Int, to: Int) -> List<ModelLine> {
         if has_term_beside and @moved_unread(meter, zone, term) { is_between_zones = true }
       }
 
+      figure = @figure(meter, terms)
       found.push(ModelLine {
         meter: "meter-{number}",
         role,
-        figure: meter.figure(terms),
+        figure,
+        projection: if figure is none { none } else { @projection_in(meter, terms) },
         is_between_zones,
       })
     }
@@ -319,8 +421,8 @@ fn model_total(model: [ModelLine], roles: [Role]) -> Figure? {
   for line in model.filter(line => roles.has(line.role)) {
     figure = try line.figure
     sum.liters += figure.liters
-    sum.least += figure.least
-    sum.most += figure.most
+    sum.least = plus(sum.least, figure.least)
+    sum.most = plus(sum.most, figure.most)
     if figure.is_estimate { sum.is_estimate = true }
   }
 
@@ -345,7 +447,10 @@ fn expect_reply(reply: scenarios.Reply, model: [ModelLine]) {
     expect reply.text_at("meters.{i}.meter") == line.meter
       and reply.text_at("meters.{i}.role") == line.role.name
       and reply.json_at("meters.{i}.volume") == json.encode(line.figure)
+      and reply.json_at("meters.{i}.projection") == json.encode(line.projection)
   }
+
+  expect reply.int_at("projected_liters") == model.sum(line => line.projection?.liters else 0)
 
   unread = model.filter(line => line.figure is none)
   if not unread.is_empty() { return expect_incomplete(reply, "missing_readings", unread) }
@@ -358,16 +463,20 @@ fn expect_reply(reply: scenarios.Reply, model: [ModelLine]) {
   lost = Figure {
     liters: entered.liters - left.liters,
     is_estimate: entered.is_estimate or left.is_estimate,
-    least: entered.least - left.most,
-    most: entered.most - left.least,
+    least: minus(entered.least, left.most),
+    most: minus(entered.most, left.least),
   }
 
-  if 0 < lost.liters <= (received.liters - received.least) + (sent.most - sent.liters) {
+  doubt = plus(minus(received.liters, received.least), minus(sent.most, sent.liters))
+  is_unbounded = doubtful.any(line => line.projection is not none)
+  if lost.liters > 0 and (is_unbounded or lost.liters <= (doubt else panic("it has bounds"))) {
     return expect_incomplete(reply, "uncertain_transfer", doubtful)
   }
 
   expect reply.json_at("loss") == json.encode(lost) and reply.json_at("incomplete") == "null"
-  if lost.is_estimate {
+  if model.any(line => line.projection is not none) {
+    expect reply.text_at("status") == "provisional"
+  } else if lost.is_estimate {
     expect reply.text_at("status") == "estimated"
   } else {
     expect reply.text_at("status") == "measured"
@@ -400,6 +509,19 @@ fn Town.post(self) {
   }
 }
 
+fn Town.expect_replies(self) {
+  scenes.with_server(() => {
+    @post()
+    for (from, to) in [(0, last_term), (0, 2), (1, 5), (3, 4)] {
+      query = "from={moment(from)}&to={moment(to)}&provisional={@is_provisional}"
+      for zone in 0..3 {
+        reply = scenes.supervisor().get("/zones/zone-{zone}/balance?{query}")
+        expect_reply(reply, @model_lines(zone, from, to))
+      }
+    }
+  })
+}
+
 test "the server's whole reply agrees with the model" (drawn: Town, has_all_end_readings: Bool)
     with scenarios {
   set_time_limit(120s)
@@ -408,14 +530,11 @@ test "the server's whole reply agrees with the model" (drawn: Town, has_all_end_
     meter.has_end_readings = meter.has_end_readings or has_all_end_readings
   }
 
-  scenes.with_server(() => {
-    town.post()
-    for (from, to) in [(0, last_term), (0, 2), (1, 5), (3, 4)] {
-      for zone in 0..3 {
-        reply =
-          scenes.supervisor().get("/zones/zone-{zone}/balance?from={moment(from)}&to={moment(to)}")
-        expect_reply(reply, town.model_lines(zone, from, to))
-      }
-    }
-  })
+  town.expect_replies()
+}
+
+test "so does a provisional reply, where only customers lack readings" (drawn: Town)
+    with scenarios {
+  set_time_limit(120s)
+  drawn.before_the_visit().expect_replies()
 }
