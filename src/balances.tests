@@ -231,6 +231,16 @@ fn full_meters(role: Role, count: Int, rest: Int) -> List<Line> {
 
 fn first_hour() -> Period { Period { from: Moment.epoch(), to: Moment.epoch() + 1h } }
 
+test "projected liters too large for 64 bits get 422, even if no total is shown" {
+  lines = full_meters(:consumed, 9224, 0).map(line => Line {
+    ..line,
+    projection: Projection { basis: :last_year, liters: 999_999_999_999_999 },
+  })
+
+  unread = Line { ..lines[0], volume: none, projection: none }
+  expect balance_json("north", first_hour(), [unread] + lines) fails error.Error { status: 422, .. }
+}
+
 // It takes 9,224 meters, so test/run.stet tries this over HTTP.
 test "a total too large for 64 bits gets 422" {
   role = each(Role.all)

@@ -128,6 +128,40 @@ fn check_largest_total(api: web.Client) {
   }
 }
 
+data Provisional is json.Json { status: Text, projected_liters: Int }
+
+// The quickest of three tries, so that a busy machine doesn't decide it.
+fn time_to_get(api: web.Client, path: Url) -> Duration {
+  var quickest = 1h
+  for _ in 0..3 {
+    started = Clock.monotonic()
+    _ = api.get_json<Provisional>(path)
+    quickest = min(quickest, Clock.monotonic() - started)
+  }
+
+  quickest
+}
+
+// As many new meters as old join the estate, and are read once. Each needs the median of the old.
+fn check_new_meters(api: web.Client) {
+  _ = tasks.map_index(customers, 32, n => {
+    pipe = json.object().put("kind", "customer").put("from", "estate")
+    post(api, "/meters", json.object().put("id", "new-{n}").object("measures", pipe))
+    post(api, "/meters/new-{n}/readings", json.object().put("at", day(0)).put("liters", 0))
+  })
+
+  ordinary: Url = "/zones/south/balance?from={day(moves - 1)}&to={day(moves)}"
+  provisional: Url = "/zones/south/balance?from={day(moves - 1)}&to={day(moves)}&provisional=true"
+  if api.get_json<Provisional>(provisional)
+      != Provisional { status: "provisional", projected_liters: 300 * customers } {
+    panic("the new meters' projection is wrong")
+  }
+
+  if time_to_get(api, provisional) > time_to_get(api, ordinary) * 5 {
+    panic("a provisional balance takes far longer than an ordinary one")
+  }
+}
+
 fn main() {
   url = settings.url("URL") else panic("URL isn't set")
   api = web.Client { site: web.site(url), auth: web.bearer_from_secret(Text(token), url) }
@@ -151,6 +185,7 @@ fn main() {
     panic("the transfer is wrong")
   }
 
+  check_new_meters(api)
   check_largest_total(api)
 
   // On Windows, :term is a kill.
