@@ -18,10 +18,12 @@ pub type Forecast { pub readonly last: Reading, pace: Pace }
 // A section's median rate is worked out once for a balance, and shared by all of its new meters.
 pub type Medians = Map<SectionId, Size?>
 
-// Returns none unless this is a customer's meter, with readings and a basis.
-pub fn Forecast.of(state: State, id: MeterId, edit medians: Medians) -> Forecast? {
-  section = try customers_section(state, id)
-  (first, last) = (try state.first_reading(id), try state.last_reading(id))
+// Returns none unless this is a customer's meter, with a basis, whose readings stop before `until`.
+pub fn Forecast.of(state: State, id: MeterId, until: Moment, edit medians: Medians) -> Forecast? {
+  last = try state.last_reading(id)
+  if last.at >= until { return none }
+
+  (section, first) = (try customers_section(state, id), try state.first_reading(id))
   if last.at - first.at >= year {
     return Forecast { last, pace: :last_year(dial_a_year_before(state, id, last.at)) }
   }
@@ -74,12 +76,12 @@ pub fn Forecast.dial_at(self, state: State, id: MeterId, at: Moment) -> Dial? {
   if elapsed > year { return none }
   advance = match @pace {
     :last_year(start) => dial_a_year_before(state, id, at) - start
-    :own_average(rate) | :section_median(rate) => rate.mul_div(
-      elapsed.micros(),
-      day.micros(),
-      :floor,
-    ) else panic("a year at the highest rate fits in an Int")
+    :own_average(rate) | :section_median(rate) => used_at(rate, elapsed)
   }
 
   Dial { liters: @last.liters + advance, least: @last.liters, most: none, is_estimate: true }
+}
+
+fn used_at(rate: Size, elapsed: Duration) -> Int {
+  rate.mul_div(elapsed.micros(), day.micros(), :floor) else panic("a year's use fits in an Int")
 }

@@ -88,7 +88,8 @@ fn lines_of(
     if spans.is_empty() { continue }
 
     straddles_move = is_unread_at_a_move(state, id, spans, until_removal, starts_with_move)
-    forecast = if is_provisional { Forecast.of(state, id, edit medians) } else { none }
+    until = spans[spans.size - 1].to
+    forecast = if is_provisional { Forecast.of(state, id, until, edit medians) } else { none }
     found.push(line_of(state, id, role, spans, straddles_move, forecast))
   }
 
@@ -216,12 +217,7 @@ fn line_of(
     counted_in_parts(state, meter, spans, whole, forecast)
   }
 
-  projection = if forecast is some(ahead) and extent.to > ahead.last.at {
-    Projection { basis: ahead.basis(), liters: usage.projected }
-  } else {
-    none
-  }
-
+  projection = forecast.map(ahead => Projection { basis: ahead.basis(), liters: usage.projected })
   Line { meter, role, extent, volume: usage.volume, straddles_move, projection }
 }
 
