@@ -66,7 +66,7 @@ Supervisors may use every route, and technicians those marked T.
 | `DELETE /meters/:id/readings/:at`, `DELETE /sections/:id/moves/:at` | | withdraws a mistake |
 | `GET /zones`, `/meters`, `/meters/:id`, `/meters/:id/readings`, `/sections/:id`, `/sections/:id/moves` | T | |
 | `GET /sections` | T | optional `zone` and `at`, for a zone's sections at any moment |
-| `GET /zones/:id/balance` | | `from`, `to` |
+| `GET /zones/:id/balance` | | `from`, `to`, optional `provisional` (`true` or `false`) |
 | `POST /investigations` | | `zone`, `from`, `to`, `note` |
 | `POST /investigations/:id/close` | | `note` |
 | `GET /investigations`, `/investigations/:id` | | the list takes `zone` and `status` (`open` or `closed`) |
@@ -92,31 +92,63 @@ Each figure has `liters`, `is_estimate`, and `least` and `most`, which bound wha
 - `measured`: every figure comes straight from readings.
 - `estimated`: a move, or an end of the period, fell between two readings, so their usage was
   divided in proportion to time.
+- `provisional`: some customer's use was projected, even if by 0 liters. See below.
 - `incomplete`: `loss` is null, and `incomplete` has the `meters` that need readings and a `reason`.
   With `missing_readings`, some meter's readings don't cover the time that it counts for, and its
   total is null too. With `uncertain_transfer`, the apparent loss could all be water that an
   estimate put in the wrong zone. Such an estimate is of a link on the boundary, or of a meter whose
   section moved during the period, between two of its readings.
 
+## A provisional balance
+
+With `provisional=true`, a customer's use is projected for up to 364 days after their last reading.
+Going on from the example, only the tee is read for July's first ten days, and the house isn't:
+
+    tess /meters/house/readings --json '{"at":"2026-07-01T00:00:00Z","liters":6000}'
+    tess /meters/tee/readings --json '{"at":"2026-07-01T00:00:00Z","liters":6000}'
+    tess /meters/tee/readings --json '{"at":"2026-07-11T00:00:00Z","liters":8500}'
+
+    sam '/zones/south/balance?from=2026-07-01T00:00:00Z&to=2026-07-11T00:00:00Z&provisional=true'
+
+The reply has `"status":"provisional"`, `"projected_liters":2000` and
+`"loss":{"liters":500,"is_estimate":true,"least":null,"most":2500}`. The house's entry has
+`"projection":{"basis":"own_average","liters":2000}`, and a null `most`, since nothing caps it.
+The basis is the first of these that applies:
+
+| Basis | Its readings span | Its dial advances |
+|-|-|-|
+| `last_year` | 364 days or more | as it did 364 days earlier |
+| `own_average` | 28 days or more | at its average, in whole liters a day |
+| `section_median` | less | at the lower median of those averages, over its section's customers |
+
+**The two averages ignore the seasons.** A house that was read in winter is projected too low for
+summer, which looks like a leak, and the other way around can hide one.
+
+Any other missing reading still gives `missing_readings`. If a projected meter moved into or out of
+the zone in the period, and wasn't read at that move, any loss above zero is `uncertain_transfer`.
+
 ## What's proved, and what's tested
 
 Proved of a balance, from the stored rows to the fields of the reply (src/guarantees.stet and
-src/balances.stet):
+src/balances.stet), provisional or not:
 - Each total covers every meter that counts for the zone, once, for just the moments that it does.
-  A section is where its latest move put it. Usage between readings is divided in proportion to time.
+  A section is where its latest move put it. Usage between readings is divided in proportion to time,
+  and after a customer's last reading it's projected as above.
 - Loss is what entered less what left. Whatever the dials truly did between readings, the true
   totals and the true loss are from `least` to `most`, and a figure that isn't an estimate is exact.
 - A zone that lost nothing is never shown a loss above zero, however its transfers were estimated
-  and its valves moved. That's if its supply, export and customer meters were read at the period's
-  ends. In a zone that did lose water, an estimated loss can include some that was transferred.
+  and its valves moved. That's if its supply, export and customer meters were read, or rightly
+  projected, at the period's ends and at any removal. In a zone that did lose water, an estimated loss can include some that was transferred.
 - Over all of the zones, as much is transferred in as out, to the liter, and the other totals add up
   to what they would with no moves. That's if no zone's total is null.
 - A move changes nothing in the balance for a period that ended by its moment.
 - A balance is incomplete, with no loss, exactly when readings are missing, or a loss above zero
   could all be error in estimates that put water in the wrong zone, going by their bounds. It gives
   that reason, and names every meter that lacks readings, or else every one with such an estimate.
-- A total is an estimate exactly when a meter starts or stops counting for it between two readings.
-  The status is `estimated` exactly when a balance is complete and has such a total.
+- A total is an estimate exactly when a meter starts or stops counting for it when it wasn't read.
+  The status is `estimated` exactly when a balance is complete, and has such a total and no projection.
+- An entry with a figure has a `projection` exactly when it runs past its meter's readings. Then it's
+  a customer's, the option was given, and the balance is `provisional` or `incomplete`.
 - Turning those figures into a reply is only refused if one is too large for 64 bits.
 
 Proved of every route (src/state.stet):
@@ -136,12 +168,14 @@ Where the proofs stop:
 - They're about calls that return. That a balance doesn't panic or run out of time is only tested.
 
 Only tested: which role a token gets, that valid requests are accepted and stored as they were sent,
-that a repeat counts once, that the balance route passes on the zone and period that were asked for,
-and the JSON and status codes. Generated towns are entered through the routes, and their replies are
+that a repeat counts once, that the balance route passes on the zone, period and option that were
+asked for, that the option changes nothing where no readings are lacking, that `projected_liters`
+adds up over the zones, and the JSON and status codes. Generated towns are entered through the routes, and their replies are
 compared with a step-by-step model. Simultaneous requests, and surviving crashes and power loss,
 are tested too.
 
 All rows are kept in memory. With 110,000 meters and 550,000 readings, the server took under 100 MB
 and started in a second, and a balance of 100,000 meters took a second. A balance also takes about
 2.5 s for each million pairs of a meter and a move of its section in the period, and gets 504
-after 30 s.
+after 30 s. A provisional balance of 20,000 meters, half of them new, took 0.16 s, and an ordinary
+one 0.09 s.

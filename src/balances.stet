@@ -85,9 +85,11 @@ fn balance_json(zone: ZoneId, period: Period, lines: [Line]) -> BalanceJson {
     (balance.loss(lines) is :known(lost) and not fits(lost))
       or (any role: Role { not fits(balance.total(lines, role)) })
       or lines.any(line => not fits(line.volume))
+      or not Int.min_value() <= lines.sum(projected_of) <= Int.max_value()
   }
 
   loss = balance.loss(lines)
+  prove if shortfall(loss, lines) is some(why) { not why.meters.is_empty() }
   known_loss: Volume? = if loss is :known(lost) { lost } else { none }
   BalanceJson {
     zone,
@@ -101,7 +103,7 @@ fn balance_json(zone: ZoneId, period: Period, lines: [Line]) -> BalanceJson {
     transferred_out: figure(balance.total(lines, :transferred_out)),
     exported: figure(balance.total(lines, :exported)),
     consumed: figure(balance.total(lines, :consumed)),
-    projected_liters: as_int(lines.sum(line => i128(line.projection?.liters else 0))),
+    projected_liters: projected_liters(lines),
     meters: lines.map(line => LineJson {
       meter: line.meter,
       role: line.role,
@@ -111,6 +113,13 @@ fn balance_json(zone: ZoneId, period: Period, lines: [Line]) -> BalanceJson {
       projection: line.projection,
     }),
   }
+}
+
+fn projected_liters(lines: [Line]) -> Int {
+  claim succeeds == (Int.min_value() <= lines.sum(projected_of) <= Int.max_value())
+  claim if succeeds { result == lines.sum(projected_of) }
+
+  as_int(lines.sum(line => i128(line.projection?.liters else 0)))
 }
 
 fn status_of(loss: Loss, lines: [Line]) -> Status {
@@ -129,6 +138,14 @@ fn shortfall(loss: Loss, lines: [Line]) -> Shortfall? {
   claim if loss is :uncertain_transfer {
     result is some(why)
       and names_once(why.meters, lines.filter(line => balance.is_estimated_transfer(line)))
+  }
+
+  claim if result is some(why) and lines.any(line => if loss is :missing_readings {
+    line.volume is none
+  } else {
+    balance.is_estimated_transfer(line)
+  }) {
+    not why.meters.is_empty()
   }
 
   match loss {
@@ -178,6 +195,7 @@ spec fn reports(reply: BalanceJson, zone: ZoneId, period: Period, lines: [Line])
     and reply.to == period.to
     and gives_verdict(reply, balance.loss(lines), lines)
     and (every role: Role { shows(reply.total(role), balance.total(lines, role)) })
+    and reply.projected_liters == lines.sum(projected_of)
     and reply.meters.size == lines.size
     and every i, line in lines {
       listed = reply.meters[i]
@@ -186,15 +204,24 @@ spec fn reports(reply: BalanceJson, zone: ZoneId, period: Period, lines: [Line])
         and listed.from == line.extent.from
         and listed.to == line.extent.to
         and shows(listed.volume, line.volume)
+        and listed.projection == line.projection
     }
 }
+
+spec fn projected_of(line: Line) -> Int { line.projection?.liters else 0 }
 
 spec fn gives_verdict(reply: BalanceJson, loss: Loss, lines: [Line]) -> Bool {
   match loss {
     :known(lost) => shows(reply.loss, lost)
       and reply.incomplete is none
       and reply.status
-        == if lines.any(line => balance.is_estimated(line)) { :estimated } else { :measured }
+        == if lines.any(line => line.projection is not none) {
+          :provisional
+        } else if lines.any(line => balance.is_estimated(line)) {
+          :estimated
+        } else {
+          :measured
+        }
     :missing_readings =>
       is_withheld(reply, :missing_readings, lines.filter(line => line.volume is none))
     :uncertain_transfer => is_withheld(

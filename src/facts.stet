@@ -3,6 +3,7 @@
 // the calculation that it describes.
 import ./dial { Reading }
 import ./flow { Role }
+import ./forecast_facts
 import ./history { History, Move }
 import ./ids { MeterId, SectionId, ZoneId }
 import ./meter { Pipe }
@@ -138,19 +139,29 @@ pub spec fn is_covered(state: State, meter: MeterId, at: Moment) -> Bool {
   reading_by(state, meter, at) is not none and reading_from(state, meter, at) is not none
 }
 
-pub proof fn is_covered_between(
+// Whether a balance has a figure for the dial at this moment.
+pub spec fn is_known(state: State, meter: MeterId, at: Moment, is_provisional: Bool) -> Bool {
+  is_covered(state, meter, at)
+    or (is_provisional and forecast_facts.can_be_projected(state, meter, at))
+}
+
+pub proof fn is_known_between(
   state: State,
   meter: MeterId,
   from: Moment,
   at: Moment,
   to: Moment,
+  is_provisional: Bool,
 ) {
-  require is_covered(state, meter, from), is_covered(state, meter, to), from <= at <= to
+  require is_known(state, meter, from, is_provisional), is_known(state, meter, to, is_provisional)
+  require from <= at <= to
 
-  claim is_covered(state, meter, at)
+  claim is_known(state, meter, at, is_provisional)
+  claim if is_covered(state, meter, to) { is_covered(state, meter, at) }
 }
 
-// The least that the dial can have shown at a moment that's covered, the most, and the estimate.
+// The least that the dial can have shown at a moment that's covered, and the most. The least holds
+// after the last reading too.
 pub spec fn lowest(state: State, meter: MeterId, at: Moment) -> Int {
   reading_by(state, meter, at)?.liters else 0
 }
@@ -159,7 +170,14 @@ pub spec fn highest(state: State, meter: MeterId, at: Moment) -> Int {
   reading_from(state, meter, at)?.liters else 0
 }
 
+// The figure for a dial at any moment that's known.
 pub spec fn estimate(state: State, meter: MeterId, at: Moment) -> Int {
+  opaque
+  if is_covered(state, meter, at) { return divided(state, meter, at) }
+  lowest(state, meter, at) + forecast_facts.advance(state, meter, at)
+}
+
+pub spec fn divided(state: State, meter: MeterId, at: Moment) -> Int {
   opaque
   before = reading_by(state, meter, at) else return 0
   after = reading_from(state, meter, at) else return 0

@@ -1,6 +1,8 @@
 // How a customer's dial is taken to go on after its last reading. Nothing here is ever stored.
 import ./balance { Basis }
 import ./dial { Dial, Liters, Reading }
+import ./facts
+import ./forecast_facts
 import ./ids { MeterId, SectionId }
 import ./state { State }
 
@@ -18,8 +20,36 @@ pub type Forecast { pub readonly last: Reading, pace: Pace }
 // A section's median rate is worked out once for a balance, and shared by all of its new meters.
 pub type Medians = Map<SectionId, Size?>
 
+pub spec fn medians_are_right(state: State, medians: Medians) -> Bool {
+  every section, rate in medians { is_same(rate, forecast_facts.median_of(state, section)) }
+}
+
+spec fn is_same(rate: Size?, exact: Int?) -> Bool {
+  if rate is some(liters) { exact is some(other) and other == liters } else { exact is none }
+}
+
+pub spec fn Forecast.is_for(self, state: State, id: MeterId) -> Bool {
+  section = forecast_facts.section_of(state, id) else return false
+  basis = forecast_facts.basis_of(state, id)
+  forecast_facts.last_reading(state, id) == @last and match @pace {
+    :last_year(start) =>
+      basis == :last_year and start == facts.divided(state, id, @last.at - 24h * 364)
+    :own_average(rate) => basis == :own_average and is_same(rate, forecast_facts.rate_of(state, id))
+    :section_median(rate) =>
+      basis == :section_median and is_same(rate, forecast_facts.median_of(state, section))
+  }
+}
+
 // Returns none unless this is a customer's meter, with a basis, whose readings stop before `until`.
 pub fn Forecast.of(state: State, id: MeterId, until: Moment, edit medians: Medians) -> Forecast? {
+  proved require medians_are_right(state, medians)
+  claim medians_are_right(state, medians)
+  claim if result is some(found) { found.is_for(state, id) }
+  claim (result is not none)
+    == (forecast_facts.basis_of(state, id) is not none
+      and forecast_facts.last_reading(state, id) is some(reading)
+      and reading.at < until)
+
   last = try state.last_reading(id)
   if last.at >= until { return none }
 
@@ -40,12 +70,20 @@ fn customers_section(state: State, id: MeterId) -> SectionId? {
 
 // Of two middle rates, this is the lower. Returns none if no customer on the section has a rate.
 fn median_rate(state: State, section: SectionId) -> Size? {
-  rates = state.meters_on(section).filter_map(id => customers_rate(state, id)).sorted()
+  claim is_same(result, forecast_facts.median_of(state, section))
+
+  customers =
+    state.meters_on(section).filter(id => customers_section(state, id) == section).sorted()
+  proof same_members_sorted(customers, forecast_facts.customers_on(state, section), (a, b) => a < b)
+  rates = customers.filter_map(id => rate_of(state, id)).sorted()
   if rates.is_empty() { none } else { rates[(rates.size - 1) / 2] }
 }
 
-fn customers_rate(state: State, id: MeterId) -> Size? {
-  if customers_section(state, id) is none { return none }
+fn rate_of(state: State, id: MeterId) -> Size? {
+  claim if forecast_facts.section_of(state, id) is not none {
+    is_same(result, forecast_facts.rate_of(state, id))
+  }
+
   daily_rate(try state.first_reading(id), try state.last_reading(id))
 }
 
@@ -71,6 +109,13 @@ pub fn Forecast.basis(self) -> Basis {
 // Returns none more than a year after the last reading.
 pub fn Forecast.dial_at(self, state: State, id: MeterId, at: Moment) -> Dial? {
   require at > @last.at
+
+  claim if @is_for(state, id) {
+    (result is not none) == forecast_facts.can_be_projected(state, id, at)
+      and if result is some(found) {
+        found.liters == @last.liters + forecast_facts.advance(state, id, at)
+      }
+  }
 
   elapsed = at - @last.at
   if elapsed > year { return none }

@@ -9,24 +9,25 @@ pub proof fn figures_hold_the_truth(
   dial: fn(MeterId, Moment) -> Int,
   zone: ZoneId,
   period: Period,
+  is_provisional: Bool,
 ) {
   require water.is_possible(state, dial)
 
-  claim if report(state, zone, period, false) returns reply {
+  claim if report(state, zone, period, is_provisional) returns reply {
     holds(reply.loss, water.lost(state, dial, zone, period)) and every role: Role {
       holds(reply.total(role), water.total(state, dial, zone, role, period))
     }
   }
 
-  if report(state, zone, period, false) returns _ {
-    lines = survey.lines(state, zone, period, false)
+  if report(state, zone, period, is_provisional) returns _ {
+    lines = survey.lines(state, zone, period, is_provisional)
     balance.loss_follows_from_totals(lines)
     prove every role: Role {
       if balance.total(lines, role) is some(sum) {
         sum.allows(water.total(state, dial, zone, role, period))
       }
     } by {
-      water.total_holds_the_truth(state, dial, zone, role, period, lines)
+      water.total_holds_the_truth(state, dial, zone, role, period, lines, is_provisional)
     }
   }
 }
@@ -44,10 +45,11 @@ pub proof fn transfer_is_never_a_leak(
   dial: fn(MeterId, Moment) -> Int,
   zone: ZoneId,
   period: Period,
+  is_provisional: Bool,
 ) {
   require water.is_possible(state, dial), water.lost(state, dial, zone, period) <= 0
 
-  claim if report(state, zone, period, false) returns reply
+  claim if report(state, zone, period, is_provisional) returns reply
       and reply.supplied?.liters == water.total(state, dial, zone, :supplied, period)
       and reply.exported?.liters == water.total(state, dial, zone, :exported, period)
       and reply.consumed?.liters == water.total(state, dial, zone, :consumed, period)
@@ -55,9 +57,9 @@ pub proof fn transfer_is_never_a_leak(
     lost.liters <= 0
   }
 
-  if report(state, zone, period, false) returns _ {
-    figures_hold_the_truth(state, dial, zone, period)
-    balance.loss_follows_from_totals(survey.lines(state, zone, period, false))
+  if report(state, zone, period, is_provisional) returns _ {
+    figures_hold_the_truth(state, dial, zone, period, is_provisional)
+    balance.loss_follows_from_totals(survey.lines(state, zone, period, is_provisional))
   }
 }
 
@@ -68,44 +70,65 @@ pub proof fn a_move_never_makes_a_leak(
   dial: fn(MeterId, Moment) -> Int,
   zone: ZoneId,
   period: Period,
+  is_provisional: Bool,
 ) {
   require water.is_possible(state, dial), water.lost(state, dial, zone, period) <= 0
   require every meter: MeterId { water.ends_are_right(state, dial, meter, zone, period) }
 
-  claim if report(state, zone, period, false) returns reply and reply.loss is some(lost) {
+  claim if report(state, zone, period, is_provisional) returns reply and reply.loss is some(lost) {
     lost.liters <= 0
   }
 
-  if report(state, zone, period, false) returns _ {
-    water.shown_loss_is_real(state, dial, zone, period, survey.lines(state, zone, period, false))
+  if report(state, zone, period, is_provisional) returns _ {
+    water.shown_loss_is_real(
+      state,
+      dial,
+      zone,
+      period,
+      survey.lines(state, zone, period, is_provisional),
+      is_provisional,
+    )
   }
 }
 
 // Rule 3. Moves from the end of a period on don't change its balance, whether they're reported or
 // withdrawn.
-pub proof fn later_moves_change_nothing(before: State, after: State, zone: ZoneId, period: Period) {
+pub proof fn later_moves_change_nothing(
+  before: State,
+  after: State,
+  zone: ZoneId,
+  period: Period,
+  is_provisional: Bool,
+) {
   require facts.agree_until(before, after, period.to)
 
-  claim if report(before, zone, period, false) returns first
-      and report(after, zone, period, false) returns second {
+  claim if report(before, zone, period, is_provisional) returns first
+      and report(after, zone, period, is_provisional) returns second {
     first == second
   }
 
-  if report(before, zone, period, false) returns _
-      and report(after, zone, period, false) returns _ {
-    (ours, theirs) =
-      (survey.lines(before, zone, period, false), survey.lines(after, zone, period, false))
-    line_facts.survey_stays_right(before, after, zone, period, ours)
-    line_facts.there_is_one_survey(after, zone, period, ours, theirs)
+  if report(before, zone, period, is_provisional) returns _
+      and report(after, zone, period, is_provisional) returns _ {
+    (ours, theirs) = (
+      survey.lines(before, zone, period, is_provisional),
+      survey.lines(after, zone, period, is_provisional),
+    )
+    line_facts.survey_stays_right(before, after, zone, period, ours, is_provisional)
+    line_facts.there_is_one_survey(after, zone, period, ours, theirs, is_provisional)
   }
 }
 
 // Rule 4. A meter needs readings if it counts at some moment, and wasn't read both by then and
 // afterward. The reply says so exactly when one does, names just those meters, and gives no loss.
-pub proof fn missing_readings_are_reported(state: State, zone: ZoneId, period: Period) {
-  claim if report(state, zone, period, false) returns reply {
+pub proof fn missing_readings_are_reported(
+  state: State,
+  zone: ZoneId,
+  period: Period,
+  is_provisional: Bool,
+) {
+  claim if report(state, zone, period, is_provisional) returns reply {
     (every meter: MeterId {
-      line_facts.needs_readings(state, meter, zone, period)
+      line_facts.needs_readings(state, meter, zone, period, is_provisional)
         == (reply.incomplete is some(why)
           and why.reason == :missing_readings
           and why.meters.has(meter))
@@ -115,53 +138,66 @@ pub proof fn missing_readings_are_reported(state: State, zone: ZoneId, period: P
       and (if reply.incomplete is some(why) { not why.meters.is_empty() })
   }
 
-  if report(state, zone, period, false) returns _ {
-    lines = survey.lines(state, zone, period, false)
+  if report(state, zone, period, is_provisional) returns _ {
+    lines = survey.lines(state, zone, period, is_provisional)
     prove every meter: MeterId {
-      line_facts.needs_readings(state, meter, zone, period)
+      line_facts.needs_readings(state, meter, zone, period, is_provisional)
         == lines.any(line => line.meter == meter and line.volume is none)
     } by {
-      line_facts.lines_show_missing_readings(state, meter, zone, period, lines)
+      line_facts.lines_show_missing_readings(state, meter, zone, period, lines, is_provisional)
     }
   }
 }
 
 // Rule 5. A total is an estimate exactly when some meter starts or stops counting for it at a
 // moment when it wasn't read.
-pub proof fn divided_usage_is_labeled(state: State, zone: ZoneId, role: Role, period: Period) {
-  claim if report(state, zone, period, false) returns reply and reply.total(role) is some(figure) {
+pub proof fn divided_usage_is_labeled(
+  state: State,
+  zone: ZoneId,
+  role: Role,
+  period: Period,
+  is_provisional: Bool,
+) {
+  claim if report(state, zone, period, is_provisional) returns reply
+      and reply.total(role) is some(figure) {
     figure.is_estimate == any meter: MeterId {
       line_facts.is_cut_between_readings(state, meter, zone, role, period)
     }
   }
 
-  if report(state, zone, period, false) returns reply and reply.total(role) is not none {
+  if report(state, zone, period, is_provisional) returns reply and reply.total(role) is not none {
     line_facts.lines_show_estimates(
       state,
       zone,
       role,
       period,
-      survey.lines(state, zone, period, false),
+      survey.lines(state, zone, period, is_provisional),
+      is_provisional,
     )
   }
 }
 
 // Rule 2. Each total is how far the estimated dials went, over just the moments when their meters
 // had that role for the zone.
-pub proof fn totals_follow_the_moves(state: State, zone: ZoneId, period: Period) {
-  claim if report(state, zone, period, false) returns reply {
+pub proof fn totals_follow_the_moves(
+  state: State,
+  zone: ZoneId,
+  period: Period,
+  is_provisional: Bool,
+) {
+  claim if report(state, zone, period, is_provisional) returns reply {
     reply.zone == zone and follows_the_moves(state, period, reply)
   }
 
-  if report(state, zone, period, false) returns _ {
-    lines = survey.lines(state, zone, period, false)
+  if report(state, zone, period, is_provisional) returns _ {
+    lines = survey.lines(state, zone, period, is_provisional)
     prove every role: Role {
       if balance.total(lines, role) is some(sum) {
         sum.liters
           == water.total(state, (meter, at) => facts.estimate(state, meter, at), zone, role, period)
       }
     } by {
-      water.total_is_the_estimate(state, zone, role, period, lines)
+      water.total_is_the_estimate(state, zone, role, period, lines, is_provisional)
     }
   }
 }
@@ -251,4 +287,25 @@ proof fn replies_add_up(state: State, period: Period, replies: [BalanceJson], ro
     role,
     period,
   )
+}
+
+// Rules 4 and 8. An entry says that it's projected exactly when it runs past its meter's readings,
+// and then it's a customer's, it was asked for, and a complete balance is provisional.
+pub proof fn projections_are_labeled(
+  state: State,
+  zone: ZoneId,
+  period: Period,
+  is_provisional: Bool,
+) {
+  claim if report(state, zone, period, is_provisional) returns reply {
+    every entry in reply.meters {
+      (entry.projection is not none)
+          == (entry.volume is not none and not facts.is_covered(state, entry.meter, entry.to))
+        and if entry.projection is not none {
+          is_provisional
+            and state.meters.row(entry.meter)?.measures is some(:customer(_))
+            and reply.status is :provisional | :incomplete
+        }
+    }
+  }
 }

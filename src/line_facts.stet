@@ -1,28 +1,42 @@
 // What a line of a balance should say, in terms of the stored rows. Like facts.stet, it never runs.
 import ./balance { Line }
-import ./facts { estimate, highest, is_covered, is_read, lowest }
+import ./facts { estimate, highest, is_covered, is_known, is_read, lowest }
 import ./flow { Role }
+import ./forecast_facts { advance }
 import ./ids { MeterId, ZoneId }
 import ./period { Period }
 import ./state { State }
 
 // Whether these are a zone's lines for a period: each is right, none is missing, and none repeats.
-pub spec fn is_survey(state: State, zone: ZoneId, period: Period, lines: [Line]) -> Bool {
-  lines.all(line => is_right(state, zone, period, line))
+pub spec fn is_survey(
+  state: State,
+  zone: ZoneId,
+  period: Period,
+  lines: [Line],
+  is_provisional: Bool,
+) -> Bool {
+  lines.all(line => is_right(state, zone, period, line, is_provisional))
     and are_in_order(lines)
     and every meter: MeterId { has_lines_of(state, zone, period, lines, meter) }
 }
 
-pub spec fn is_right(state: State, zone: ZoneId, period: Period, line: Line) -> Bool {
+pub spec fn is_right(
+  state: State,
+  zone: ZoneId,
+  period: Period,
+  line: Line,
+  is_provisional: Bool,
+) -> Bool {
   opaque
   spans = spans_of(state, line.meter, zone, line.role, period.from, period.to)
-  adds_up(state, line, spans)
+  adds_up(state, line, spans, is_provisional)
     and line.straddles_move
       == spans.any(span => straddles_move(state, line.meter, zone, period, span))
 }
 
 // Whether a span begins or ends unread, other than where the period alone cuts it. A move at the
-// very start of a period is in that period, and one at its end is in the next.
+// very start of a period is in that period, and one at its end is in the next. Nor is a move in a
+// meter's time in service if it comes at the moment of its removal.
 pub spec fn straddles_move(
   state: State,
   meter: MeterId,
@@ -31,7 +45,7 @@ pub spec fn straddles_move(
   span: Period,
 ) -> Bool {
   is_cut_at_start = span.from == period.from and not facts.is_moved(state, meter, zone, period.from)
-  is_cut_at_end = span.to == period.to
+  is_cut_at_end = span.to == period.to or state.meters.row(meter)?.removed_at == span.to
   not ((is_cut_at_start or is_read(state, meter, span.from))
     and (is_cut_at_end or is_read(state, meter, span.to)))
 }
@@ -89,21 +103,39 @@ pub spec fn spans_of(
 }
 
 // Whether a line says what its meter counted over these spans of time.
-pub spec fn adds_up(state: State, line: Line, spans: [Period]) -> Bool {
+pub spec fn adds_up(state: State, line: Line, spans: [Period], is_provisional: Bool) -> Bool {
   first = spans.first() else return false
   last = spans.last() else return false
   meter = line.meter
   if line.extent.from != first.from or line.extent.to != last.to { return false }
-  if not (is_covered(state, meter, first.from) and is_covered(state, meter, last.to)) {
-    return line.volume is none
+  if not is_known_in(state, meter, line.extent, is_provisional) {
+    return line.volume is none and line.projection is none
   }
 
   counted = line.volume else return false
+  is_projected = not is_covered(state, meter, last.to)
   counted.liters == spans.sum(span => estimate_in(state, meter, span))
-    and counted.least == spans.sum(span => least_in(state, meter, span))
-    and counted.most
-      == min(spans.sum(span => most_in(state, meter, span)), most_in(state, meter, line.extent))
+    and balance.is_bound(counted.least, false, spans.sum(span => least_in(state, meter, span)))
+    and balance.is_bound(
+      counted.most,
+      is_projected,
+      min(spans.sum(span => most_in(state, meter, span)), most_in(state, meter, line.extent)),
+    )
     and counted.is_estimate == spans.any(span => is_divided(state, meter, span))
+    and (line.projection is not none) == is_projected
+    and if line.projection is some(projection) {
+      forecast_facts.basis_of(state, meter) == projection.basis
+        and projection.liters == spans.sum(span => projected_in(state, meter, span))
+    }
+}
+
+pub spec fn is_known_in(state: State, meter: MeterId, span: Period, is_provisional: Bool) -> Bool {
+  is_known(state, meter, span.from, is_provisional)
+    and is_known(state, meter, span.to, is_provisional)
+}
+
+pub spec fn projected_in(state: State, meter: MeterId, span: Period) -> Int {
+  advance(state, meter, span.to) - advance(state, meter, span.from)
 }
 
 pub spec fn estimate_in(state: State, meter: MeterId, span: Period) -> Int {
@@ -111,6 +143,7 @@ pub spec fn estimate_in(state: State, meter: MeterId, span: Period) -> Int {
 }
 
 pub spec fn least_in(state: State, meter: MeterId, span: Period) -> Int {
+  if not is_covered(state, meter, span.from) { return 0 }
   max(lowest(state, meter, span.to) - highest(state, meter, span.from), 0)
 }
 
@@ -128,13 +161,15 @@ pub proof fn survey_stays_right(
   zone: ZoneId,
   period: Period,
   lines: [Line],
+  is_provisional: Bool,
 ) {
-  require facts.agree_until(before, after, period.to), is_survey(before, zone, period, lines)
+  require facts.agree_until(before, after, period.to),
+    is_survey(before, zone, period, lines, is_provisional)
 
-  claim is_survey(after, zone, period, lines)
+  claim is_survey(after, zone, period, lines, is_provisional)
 
-  prove every line in lines { is_right(after, zone, period, line) } by {
-    line_stays_right(before, after, zone, period, line)
+  prove every line in lines { is_right(after, zone, period, line, is_provisional) } by {
+    line_stays_right(before, after, zone, period, line, is_provisional)
   }
 
   prove every meter: MeterId { has_lines_of(after, zone, period, lines, meter) } by {
@@ -148,10 +183,18 @@ pub proof fn survey_stays_right(
   }
 }
 
-proof fn line_stays_right(before: State, after: State, zone: ZoneId, period: Period, line: Line) {
-  require facts.agree_until(before, after, period.to), is_right(before, zone, period, line)
+proof fn line_stays_right(
+  before: State,
+  after: State,
+  zone: ZoneId,
+  period: Period,
+  line: Line,
+  is_provisional: Bool,
+) {
+  require facts.agree_until(before, after, period.to),
+    is_right(before, zone, period, line, is_provisional)
 
-  claim is_right(after, zone, period, line)
+  claim is_right(after, zone, period, line, is_provisional)
 
   Line { meter, role, .. } = line
   spans = spans_of(before, meter, zone, role, period.from, period.to)
@@ -164,16 +207,29 @@ proof fn line_stays_right(before: State, after: State, zone: ZoneId, period: Per
   }
 
   facts.roles_agree(before, after, period.to, meter, zone, period.from)
-  amounts_agree(before, after, line, spans)
+  amounts_agree(before, after, line, spans, is_provisional)
 }
 
-proof fn amounts_agree(before: State, after: State, line: Line, spans: [Period]) {
-  require identical(before.readings, after.readings), adds_up(before, line, spans)
+proof fn amounts_agree(
+  before: State,
+  after: State,
+  line: Line,
+  spans: [Period],
+  is_provisional: Bool,
+) {
+  require identical(before.meters, after.meters), identical(before.readings, after.readings)
+  require adds_up(before, line, spans, is_provisional)
 
-  claim adds_up(after, line, spans)
+  claim adds_up(after, line, spans, is_provisional)
 
   // The two states have the same readings, so each span has the same figures in both.
   meter = line.meter
+  forecast_facts.ignores_moves(before, after, meter)
+  sum_same(
+    spans,
+    span => projected_in(before, meter, span),
+    span => projected_in(after, meter, span),
+  )
   sum_same(spans, span => estimate_in(before, meter, span), span => estimate_in(after, meter, span))
   sum_same(spans, span => least_in(before, meter, span), span => least_in(after, meter, span))
   sum_same(spans, span => most_in(before, meter, span), span => most_in(after, meter, span))
@@ -186,18 +242,20 @@ pub proof fn there_is_one_survey(
   period: Period,
   ours: [Line],
   theirs: [Line],
+  is_provisional: Bool,
 ) {
-  require is_survey(state, zone, period, ours), is_survey(state, zone, period, theirs)
+  require is_survey(state, zone, period, ours, is_provisional),
+    is_survey(state, zone, period, theirs, is_provisional)
 
   claim ours == theirs
 
   prove every line in ours { theirs.has(line) } by {
-    has_every_right_line(state, zone, period, theirs, line)
+    has_every_right_line(state, zone, period, theirs, line, is_provisional)
   }
 
   // The other way around too, so they have the same lines, and only their order could differ.
   prove every line in theirs { ours.has(line) } by {
-    has_every_right_line(state, zone, period, ours, line)
+    has_every_right_line(state, zone, period, ours, line, is_provisional)
   }
 
   same_lines_same_order(ours, theirs)
@@ -209,12 +267,14 @@ proof fn has_every_right_line(
   period: Period,
   lines: [Line],
   line: Line,
+  is_provisional: Bool,
 ) {
-  require is_survey(state, zone, period, lines), is_right(state, zone, period, line)
+  require is_survey(state, zone, period, lines, is_provisional),
+    is_right(state, zone, period, line, is_provisional)
 
   claim lines.has(line)
 
-  counts_at_its_start(state, zone, period, line)
+  counts_at_its_start(state, zone, period, line, is_provisional)
 }
 
 proof fn same_lines_same_order(ours: [Line], theirs: [Line]) {
@@ -227,19 +287,32 @@ proof fn same_lines_same_order(ours: [Line], theirs: [Line]) {
   if ours.size > 0 and theirs.size > 0 { same_lines_same_order(ours[1..], theirs[1..]) }
 }
 
-pub proof fn counts_at_its_start(state: State, zone: ZoneId, period: Period, line: Line) {
-  require is_right(state, zone, period, line)
+pub proof fn counts_at_its_start(
+  state: State,
+  zone: ZoneId,
+  period: Period,
+  line: Line,
+  is_provisional: Bool,
+) {
+  require is_right(state, zone, period, line, is_provisional)
 
   claim period.has(line.extent.from)
     and facts.role_of(state, line.meter, zone, line.extent.from) == line.role
 }
 
-// Whether a meter counts for the zone at a moment that its readings don't surround.
-pub spec fn needs_readings(state: State, meter: MeterId, zone: ZoneId, period: Period) -> Bool {
+// Whether a meter counts for the zone at a moment for which there's no figure.
+pub spec fn needs_readings(
+  state: State,
+  meter: MeterId,
+  zone: ZoneId,
+  period: Period,
+  is_provisional: Bool,
+) -> Bool {
   any at: Moment {
     period.has(at)
       and facts.role_of(state, meter, zone, at) is not none
-      and not (is_covered(state, meter, at) and is_covered(state, meter, at + 1us))
+      and not (is_known(state, meter, at, is_provisional)
+        and is_known(state, meter, at + 1us, is_provisional))
   }
 }
 
@@ -249,38 +322,52 @@ pub proof fn lines_show_missing_readings(
   zone: ZoneId,
   period: Period,
   lines: [Line],
+  is_provisional: Bool,
 ) {
-  require is_survey(state, zone, period, lines)
+  require is_survey(state, zone, period, lines, is_provisional)
 
-  claim needs_readings(state, meter, zone, period)
+  claim needs_readings(state, meter, zone, period, is_provisional)
     == lines.any(line => line.meter == meter and line.volume is none)
 
   prove every line in lines {
-    (line.volume is none) == has_uncovered_moment(state, zone, period, line)
+    (line.volume is none) == has_uncovered_moment(state, zone, period, line, is_provisional)
   } by {
-    line_shows_missing_readings(state, zone, period, line)
+    line_shows_missing_readings(state, zone, period, line, is_provisional)
   }
 }
 
-spec fn has_uncovered_moment(state: State, zone: ZoneId, period: Period, line: Line) -> Bool {
+spec fn has_uncovered_moment(
+  state: State,
+  zone: ZoneId,
+  period: Period,
+  line: Line,
+  is_provisional: Bool,
+) -> Bool {
   any at: Moment {
     period.has(at)
       and facts.role_of(state, line.meter, zone, at) == line.role
-      and not (is_covered(state, line.meter, at) and is_covered(state, line.meter, at + 1us))
+      and not (is_known(state, line.meter, at, is_provisional)
+        and is_known(state, line.meter, at + 1us, is_provisional))
   }
 }
 
-proof fn line_shows_missing_readings(state: State, zone: ZoneId, period: Period, line: Line) {
-  require is_right(state, zone, period, line)
+proof fn line_shows_missing_readings(
+  state: State,
+  zone: ZoneId,
+  period: Period,
+  line: Line,
+  is_provisional: Bool,
+) {
+  require is_right(state, zone, period, line, is_provisional)
 
-  claim (line.volume is none) == has_uncovered_moment(state, zone, period, line)
+  claim (line.volume is none) == has_uncovered_moment(state, zone, period, line, is_provisional)
 
   Line { meter, extent, .. } = line
   if line.volume is not none {
     prove every at: Moment {
-      if extent.from <= at <= extent.to { is_covered(state, meter, at) }
+      if extent.from <= at <= extent.to { is_known(state, meter, at, is_provisional) }
     } by {
-      facts.is_covered_between(state, meter, extent.from, at, extent.to)
+      facts.is_known_between(state, meter, extent.from, at, extent.to, is_provisional)
     }
   }
 }
@@ -314,8 +401,9 @@ pub proof fn lines_show_estimates(
   role: Role,
   period: Period,
   lines: [Line],
+  is_provisional: Bool,
 ) {
-  require is_survey(state, zone, period, lines)
+  require is_survey(state, zone, period, lines, is_provisional)
   require every line in lines { line.role != role or line.volume is not none }
 
   claim lines.any(line => line.role == role and balance.is_estimated(line))

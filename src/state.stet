@@ -5,6 +5,7 @@ import server/store
 import ./access { supervisor_role }
 import ./dial { Dial, Liters, Reading }
 import ./facts
+import ./forecast_facts
 import ./history { History, Move }
 import ./ids { MeterId, Name, SectionId, ZoneId }
 import ./meter { Meter }
@@ -90,8 +91,10 @@ pub fn State.history(self, id: SectionId, from: Moment, to: Moment) -> History {
 
 pub fn State.meters_on(self, section: SectionId) -> List<MeterId> {
   claim every id: MeterId {
-    if @meters.row(id) is some(meter) and meter.measures.sections().has(section) { result.has(id) }
+    result.has(id) == (@meters.row(id) is some(meter) and meter.measures.sections().has(section))
   }
+
+  claim result.all_distinct(id => id)
 
   @meters.all_with_key(it => it.section, section).keys()
 }
@@ -113,11 +116,15 @@ pub fn State.first_reading_from(self, meter: MeterId, at: Moment) -> Reading? {
 }
 
 pub fn State.first_reading(self, meter: MeterId) -> Reading? {
+  claim result == forecast_facts.first_reading(self, meter)
+
   row = try @readings.all().under(meter).first()
   Reading { at: row.key().1, liters: row.value().liters }
 }
 
 pub fn State.last_reading(self, meter: MeterId) -> Reading? {
+  claim result == forecast_facts.last_reading(self, meter)
+
   row = try @readings.all().under(meter).reversed().first()
   Reading { at: row.key().1, liters: row.value().liters }
 }
@@ -126,7 +133,7 @@ pub fn State.last_reading(self, meter: MeterId) -> Reading? {
 pub fn State.dial_at(self, meter: MeterId, at: Moment) -> Dial? {
   claim (result is not none) == facts.is_covered(self, meter, at)
   claim if result is some(found) {
-    found.liters == facts.estimate(self, meter, at)
+    found.liters == facts.divided(self, meter, at)
       and found.least == facts.lowest(self, meter, at)
       and found.most == facts.highest(self, meter, at)
       and found.is_estimate == not facts.is_read(self, meter, at)

@@ -3,12 +3,13 @@ import ./balance { Line, Projection }
 import ./dial { Dial }
 import ./facts
 import ./flow { Flow, Role }
-import ./forecast { Forecast, Medians }
+import ./forecast { Forecast, Medians, medians_are_right }
+import ./forecast_facts
 import ./history { History }
 import ./ids { MeterId, SectionId, ZoneId }
 import ./line_facts
 import ./meter { Pipe }
-import ./period { Period, same_moments_same_spans }
+import ./period { Period, are_apart, same_moments_same_spans }
 import ./state { State }
 import ./volume { Volume }
 
@@ -26,13 +27,15 @@ spec fn are_right(state: State, period: Period, histories: Histories) -> Bool {
 
 // The lines are in the order of their meters' ids. Only provisional ones are ever projected.
 pub fn lines(state: State, zone: ZoneId, period: Period, is_provisional: Bool) -> List<Line> {
-  claim line_facts.is_survey(state, zone, period, result)
+  claim line_facts.is_survey(state, zone, period, result, is_provisional)
 
   var found = List<Line>(), histories = Histories(), medians = Medians()
   ids = meters_near(state, zone)
   for done, id in ids {
     invariant every line in found {
-      line_facts.is_right(state, zone, period, line) and done > 0 and line.meter <= ids[done - 1]
+      line_facts.is_right(state, zone, period, line, is_provisional)
+        and done > 0
+        and line.meter <= ids[done - 1]
     }
 
     invariant every i in 0..done { line_facts.has_lines_of(state, zone, period, found, ids[i]) }
@@ -53,10 +56,10 @@ fn lines_of(
   edit histories: Histories,
   edit medians: Medians,
 ) -> List<Line> {
-  proved require are_right(state, period, histories)
-  claim are_right(state, period, histories)
+  proved require are_right(state, period, histories) and medians_are_right(state, medians)
+  claim are_right(state, period, histories) and medians_are_right(state, medians)
   claim every line in result {
-    line.meter == id and line_facts.is_right(state, zone, period, line)
+    line.meter == id and line_facts.is_right(state, zone, period, line, is_provisional)
   }
 
   claim line_facts.has_lines_of(state, zone, period, result, id)
@@ -64,14 +67,15 @@ fn lines_of(
 
   meter = state.meters.get(id) else panic("an index only lists stored meters")
   service = meter.service_during(period) else return []
-  until_removal = Period { from: period.from, to: service.to }
   flow = flow_of(state, meter.measures, period, edit histories)
   starts_with_move = flow.role_at(zone, period.from - 1us) != flow.role_at(zone, period.from)
   prove starts_with_move == facts.is_moved(state, id, zone, period.from)
   var found = List<Line>()
   for done, role in Role.all {
     invariant every line in found {
-      line.meter == id and Int(line.role) < done and line_facts.is_right(state, zone, period, line)
+      line.meter == id
+        and Int(line.role) < done
+        and line_facts.is_right(state, zone, period, line, is_provisional)
     }
 
     invariant every at: Moment {
@@ -87,10 +91,12 @@ fn lines_of(
     )
     if spans.is_empty() { continue }
 
-    straddles_move = is_unread_at_a_move(state, id, spans, until_removal, starts_with_move)
+    straddles_move = is_unread_at_a_move(state, id, spans, period, service.to, starts_with_move)
     until = spans[spans.size - 1].to
     forecast = if is_provisional { Forecast.of(state, id, until, edit medians) } else { none }
-    found.push(line_of(state, id, role, spans, straddles_move, forecast))
+    line = line_of(state, id, role, spans, straddles_move, forecast)
+    prove line_facts.adds_up(state, line, spans, is_provisional)
+    found.push(line)
   }
 
   found
@@ -172,15 +178,20 @@ fn flow_of(state: State, pipe: Pipe, period: Period, edit histories: Histories) 
   }
 }
 
-// `period` stops at the meter's removal, which is no move. Inside it, a span begins and ends with a
-// move. Or else its meter was installed then, and without that reading it has no volume anyway.
+// Inside a period, a span begins with a move. Or else its meter was installed then, and without
+// that reading the line has no volume anyway. It ends with one unless that's `end_of_service`,
+// which is the meter's removal or the period's end.
 fn is_unread_at_a_move(
   state: State,
   meter: MeterId,
   spans: [Period],
   period: Period,
+  end_of_service: Moment,
   starts_with_move: Bool,
 ) -> Bool {
+  proved require end_of_service
+    == min(period.to, state.meters.row(meter)?.removed_at else period.to)
+  proved require spans.all(span => span.to <= end_of_service)
   claim every zone: ZoneId {
     if starts_with_move == facts.is_moved(state, meter, zone, period.from) {
       result == spans.any(span => line_facts.straddles_move(state, meter, zone, period, span))
@@ -189,8 +200,12 @@ fn is_unread_at_a_move(
 
   spans.any(span => {
     ((span.from != period.from or starts_with_move) and not state.readings.has((meter, span.from)))
-      or (span.to != period.to and not state.readings.has((meter, span.to)))
+      or (span.to != end_of_service and not state.readings.has((meter, span.to)))
   })
+}
+
+spec fn is_none_or_right(state: State, meter: MeterId, forecast: Forecast?) -> Bool {
+  if forecast is some(ahead) { ahead.is_for(state, meter) } else { true }
 }
 
 fn line_of(
@@ -201,12 +216,12 @@ fn line_of(
   straddles_move: Bool,
   forecast: Forecast?,
 ) -> Line {
-  require not spans.is_empty()
+  proved require not spans.is_empty() and are_apart(spans)
+  proved require is_none_or_right(state, meter, forecast)
+  proved require if forecast is some(ahead) { ahead.last.at < spans[spans.size - 1].to }
 
-  claim result.meter == meter
-    and result.role == role
-    and result.straddles_move == straddles_move
-    and line_facts.adds_up(state, result, spans)
+  claim result.meter == meter and result.role == role and result.straddles_move == straddles_move
+  claim line_facts.adds_up(state, result, spans, forecast is not none)
 
   extent = Period { from: spans[0].from, to: spans[spans.size - 1].to }
   whole = counted(state, meter, extent, forecast)
@@ -232,8 +247,39 @@ fn counted_in_parts(
   whole: Usage,
   forecast: Forecast?,
 ) -> Usage {
+  proved require is_none_or_right(state, meter, forecast)
+  claim result.volume.liters == spans.sum(span => line_facts.estimate_in(state, meter, span))
+  claim balance.is_bound(
+    result.volume.least,
+    false,
+    spans.sum(span => line_facts.least_in(state, meter, span)),
+  )
+  claim if whole.volume.most is some(cap) {
+    balance.is_bound(
+      result.volume.most,
+      spans.any(span => not facts.is_covered(state, meter, span.to)),
+      min(spans.sum(span => line_facts.most_in(state, meter, span)), cap),
+    )
+  }
+
+  claim (result.volume.most is none)
+    == spans.any(span => not facts.is_covered(state, meter, span.to))
+  claim result.volume.is_estimate == spans.any(span => line_facts.is_divided(state, meter, span))
+  claim result.projected == spans.sum(span => line_facts.projected_in(state, meter, span))
+
   var sum = volume.zero, projected = 0
-  for span in spans {
+  for done, span in spans {
+    invariant balance.is_bound(
+      sum.least,
+      false,
+      spans[..done].sum(each => line_facts.least_in(state, meter, each)),
+    )
+    invariant balance.is_bound(
+      sum.most,
+      spans[..done].any(each => not facts.is_covered(state, meter, each.to)),
+      spans[..done].sum(each => line_facts.most_in(state, meter, each)),
+    )
+
     part =
       counted(state, meter, span, forecast) else panic("what covers the whole covers each part")
     sum = sum.plus(part.volume)
@@ -249,13 +295,19 @@ fn counted_in_parts(
 }
 
 fn counted(state: State, meter: MeterId, span: Period, forecast: Forecast?) -> Usage? {
-  claim (result is not none)
-    == (facts.is_covered(state, meter, span.from) and facts.is_covered(state, meter, span.to))
-  claim if result?.volume is some(found) {
+  proved require is_none_or_right(state, meter, forecast)
+  claim (result is not none) == line_facts.is_known_in(state, meter, span, forecast is not none)
+  claim if result is some(usage) {
+    found = usage.volume
     found.liters == line_facts.estimate_in(state, meter, span)
-      and found.least == line_facts.least_in(state, meter, span)
-      and found.most == line_facts.most_in(state, meter, span)
+      and balance.is_bound(found.least, false, line_facts.least_in(state, meter, span))
+      and balance.is_bound(
+        found.most,
+        not facts.is_covered(state, meter, span.to),
+        line_facts.most_in(state, meter, span),
+      )
       and found.is_estimate == line_facts.is_divided(state, meter, span)
+      and usage.projected == line_facts.projected_in(state, meter, span)
   }
 
   start = try read_or_projected(state, meter, span.from, forecast)
@@ -264,6 +316,17 @@ fn counted(state: State, meter: MeterId, span: Period, forecast: Forecast?) -> U
 }
 
 fn read_or_projected(state: State, meter: MeterId, at: Moment, forecast: Forecast?) -> Dial? {
+  proved require is_none_or_right(state, meter, forecast)
+  claim (result is not none) == facts.is_known(state, meter, at, forecast is not none)
+  claim if result is some(found) {
+    found.liters == facts.estimate(state, meter, at)
+      and found.least == facts.lowest(state, meter, at)
+      and (if found.most is some(most) { most == facts.highest(state, meter, at) })
+      and (found.most is not none) == facts.is_covered(state, meter, at)
+      and found.is_estimate == not facts.is_read(state, meter, at)
+      and found.projected() == forecast_facts.advance(state, meter, at)
+  }
+
   if forecast is some(ahead) and at > ahead.last.at { return ahead.dial_at(state, meter, at) }
   state.dial_at(meter, at)
 }

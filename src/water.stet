@@ -22,7 +22,8 @@ pub spec fn is_possible(state: State, dial: fn(MeterId, Moment) -> Int) -> Bool 
 }
 
 // Whether a meter's dial is rightly estimated at each end of a period where it counts for the zone,
-// as it is if it was read then. Nothing is asked of a link, or of a meter at the moment of a move.
+// as it is if it was read then, and at its removal. Nothing is asked of a link, or of a meter at
+// the moment of a move.
 pub spec fn ends_are_right(
   state: State,
   dial: fn(MeterId, Moment) -> Int,
@@ -30,13 +31,14 @@ pub spec fn ends_are_right(
   zone: ZoneId,
   period: Period,
 ) -> Bool {
-  Period { from, to } = period
+  from = period.from
+  to = min(period.to, state.meters.row(meter)?.removed_at else period.to)
   counts_at_start = role_of(state, meter, zone, from) is some(:supplied)
       | some(:exported)
       | some(:consumed)
     and not facts.is_moved(state, meter, zone, from)
-  counts_at_end =
-    role_of(state, meter, zone, to - 1us) is some(:supplied) | some(:exported) | some(:consumed)
+  counts_at_end = from < to
+    and role_of(state, meter, zone, to - 1us) is some(:supplied) | some(:exported) | some(:consumed)
 
   (if counts_at_start { facts.estimate(state, meter, from) == dial(meter, from) })
     and (if counts_at_end { facts.estimate(state, meter, to) == dial(meter, to) })
@@ -104,9 +106,10 @@ proof fn dial_is_between_readings(
   meter: MeterId,
   at: Moment,
 ) {
-  require is_possible(state, dial), is_covered(state, meter, at)
+  require is_possible(state, dial), facts.reading_by(state, meter, at) is not none
 
-  claim lowest(state, meter, at) <= dial(meter, at) <= highest(state, meter, at)
+  claim lowest(state, meter, at) <= dial(meter, at)
+  claim if is_covered(state, meter, at) { dial(meter, at) <= highest(state, meter, at) }
 }
 
 proof fn span_holds_the_truth(
@@ -115,13 +118,11 @@ proof fn span_holds_the_truth(
   meter: MeterId,
   span: Period,
 ) {
-  require is_possible(state, dial),
-    is_covered(state, meter, span.from),
-    is_covered(state, meter, span.to)
+  require is_possible(state, dial), facts.reading_by(state, meter, span.from) is not none
 
-  claim least_in(state, meter, span)
-    <= dial(meter, span.to) - dial(meter, span.from)
-    <= most_in(state, meter, span)
+  spec truth = dial(meter, span.to) - dial(meter, span.from)
+  claim least_in(state, meter, span) <= truth
+  claim if is_covered(state, meter, span.to) { truth <= most_in(state, meter, span) }
 
   dial_is_between_readings(state, dial, meter, span.from)
   dial_is_between_readings(state, dial, meter, span.to)
@@ -134,8 +135,9 @@ pub proof fn line_holds_the_truth(
   zone: ZoneId,
   period: Period,
   line: Line,
+  is_provisional: Bool,
 ) {
-  require is_possible(state, dial), is_right(state, zone, period, line)
+  require is_possible(state, dial), is_right(state, zone, period, line, is_provisional)
 
   claim if line.volume is some(counted) {
     counted.allows(passed(state, dial, line.meter, zone, line.role, period.from, period.to))
@@ -143,18 +145,18 @@ pub proof fn line_holds_the_truth(
 
   Line { meter, role, extent, .. } = line
   spans = spans_of(state, meter, zone, role, period.from, period.to)
-  prove line_facts.adds_up(state, line, spans)
+  prove line_facts.adds_up(state, line, spans, is_provisional)
   if line.volume is not none {
     spans_miss_no_water(state, dial, meter, zone, role, period.from, period.to)
     spans_have_no_more_than_the_whole(state, dial, meter, spans)
     span_holds_the_truth(state, dial, meter, extent)
     prove every span in spans {
-      least_in(state, meter, span)
-        <= dial(meter, span.to) - dial(meter, span.from)
-        <= most_in(state, meter, span)
+      truth = dial(meter, span.to) - dial(meter, span.from)
+      least_in(state, meter, span) <= truth
+        and if is_covered(state, meter, extent.to) { truth <= most_in(state, meter, span) }
     } by {
-      facts.is_covered_between(state, meter, extent.from, span.from, extent.to)
-      facts.is_covered_between(state, meter, extent.from, span.to, extent.to)
+      facts.is_known_between(state, meter, extent.from, span.from, extent.to, is_provisional)
+      facts.is_known_between(state, meter, extent.from, span.to, extent.to, is_provisional)
       span_holds_the_truth(state, dial, meter, span)
     }
 
@@ -163,11 +165,13 @@ pub proof fn line_holds_the_truth(
       span => least_in(state, meter, span),
       span => dial(meter, span.to) - dial(meter, span.from),
     )
-    sum_le(
-      spans,
-      span => dial(meter, span.to) - dial(meter, span.from),
-      span => most_in(state, meter, span),
-    )
+    if is_covered(state, meter, extent.to) {
+      sum_le(
+        spans,
+        span => dial(meter, span.to) - dial(meter, span.from),
+        span => most_in(state, meter, span),
+      )
+    }
   }
 }
 
@@ -178,8 +182,9 @@ proof fn line_is_the_truth(
   zone: ZoneId,
   period: Period,
   line: Line,
+  is_provisional: Bool,
 ) {
-  require is_possible(state, dial), is_right(state, zone, period, line)
+  require is_possible(state, dial), is_right(state, zone, period, line, is_provisional)
   require ends_are_right(state, dial, line.meter, zone, period)
 
   claim if line.volume is some(counted) and not balance.is_transfer(line) {
@@ -193,7 +198,7 @@ proof fn line_is_the_truth(
     prove every span in spans {
       line_facts.estimate_in(state, meter, span) == dial(meter, span.to) - dial(meter, span.from)
     } by {
-      // Each end of the span was read, unless it's an end of the period.
+      // Each end of the span was read, unless it's an end of the period or the meter's removal.
       prove not line_facts.straddles_move(state, meter, zone, period, span)
       facts.a_reading_is_its_own_estimate(state, meter, span.from)
       facts.a_reading_is_its_own_estimate(state, meter, span.to)
@@ -238,20 +243,21 @@ pub proof fn total_holds_the_truth(
   role: Role,
   period: Period,
   lines: [Line],
+  is_provisional: Bool,
 ) {
-  require is_possible(state, dial), line_facts.is_survey(state, zone, period, lines)
+  require is_possible(state, dial), line_facts.is_survey(state, zone, period, lines, is_provisional)
 
   claim if balance.total(lines, role) is some(sum) {
     sum.allows(total(state, dial, zone, role, period))
   }
 
-  lines_miss_no_water(state, dial, zone, role, period, lines)
+  lines_miss_no_water(state, dial, zone, role, period, lines, is_provisional)
   prove every line in lines {
     if line.volume is some(counted) {
       counted.allows(passed(state, dial, line.meter, zone, line.role, period.from, period.to))
     }
   } by {
-    line_holds_the_truth(state, dial, zone, period, line)
+    line_holds_the_truth(state, dial, zone, period, line, is_provisional)
   }
 }
 
@@ -261,8 +267,9 @@ pub proof fn shown_loss_is_real(
   zone: ZoneId,
   period: Period,
   lines: [Line],
+  is_provisional: Bool,
 ) {
-  require is_possible(state, dial), line_facts.is_survey(state, zone, period, lines)
+  require is_possible(state, dial), line_facts.is_survey(state, zone, period, lines, is_provisional)
   require every meter: MeterId { ends_are_right(state, dial, meter, zone, period) }
 
   claim if balance.loss(lines) is :known(shown) and shown.liters > 0 {
@@ -275,8 +282,8 @@ pub proof fn shown_loss_is_real(
       counted.allows(truth) and (balance.is_transfer(line) or truth == counted.liters)
     }
   } by {
-    line_holds_the_truth(state, dial, zone, period, line)
-    line_is_the_truth(state, dial, zone, period, line)
+    line_holds_the_truth(state, dial, zone, period, line, is_provisional)
+    line_is_the_truth(state, dial, zone, period, line, is_provisional)
   }
 
   if balance.loss(lines) is :known(_) {
@@ -291,7 +298,7 @@ pub proof fn shown_loss_is_real(
         line => passed(state, dial, line.meter, zone, line.role, period.from, period.to),
       )
     } by {
-      lines_miss_no_water(state, dial, zone, role, period, lines)
+      lines_miss_no_water(state, dial, zone, role, period, lines, is_provisional)
     }
   }
 }
@@ -302,8 +309,9 @@ pub proof fn total_is_the_estimate(
   role: Role,
   period: Period,
   lines: [Line],
+  is_provisional: Bool,
 ) {
-  require line_facts.is_survey(state, zone, period, lines)
+  require line_facts.is_survey(state, zone, period, lines, is_provisional)
 
   claim if balance.total(lines, role) is some(sum) {
     sum.liters == total(state, (meter, at) => facts.estimate(state, meter, at), zone, role, period)
@@ -316,6 +324,7 @@ pub proof fn total_is_the_estimate(
     role,
     period,
     lines,
+    is_provisional,
   )
   prove every line in lines {
     if line.volume is some(counted) {
@@ -343,6 +352,7 @@ pub proof fn total_is_the_estimate(
       state,
       line,
       spans_of(state, line.meter, zone, line.role, period.from, period.to),
+      is_provisional,
     )
   }
 }
@@ -357,8 +367,9 @@ pub proof fn lines_miss_no_water(
   role: Role,
   period: Period,
   lines: [Line],
+  is_provisional: Bool,
 ) {
-  require line_facts.is_survey(state, zone, period, lines)
+  require line_facts.is_survey(state, zone, period, lines, is_provisional)
 
   claim total(state, dial, zone, role, period) == lines.sum(line => if line.role == role {
     passed(state, dial, line.meter, zone, role, period.from, period.to)
@@ -367,7 +378,7 @@ pub proof fn lines_miss_no_water(
   })
 
   prove every line in lines { meter_ids(state).has(line.meter) } by {
-    line_facts.counts_at_its_start(state, zone, period, line)
+    line_facts.counts_at_its_start(state, zone, period, line, is_provisional)
   }
 
   prove every meter in meter_ids(state) {
