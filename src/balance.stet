@@ -74,6 +74,7 @@ pub fn loss(lines: [Line]) -> Loss {
   for done, line in lines {
     invariant lost.liters - transfer_doubt
       == lines[..done].sum(each => gain_with_least_transfer(each))
+    invariant is_doubt_unbounded == lines[..done].any(each => is_unbounded_transfer(each))
 
     counted = line.volume else return :missing_readings
     gained = if line.role.enters { counted } else { counted.negated() }
@@ -169,7 +170,8 @@ pub proof fn a_loss_above_zero_is_real(lines: [Line], truth: fn(Line) -> Int) {
         + sum_of(lines, :consumed, truth)
   }
 
-  if loss(lines) is :known(_) {
+  if loss(lines) is :known(lost) and lost.liters > 0 {
+    prove not lines.any(line => is_unbounded_transfer(line))
     sum_by_role(lines, line => gain(line.role, truth(line)), truth, truth, truth, truth)
     sum_le(lines, gain_with_least_transfer, line => gain(line.role, truth(line)))
   }

@@ -74,7 +74,12 @@ fn median_rate(state: State, section: SectionId) -> Size? {
 
   customers =
     state.meters_on(section).filter(id => customers_section(state, id) == section).sorted()
-  proof same_members_sorted(customers, forecast_facts.customers_on(state, section), (a, b) => a < b)
+  proof forecast_facts.are_the_customers(state, section, customers)
+  prove identical(
+    customers.filter_map(id => rate_of(state, id)),
+    forecast_facts.customers_on(state, section).filter_map(id => forecast_facts.rate_of(state, id)),
+  )
+
   rates = customers.filter_map(id => rate_of(state, id)).sorted()
   if rates.is_empty() { none } else { rates[(rates.size - 1) / 2] }
 }

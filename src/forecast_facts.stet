@@ -105,3 +105,17 @@ pub proof fn ignores_moves(before: State, after: State, meter: MeterId) {
     facts.estimate(before, meter, at) == facts.estimate(after, meter, at)
   }
 }
+
+pub proof fn are_the_customers(state: State, section: SectionId, ids: [MeterId]) {
+  require ids.size <= Size.max_items(), ids.strictly_sorted((a, b) => a < b)
+  require every id: MeterId { ids.has(id) == (section_of(state, id) == section) }
+
+  claim identical(ids, customers_on(state, section))
+
+  stored = state.meters.contents().keys().filter(id => section_of(state, id) == section)
+  prove every id: MeterId { stored.has(id) == ids.has(id) }
+  prove stored.all_distinct(id => id) and ids.all_distinct(id => id)
+  prove is_permutation(ids, stored)
+  permutation_size(ids, stored)
+  permutation_sorted(stored.sorted(), ids, (a, b) => a < b)
+}

@@ -308,4 +308,12 @@ pub proof fn projections_are_labeled(
         }
     }
   }
+
+  if report(state, zone, period, is_provisional) returns _ {
+    prove every line in survey.lines(state, zone, period, is_provisional) {
+      line_facts.is_labeled(state, line, is_provisional)
+    } by {
+      line_facts.right_line_is_labeled(state, zone, period, line, is_provisional)
+    }
+  }
 }

@@ -417,3 +417,30 @@ pub proof fn lines_show_estimates(
     spans_end_at_cuts(state, line.meter, zone, role, period)
   }
 }
+
+pub spec fn is_labeled(state: State, line: Line, is_provisional: Bool) -> Bool {
+  (line.projection is not none)
+      == (line.volume is not none and not is_covered(state, line.meter, line.extent.to))
+    and if line.projection is not none {
+      is_provisional and state.meters.row(line.meter)?.measures is some(:customer(_))
+    }
+}
+
+pub proof fn right_line_is_labeled(
+  state: State,
+  zone: ZoneId,
+  period: Period,
+  line: Line,
+  is_provisional: Bool,
+) {
+  require is_right(state, zone, period, line, is_provisional)
+
+  claim is_labeled(state, line, is_provisional)
+
+  prove adds_up(
+    state,
+    line,
+    spans_of(state, line.meter, zone, line.role, period.from, period.to),
+    is_provisional,
+  )
+}
