@@ -75,13 +75,17 @@ fn median_rate(state: State, section: SectionId) -> Size? {
   customers =
     state.meters_on(section).filter(id => customers_section(state, id) == section).sorted()
   proof forecast_facts.are_the_customers(state, section, customers)
-  prove identical(
-    customers.filter_map(id => rate_of(state, id)),
-    forecast_facts.customers_on(state, section).filter_map(id => forecast_facts.rate_of(state, id)),
-  )
+  var rates = List<Size>()
+  for done, id in customers {
+    invariant identical(
+      rates,
+      customers[..done].filter_map(each => forecast_facts.rate_of(state, each)),
+    )
 
-  rates = customers.filter_map(id => rate_of(state, id)).sorted()
-  if rates.is_empty() { none } else { rates[(rates.size - 1) / 2] }
+    if rate_of(state, id) is some(rate) { rates.push(rate) }
+  }
+
+  if rates.is_empty() { none } else { rates.sorted()[(rates.size - 1) / 2] }
 }
 
 fn rate_of(state: State, id: MeterId) -> Size? {
