@@ -149,6 +149,7 @@ src/balances.stet), provisional or not:
   The status is `estimated` exactly when a balance is complete, and has such a total and no projection.
 - An entry with a figure has a `projection` exactly when it runs past its meter's readings. Then it's
   a customer's, the option was given, and the balance is `provisional` or `incomplete`.
+- A balance that lacks no readings is the same with `provisional=true` as without.
 - Turning those figures into a reply is only refused if one is too large for 64 bits.
 
 Proved of every route (src/state.stet):
@@ -169,8 +170,8 @@ Where the proofs stop:
 
 Only tested: which role a token gets, that valid requests are accepted and stored as they were sent,
 that a repeat counts once, that the balance route passes on the zone, period and option that were
-asked for, that the option changes nothing where no readings are lacking, that `projected_liters`
-adds up over the zones, and the JSON and status codes. Generated towns are entered through the routes, and their replies are
+asked for, that `projected_liters` adds up over the zones,
+and the JSON and status codes. Generated towns are entered through the routes, and their replies are
 compared with a step-by-step model. Simultaneous requests, and surviving crashes and power loss,
 are tested too.
 

@@ -317,3 +317,28 @@ pub proof fn projections_are_labeled(
     }
   }
 }
+
+// Rule 8. A balance that lacks no readings is the same with the option as without.
+pub proof fn the_option_only_fills_gaps(state: State, zone: ZoneId, period: Period) {
+  claim if report(state, zone, period, false) returns ordinary
+      and report(state, zone, period, true) returns provisional
+      and ordinary.meters.all(entry => entry.volume is not none) {
+    ordinary == provisional
+  }
+
+  if report(state, zone, period, false) returns ordinary
+      and report(state, zone, period, true) returns _
+      and ordinary.meters.all(entry => entry.volume is not none) {
+    (ours, theirs) =
+      (survey.lines(state, zone, period, false), survey.lines(state, zone, period, true))
+    prove every i, line in ours {
+      shows(ordinary.meters[i].volume, line.volume) and line.volume is not none
+    }
+
+    prove every line in ours { line_facts.is_right(state, zone, period, line, true) } by {
+      line_facts.read_line_is_right_either_way(state, zone, period, line)
+    }
+
+    line_facts.there_is_one_survey(state, zone, period, ours, theirs, true)
+  }
+}

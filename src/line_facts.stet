@@ -444,3 +444,13 @@ pub proof fn right_line_is_labeled(
     is_provisional,
   )
 }
+
+pub proof fn read_line_is_right_either_way(state: State, zone: ZoneId, period: Period, line: Line) {
+  require is_right(state, zone, period, line, false), line.volume is not none
+
+  claim is_right(state, zone, period, line, true)
+
+  spans = spans_of(state, line.meter, zone, line.role, period.from, period.to)
+  prove adds_up(state, line, spans, false)
+  prove adds_up(state, line, spans, true)
+}
