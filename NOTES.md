@@ -1,9 +1,11 @@
 # Notes
 
 ## Open questions about the spec
-- **What if a section moves at the very moment that an unread meter on it is removed?** The removal
-  is taken to end that meter's time in the zone, since none of its water can have gone to the new
-  one. So its projection leaves the loss `provisional`. The alternative is `uncertain_transfer`.
+- **Whose customers are on a section that moves at exactly a balance's `to`?** The ticket for
+  `customers` goes by `GET /sections` at `to`, which already lists it in its new zone. But then that
+  move would change a balance that ended by its moment, against rules 3 and 9. The rules are kept:
+  for that balance, the section's customers count in the zone that it's leaving. To follow the
+  ticket there, those rules would need an exception for `customers` and `loss_per_customer_day`.
 
 ## Rules that must always hold
 1. Water passed between zones leaves one and enters the other in equal amounts, and is never
@@ -21,6 +23,8 @@
    that lacks no readings is the same with `provisional=true` as without.
 9. The rules about moves hold for provisional balances too: a move makes no leak, changes no period
    that ended by its moment, and neither makes nor loses water, projected or read.
+10. The loss per customer per day says no more than the loss: there's none without a loss, and it's
+    an estimate exactly when the loss is.
 
 ## Other rules that a user would notice
 - A period includes its start and not its end. If either falls between two readings, their usage is
@@ -43,6 +47,8 @@
   `own_average` if they span 28, and else `section_median`. Any value but `true` or `false` gets 400.
 - If a move in the period began or ended a projected entry's time in the zone, and its meter wasn't
   read at that move, any loss above zero is withheld.
+- If a section moves at the very moment that an unread meter on it is removed, the removal is what
+  ends that meter's time in the zone. So its projection leaves the loss `provisional`.
 - A projection rests on all of the readings that are stored, even those from after the period.
 - An incomplete balance still shows the entries that could be projected, and their sum.
 - `PUT /meters/:id` replaces the whole description, for the past as well. It's refused if the meter
@@ -58,6 +64,10 @@
 - Only doubt about transfers and moves makes an estimated balance incomplete. Other doubt shows in
   the loss's `least` and `most`. Those bounds may be wider than they need to be.
 - A total too large for 64 bits gets 422.
+- Every balance has `customers`: the zone's customer meters that are in service at `to`, read or
+  not. One installed at that moment counts, and one removed at it doesn't.
+- `loss_per_customer_day` divides each of the loss's numbers by `customers` and the period's exact
+  days, and rounds down once. It's null with no loss, no customers, or a number beyond 64 bits.
 - An investigation can be opened whatever the balance says, and a zone can have several. A closed
   one can't be reopened. To retry opening one safely, send an `idempotency-key` header, which is
   remembered for a day.
