@@ -48,6 +48,7 @@ data BalanceJson {
   status: Status,
   incomplete: Shortfall?,
   loss: Figure?,
+  customers: Size,
   supplied: Figure?,
   transferred_in: Figure?,
   transferred_out: Figure?,
@@ -74,10 +75,11 @@ fn show(_: Supervisor, request: Request, id: ZoneId, query: BalanceQuery) -> Bal
 
 // guarantees.stet says what's proved of this.
 fn report(state: State, zone: ZoneId, period: Period, is_provisional: Bool) -> BalanceJson {
-  balance_json(zone, period, survey.lines(state, zone, period, is_provisional))
+  lines = survey.lines(state, zone, period, is_provisional)
+  balance_json(zone, period, lines, survey.customers(state, zone, period))
 }
 
-fn balance_json(zone: ZoneId, period: Period, lines: [Line]) -> BalanceJson {
+fn balance_json(zone: ZoneId, period: Period, lines: [Line], customers: Size) -> BalanceJson {
   claim if succeeds { reports(result, zone, period, lines) }
 
   // A balance is only refused if one of its figures is too large.
@@ -98,6 +100,7 @@ fn balance_json(zone: ZoneId, period: Period, lines: [Line]) -> BalanceJson {
     status: status_of(loss, lines),
     incomplete: shortfall(loss, lines),
     loss: figure(known_loss),
+    customers,
     supplied: figure(balance.total(lines, :supplied)),
     transferred_in: figure(balance.total(lines, :transferred_in)),
     transferred_out: figure(balance.total(lines, :transferred_out)),

@@ -1,4 +1,5 @@
 import server/scenarios
+import ./days { on_day }
 import ./scenes {
   add_meter, add_readings, add_section, feb, meter_body, post_meter, post_move, supervisor,
   technician, with_mill_lane,
@@ -238,17 +239,112 @@ test "projected liters too large for 64 bits get 422, even if no total is shown"
   })
 
   unread = Line { ..lines[0], volume: none, projection: none }
-  expect balance_json("north", first_hour(), [unread] + lines) fails error.Error { status: 422, .. }
+  expect balance_json("north", first_hour(), [unread] + lines, 0) fails error.Error {
+    status: 422,
+    ..,
+  }
 }
 
 // It takes 9,224 meters, so test/run.stet tries this over HTTP.
 test "a total too large for 64 bits gets 422" {
   role = each(Role.all)
   rest = Int.max_value() - 9223 * 999_999_999_999_999
-  largest = balance_json("north", first_hour(), full_meters(role, 9223, rest))
+  largest = balance_json("north", first_hour(), full_meters(role, 9223, rest), 0)
   expect largest.loss?.liters == if role.enters { Int.max_value() } else { -Int.max_value() }
-  expect balance_json("north", first_hour(), full_meters(role, 9223, rest + 1)) fails error.Error {
-    status: 422,
-    ..,
-  }
+  expect balance_json(
+    "north",
+    first_hour(),
+    full_meters(role, 9223, rest + 1),
+    0,
+  ) fails error.Error { status: 422, .. }
+}
+
+// Customers, and the loss for each of them.
+
+const houses: List<Text> = ["a", "b", "c"]
+
+// Mill has `works` and three houses. Each reads 0 on day 0, and then has these readings.
+fn with_houses(works: [(Int, Int)], each_house: [(Int, Int)], scene: fn()) {
+  days.with_works([(0, 0)] + works, () => {
+    for id in houses { days.add_house(id, [(0, 0)] + each_house) }
+    scene()
+  })
+}
+
+fn ten_days(zone: Str = "north") -> scenarios.Reply { supervisor().get(days.path(0, 10, zone)) }
+
+fn install_house(id: Str, at: Moment) {
+  expect post_meter(id, meter_body("customer", from: "mill").put("installed_at", at)).status()
+    == 201
+}
+
+fn remove_house(id: Str, at: Moment) {
+  body = meter_body("customer", from: "mill").put("removed_at", at)
+  expect supervisor().put("/meters/{id}", body.finish()).status() == 200
+}
+
+test "customers are those in service at the period's end, so a replacement counts once" {
+  with_houses([(10, 10_000)], [], () => {
+    for (id, day) in [("a", 10), ("b", 10), ("c", 4)] { days.add_readings(id, [(day, 1000)]) }
+    remove_house("c", on_day(4))
+    remove_house("b", on_day(10))
+    install_house("b2", on_day(10))
+    install_house("d", on_day(11))
+
+    reply = ten_days()
+    expect reply.text_at("status") == "measured" and reply.int_at("loss.liters") == 7000
+    expect reply.int_at("customers") == 2
+  })
+}
+
+test "customers count without their readings, in an incomplete balance or a provisional one" {
+  with_houses([(30, 10_000), (40, 15_000)], [(30, 3000)], () => {
+    (ordinary, provisional) = (supervisor().get(days.path(30, 40)), days.provisional(30, 40))
+    expect ordinary.text_at("status") == "incomplete" and ordinary.int_at("customers") == 3
+    expect provisional.int_at("customers") == 3
+  })
+}
+
+test "an export isn't a customer" {
+  days.with_works([(0, 0), (10, 10_000)], () => {
+    add_meter("border", "export", from: "mill")
+    days.add_readings("border", [(0, 0), (10, 1000)])
+
+    reply = ten_days()
+    expect reply.text_at("status") == "measured" and reply.int_at("loss.liters") == 9000
+    expect reply.int_at("customers") == 0
+  })
+}
+
+test "customers who moved in the period count for the zone that they ended it in" {
+  with_mill_lane(() => {
+    add_section("trunk", "north")
+    add_meter("works", "supply", into: "trunk")
+    add_meter("tee", "link", from: "trunk", into: "mill")
+    days.add_readings("works", [(0, 0), (5, 2000), (10, 4000)])
+    days.add_readings("tee", [(0, 0), (5, 1200), (10, 2400)])
+    for (id, section) in [("a", "trunk"), ("b", "mill"), ("c", "mill")] {
+      days.add_house(id, [(0, 0), (5, 500), (10, 1000)], section)
+    }
+
+    expect post_move("mill", "south", "{on_day(5)}").status() == 201
+    (north, south) = (ten_days(), ten_days("south"))
+    expect north.int_at("loss.liters") == 800 and north.int_at("customers") == 1
+    expect south.int_at("loss.liters") == 200 and south.int_at("customers") == 2
+  })
+}
+
+// Rule 3 of NOTES.md, whose open question is about this case.
+test "a move at the period's very end takes no customers out of its balance" {
+  with_houses([(10, 10_000)], [(10, 1000)], () => {
+    install_house("d", on_day(10))
+    (north, south) = (ten_days(), ten_days("south"))
+    expect north.int_at("customers") == 4 and south.int_at("customers") == 0
+
+    expect post_move("mill", "south", "{on_day(10)}").status() == 201
+    expect ten_days().body == north.body and ten_days("south").body == south.body
+
+    expect post_move("mill", "south", "2024-01-10T23:59:59.999999Z").status() == 201
+    expect ten_days().int_at("customers") == 0 and ten_days("south").int_at("customers") == 4
+  })
 }

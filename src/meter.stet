@@ -38,6 +38,11 @@ pub fn Meter.can_be_read_at(self, at: Moment) -> Bool {
   is_in_order(@installed_at, at) and is_in_order(at, @removed_at)
 }
 
+// A meter is in service from the moment that it's installed, and not at the one that it's removed.
+pub fn Meter.is_in_service_at(self, at: Moment) -> Bool {
+  @can_be_read_at(at) and @removed_at != at
+}
+
 // Returns the part of a period for which the meter was in service, if any.
 pub fn Meter.service_during(self, period: Period) -> Period? {
   claim every at: Moment {

@@ -102,6 +102,28 @@ fn lines_of(
   found
 }
 
+// Counts the zone's customer meters at the end of a period. A move at that very moment belongs to
+// the next period, and mustn't change this one's balance, so sections are where they were before
+// it.
+pub fn customers(state: State, zone: ZoneId, period: Period) -> Size {
+  last_moment = period.to - 1us
+  var count = 0
+  for section in sections_ever_in(state, zone) {
+    if state.history(section, last_moment, last_moment).zone_at(last_moment) == zone {
+      count += customers_on(state, section, period.to)
+    }
+  }
+
+  count
+}
+
+fn customers_on(state: State, section: SectionId, at: Moment) -> Size {
+  state.meters_on(section).count(id => {
+    meter = state.meters.get(id) else panic("an index only lists stored meters")
+    meter.measures is :customer(_) and meter.is_in_service_at(at)
+  })
+}
+
 // The meters on every section that has ever been in the zone.
 fn meters_near(state: State, zone: ZoneId) -> List<MeterId> {
   claim every i in 1..result.size { result[i - 1] < result[i] }

@@ -86,6 +86,14 @@ fn Town.role_of(self, meter: TownMeter, zone: Int, term: Int) -> Role? {
   }
 }
 
+// The customers at the start of term `to`, before any valve that moves then.
+fn Town.customers_at(self, zone: Int, to: Int) -> Int {
+  @meters.count(meter => {
+    is_in_service = meter.start() <= to and (meter.removed is none or to < meter.end())
+    meter.kind is :customer and is_in_service and @zone_of(meter.section, to - 1) == zone
+  })
+}
+
 fn TownMeter.guessed_dial(self, term: Int) -> Int? {
   var before: Int? = none, after: Int? = none
   for each in 0..=last_term {
@@ -274,6 +282,8 @@ test "a late move changes no balance that ended by its moment" (town: Town, move
     for from in 0..move.at {
       expect town.lines_for(after, zone, from, move.at)
         == town.lines_for(before, zone, from, move.at)
+      period = Period { from: moment(from), to: moment(move.at) }
+      expect customers(after, zone_id(zone), period) == customers(before, zone_id(zone), period)
     }
   }
 }
@@ -517,6 +527,7 @@ fn Town.expect_replies(self) {
       for zone in 0..3 {
         reply = scenes.supervisor().get("/zones/zone-{zone}/balance?{query}")
         expect_reply(reply, @model_lines(zone, from, to))
+        expect reply.int_at("customers") == @customers_at(zone, to)
       }
     }
   })
