@@ -49,6 +49,7 @@ data BalanceJson {
   incomplete: Shortfall?,
   loss: Figure?,
   customers: Size,
+  loss_per_customer_day: Figure?,
   supplied: Figure?,
   transferred_in: Figure?,
   transferred_out: Figure?,
@@ -93,14 +94,16 @@ fn balance_json(zone: ZoneId, period: Period, lines: [Line], customers: Size) ->
   loss = balance.loss(lines)
   prove if shortfall(loss, lines) is some(why) { not why.meters.is_empty() }
   known_loss: Volume? = if loss is :known(lost) { lost } else { none }
+  shown_loss = figure(known_loss)
   BalanceJson {
     zone,
     from: period.from,
     to: period.to,
     status: status_of(loss, lines),
     incomplete: shortfall(loss, lines),
-    loss: figure(known_loss),
+    loss: shown_loss,
     customers,
+    loss_per_customer_day: per_customer_day(shown_loss, customers, period),
     supplied: figure(balance.total(lines, :supplied)),
     transferred_in: figure(balance.total(lines, :transferred_in)),
     transferred_out: figure(balance.total(lines, :transferred_out)),
@@ -116,6 +119,27 @@ fn balance_json(zone: ZoneId, period: Period, lines: [Line], customers: Size) ->
       projection: line.projection,
     }),
   }
+}
+
+// Returns none if there's no loss or no customer, or if any of its numbers is too large for an Int.
+fn per_customer_day(loss: Figure?, customers: Size, period: Period) -> Figure? {
+  lost = try loss
+  if customers == 0 { return none }
+
+  Figure {
+    liters: try daily_share(lost.liters, customers, period),
+    is_estimate: lost.is_estimate,
+    least: if lost.least is some(least) { try daily_share(least, customers, period) } else { none },
+    most: if lost.most is some(most) { try daily_share(most, customers, period) } else { none },
+  }
+}
+
+// There's only one division, so that it's only rounded once.
+fn daily_share(liters: Int, customers: Size, period: Period) -> Int? {
+  require customers > 0
+
+  customer_micros = i128(customers) * (period.to - period.from).micros()
+  Int.of((i128(liters) * 24h.micros()).floor_div(customer_micros))
 }
 
 fn projected_liters(lines: [Line]) -> Int {

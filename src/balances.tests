@@ -273,6 +273,8 @@ fn with_houses(works: [(Int, Int)], each_house: [(Int, Int)], scene: fn()) {
 
 fn ten_days(zone: Str = "north") -> scenarios.Reply { supervisor().get(days.path(0, 10, zone)) }
 
+fn rate_in(reply: scenarios.Reply) -> Text { reply.json_at("loss_per_customer_day") }
+
 fn install_house(id: Str, at: Moment) {
   expect post_meter(id, meter_body("customer", from: "mill").put("installed_at", at)).status()
     == 201
@@ -281,6 +283,59 @@ fn install_house(id: Str, at: Moment) {
 fn remove_house(id: Str, at: Moment) {
   body = meter_body("customer", from: "mill").put("removed_at", at)
   expect supervisor().put("/meters/{id}", body.finish()).status() == 200
+}
+
+test "the rate is the loss for each customer and day, rounded down" {
+  (supplied, lost, rate) = each(
+    (10_000, 7000, `{"liters":233,"is_estimate":false,"least":233,"most":233}`),
+    (2000, -1000, `{"liters":-34,"is_estimate":false,"least":-34,"most":-34}`),
+  )
+
+  with_houses([(10, supplied)], [(10, 1000)], () => {
+    reply = ten_days()
+    expect reply.int_at("loss.liters") == lost and reply.int_at("customers") == 3
+    expect rate_in(reply) == rate
+  })
+}
+
+test "an estimated loss and its bounds are divided by the period's exact days" {
+  with_houses([(10, 10_000)], [(10, 1000)], () => {
+    end = on_day(0) + 36h
+    expect scenes.post_reading("works", "{end}", 1500).status() == 201
+
+    reply = supervisor().get("/zones/north/balance?from={on_day(0)}&to={end}")
+    expect reply.json_at("loss") == `{"liters":1050,"is_estimate":true,"least":-1500,"most":1500}`
+    expect rate_in(reply) == `{"liters":233,"is_estimate":true,"least":-334,"most":333}`
+  })
+}
+
+test "a rate too large for 64 bits is null, and the rest of the balance is given" {
+  with_houses([], [], () => {
+    (end, largest) = (on_day(0) + 1s, 999_999_999_999_999)
+    expect scenes.post_reading("works", "{end}", largest).status() == 201
+    for id in houses { expect scenes.post_reading(id, "{end}", 0).status() == 201 }
+
+    reply = supervisor().get("/zones/north/balance?from={on_day(0)}&to={end}")
+    expect reply.status() == 200 and reply.text_at("status") == "measured"
+    expect reply.int_at("loss.liters") == largest
+    expect reply.int_at("customers") == 3 and rate_in(reply) == "null"
+  })
+}
+
+test "each of a rate's three numbers has to fit in 64 bits" {
+  half_day = Period { from: on_day(0), to: on_day(0) + 12h }
+  (low, high) = (Int.min_value() / 2, Int.max_value() / 2)
+  widest = Figure { liters: 0, is_estimate: true, least: low, most: high }
+  expect per_customer_day(widest, 1, half_day)
+    == Figure { ..widest, least: low * 2, most: high * 2 }
+
+  too_large = each(
+    Figure { ..widest, least: low - 1 },
+    Figure { ..widest, most: high + 1 },
+    Figure { ..widest, liters: low - 1, least: none },
+  )
+
+  expect per_customer_day(too_large, 1, half_day) is none
 }
 
 test "customers are those in service at the period's end, so a replacement counts once" {
@@ -293,7 +348,7 @@ test "customers are those in service at the period's end, so a replacement count
 
     reply = ten_days()
     expect reply.text_at("status") == "measured" and reply.int_at("loss.liters") == 7000
-    expect reply.int_at("customers") == 2
+    expect reply.int_at("customers") == 2 and reply.int_at("loss_per_customer_day.liters") == 350
   })
 }
 
@@ -301,18 +356,20 @@ test "customers count without their readings, in an incomplete balance or a prov
   with_houses([(30, 10_000), (40, 15_000)], [(30, 3000)], () => {
     (ordinary, provisional) = (supervisor().get(days.path(30, 40)), days.provisional(30, 40))
     expect ordinary.text_at("status") == "incomplete" and ordinary.int_at("customers") == 3
+    expect rate_in(ordinary) == "null"
     expect provisional.int_at("customers") == 3
+    expect rate_in(provisional) == `{"liters":66,"is_estimate":true,"least":null,"most":166}`
   })
 }
 
-test "an export isn't a customer" {
+test "an export isn't a customer, and a zone with no customers has no rate" {
   days.with_works([(0, 0), (10, 10_000)], () => {
     add_meter("border", "export", from: "mill")
     days.add_readings("border", [(0, 0), (10, 1000)])
 
     reply = ten_days()
     expect reply.text_at("status") == "measured" and reply.int_at("loss.liters") == 9000
-    expect reply.int_at("customers") == 0
+    expect reply.int_at("customers") == 0 and rate_in(reply) == "null"
   })
 }
 
@@ -331,6 +388,8 @@ test "customers who moved in the period count for the zone that they ended it in
     (north, south) = (ten_days(), ten_days("south"))
     expect north.int_at("loss.liters") == 800 and north.int_at("customers") == 1
     expect south.int_at("loss.liters") == 200 and south.int_at("customers") == 2
+    expect north.int_at("loss_per_customer_day.liters") == 80
+    expect south.int_at("loss_per_customer_day.liters") == 10
   })
 }
 

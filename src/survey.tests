@@ -439,15 +439,28 @@ fn model_total(model: [ModelLine], roles: [Role]) -> Figure? {
   sum
 }
 
+fn model_rate(lost: Figure, houses: Int, terms: Int) -> Figure? {
+  if houses == 0 { return none }
+  hours = houses * terms * hours_in_term
+  Figure {
+    liters: (lost.liters * 24).floor_div(hours),
+    is_estimate: lost.is_estimate,
+    least: lost.least.map(least => (least * 24).floor_div(hours)),
+    most: lost.most.map(most => (most * 24).floor_div(hours)),
+  }
+}
+
 fn expect_incomplete(reply: scenarios.Reply, reason: Str, doubtful: [ModelLine]) {
   var meters = doubtful.map(line => copy line.meter)
   meters.dedup()
   expect reply.text_at("status") == "incomplete" and reply.json_at("loss") == "null"
+  expect reply.json_at("loss_per_customer_day") == "null"
   expect reply.text_at("incomplete.reason") == reason
   expect reply.json_at("incomplete.meters") == json.encode(meters)
 }
 
-fn expect_reply(reply: scenarios.Reply, model: [ModelLine]) {
+fn expect_reply(reply: scenarios.Reply, model: [ModelLine], houses: Int, terms: Int) {
+  expect reply.int_at("customers") == houses
   for role in Role.all {
     expect reply.json_at(role.name) == json.encode(model_total(model, [role]))
   }
@@ -484,6 +497,7 @@ fn expect_reply(reply: scenarios.Reply, model: [ModelLine]) {
   }
 
   expect reply.json_at("loss") == json.encode(lost) and reply.json_at("incomplete") == "null"
+  expect reply.json_at("loss_per_customer_day") == json.encode(model_rate(lost, houses, terms))
   if model.any(line => line.projection is not none) {
     expect reply.text_at("status") == "provisional"
   } else if lost.is_estimate {
@@ -526,8 +540,7 @@ fn Town.expect_replies(self) {
       query = "from={moment(from)}&to={moment(to)}&provisional={@is_provisional}"
       for zone in 0..3 {
         reply = scenes.supervisor().get("/zones/zone-{zone}/balance?{query}")
-        expect_reply(reply, @model_lines(zone, from, to))
-        expect reply.int_at("customers") == @customers_at(zone, to)
+        expect_reply(reply, @model_lines(zone, from, to), @customers_at(zone, to), to - from)
       }
     }
   })
