@@ -102,6 +102,40 @@ pub spec fn is_moved(state: State, id: MeterId, zone: ZoneId, at: Moment) -> Boo
   pipe_role(state, meter.measures, zone, at - 1us) != pipe_role(state, meter.measures, zone, at)
 }
 
+// The section that a customer's meter serves at this moment. It's none for any other meter, and for
+// one that's out of service.
+pub spec fn served_section(state: State, id: MeterId, at: Moment) -> SectionId? {
+  meter = state.meters.row(id) else return none
+  if meter.installed_at is some(start) and at < start { return none }
+  if meter.removed_at is some(end) and at >= end { return none }
+  if meter.measures is :customer(outlet) { outlet.from } else { none }
+}
+
+// Counting among any list that has all of a section's customers, once each, finds them all.
+pub proof fn counts_all_served(state: State, section: SectionId, at: Moment, ids: [MeterId]) {
+  require ids.all_distinct(id => id)
+  require every id: MeterId { served_section(state, id, at) != section or ids.has(id) }
+
+  claim ids.count(id => served_section(state, id, at) == section)
+    == state.meters.contents().keys().count(id => served_section(state, id, at) == section)
+
+  listed = ids.filter(id => served_section(state, id, at) == section)
+  stored = state.meters.contents().keys().filter(id => served_section(state, id, at) == section)
+  prove every id: MeterId { stored.has(id) == listed.has(id) }
+  prove stored.all_distinct(id => id) and listed.all_distinct(id => id)
+  prove is_permutation(listed, stored)
+  permutation_size(listed, stored)
+}
+
+// Whether a meter is one of the zone's customers at this moment, before any move that's made then.
+pub spec fn is_customer(state: State, id: MeterId, zone: ZoneId, at: Moment) -> Bool {
+  served_section(state, id, at) is some(section) and zone_of(state, section, at - 1us) == zone
+}
+
+pub spec fn customer_count(state: State, zone: ZoneId, at: Moment) -> Int {
+  state.meters.contents().keys().count(id => is_customer(state, id, zone, at))
+}
+
 pub spec fn is_read(state: State, meter: MeterId, at: Moment) -> Bool {
   state.readings.row((meter, at)) is not none
 }
@@ -259,4 +293,20 @@ pub proof fn roles_agree(
   }
 
   prove every section: SectionId { zone_of(before, section, at) == zone_of(after, section, at) }
+}
+
+pub proof fn customers_agree(before: State, after: State, limit: Moment, zone: ZoneId) {
+  require agree_until(before, after, limit), limit - 1us < limit
+
+  claim customer_count(before, zone, limit) == customer_count(after, zone, limit)
+
+  prove every section: SectionId {
+    zone_of(before, section, limit - 1us) == zone_of(after, section, limit - 1us)
+  }
+
+  count_same(
+    before.meters.contents().keys(),
+    id => is_customer(before, id, zone, limit),
+    id => is_customer(after, id, zone, limit),
+  )
 }

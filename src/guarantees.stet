@@ -113,6 +113,7 @@ pub proof fn later_moves_change_nothing(
       survey.lines(before, zone, period, is_provisional),
       survey.lines(after, zone, period, is_provisional),
     )
+    facts.customers_agree(before, after, period.to, zone)
     line_facts.survey_stays_right(before, after, zone, period, ours, is_provisional)
     line_facts.there_is_one_survey(after, zone, period, ours, theirs, is_provisional)
   }
@@ -340,5 +341,35 @@ pub proof fn the_option_only_fills_gaps(state: State, zone: ZoneId, period: Peri
     }
 
     line_facts.there_is_one_survey(state, zone, period, ours, theirs, true)
+  }
+}
+
+// Rule 10. The rate is the reply's own loss, shared among the zone's customers, and says no more.
+pub proof fn the_rate_follows_the_loss(
+  state: State,
+  zone: ZoneId,
+  period: Period,
+  is_provisional: Bool,
+) {
+  claim if report(state, zone, period, is_provisional) returns reply {
+    reply.customers == facts.customer_count(state, zone, period.to)
+      and is_rate(reply.loss_per_customer_day, reply.loss, reply.customers, period)
+      and if reply.loss_per_customer_day is some(rate) {
+        reply.loss is some(lost) and rate.is_estimate == lost.is_estimate
+      }
+  }
+}
+
+// Rules 1 and 10. No crew is sent by a rate above zero unless the loss is above zero too.
+pub proof fn the_rate_makes_no_leak(
+  state: State,
+  zone: ZoneId,
+  period: Period,
+  is_provisional: Bool,
+) {
+  claim if report(state, zone, period, is_provisional) returns reply
+      and reply.loss_per_customer_day is some(rate)
+      and rate.liters > 0 {
+    reply.loss is some(lost) and lost.liters > 0
   }
 }

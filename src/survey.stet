@@ -12,6 +12,7 @@ import ./meter { Pipe }
 import ./period { Period, are_apart, same_moments_same_spans }
 import ./state { State }
 import ./volume { Volume }
+import ./water
 
 // A section's history is fetched once, and shared by all of its meters. It begins just before the
 // period, so that it shows a move at the period's very start.
@@ -106,9 +107,18 @@ fn lines_of(
 // the next period, and mustn't change this one's balance, so sections are where they were before
 // it.
 pub fn customers(state: State, zone: ZoneId, period: Period) -> Size {
+  claim result == facts.customer_count(state, zone, period.to)
+
   last_moment = period.to - 1us
+  sections = sections_ever_in(state, zone).keys()
   var count = 0
-  for section in sections_ever_in(state, zone) {
+  for done, section in sections {
+    invariant count == water.meter_ids(state).count(id => {
+      facts.is_customer(state, id, zone, period.to)
+        and facts.served_section(state, id, period.to) is some(served)
+        and sections[..done].has(served)
+    })
+
     if state.history(section, last_moment, last_moment).zone_at(last_moment) == zone {
       count += customers_on(state, section, period.to)
     }
@@ -118,7 +128,11 @@ pub fn customers(state: State, zone: ZoneId, period: Period) -> Size {
 }
 
 fn customers_on(state: State, section: SectionId, at: Moment) -> Size {
-  state.meters_on(section).count(id => {
+  claim result == water.meter_ids(state).count(id => facts.served_section(state, id, at) == section)
+
+  ids = state.meters_on(section)
+  proof facts.counts_all_served(state, section, at, ids)
+  ids.count(id => {
     meter = state.meters.get(id) else panic("an index only lists stored meters")
     meter.measures is :customer(_) and meter.is_in_service_at(at)
   })
