@@ -50,7 +50,9 @@ ask again:
 
 North's `transferred_out` and south's `transferred_in` are now both exactly 200 liters, and neither
 zone counts them as loss. North has `"loss":{"liters":200,"is_estimate":false,"least":200,"most":200}`,
-and south lost 0. Both are `measured`.
+and south lost 0. Both are `measured`. The house ended the period in south, so south has
+`"customers":1` and `"loss_per_customer_day":{"liters":0,"is_estimate":false,"least":0,"most":0}`,
+and north has `"customers":0` and `"loss_per_customer_day":null`.
 
 ## Routes
 
@@ -99,6 +101,22 @@ Each figure has `liters`, `is_estimate`, and `least` and `most`, which bound wha
   estimate put in the wrong zone. Such an estimate is of a link on the boundary, or of a meter whose
   section moved during the period, between two of its readings.
 
+## Loss per customer per day
+
+To compare zones and periods of different sizes, every balance has two more fields.
+
+- `customers` counts the zone's customer meters that are in service at `to`, read or not. One
+  installed at that moment counts, and one removed at it doesn't. A valve move at that very moment
+  belongs to the next period, so its section's customers still count in the zone that they're
+  leaving, though `GET /sections` already lists it in the new one.
+- `loss_per_customer_day` is the loss and its bounds, each divided by `customers` and by the period's
+  exact length in days of 24 hours, and rounded down, so -33.3 is -34. It's null if `loss` is null,
+  if `customers` is 0, or if one of its numbers doesn't fit in 64 bits.
+
+**A customer who was there for only part of the period counts in full or not at all,** going by
+where they are at its end. So a zone that gained customers shows too small a rate, and one that lost
+some shows too large a one.
+
 ## A provisional balance
 
 With `provisional=true`, a customer's use is projected for up to 364 days after their last reading.
@@ -111,9 +129,10 @@ Going on from the example, only the tee is read for July's first ten days, and t
     sam '/zones/south/balance?from=2026-07-01T00:00:00Z&to=2026-07-11T00:00:00Z&provisional=true'
 
 The reply has `"status":"provisional"`, `"projected_liters":2000` and
-`"loss":{"liters":500,"is_estimate":true,"least":null,"most":2500}`. The house's entry has
-`"projection":{"basis":"own_average","liters":2000}`, and a null `most`, since nothing caps it.
-The basis is the first of these that applies:
+`"loss":{"liters":500,"is_estimate":true,"least":null,"most":2500}`. With `"customers":1`, that's
+`"loss_per_customer_day":{"liters":50,"is_estimate":true,"least":null,"most":250}`. The house's
+entry has `"projection":{"basis":"own_average","liters":2000}`, and a null `most`, since nothing caps
+it. The basis is the first of these that applies:
 
 | Basis | Its readings span | Its dial advances |
 |-|-|-|
@@ -150,7 +169,11 @@ src/balances.stet), provisional or not:
 - An entry with a figure has a `projection` exactly when it runs past its meter's readings. Then it's
   a customer's, the option was given, and the balance is `provisional` or `incomplete`.
 - A balance that lacks no readings is the same with `provisional=true` as without.
-- Turning those figures into a reply is only refused if one is too large for 64 bits.
+- `customers` counts just the meters described above, once each. `loss_per_customer_day` is the
+  reply's loss divided as above, and is null in just those three cases. It's an estimate exactly when
+  the loss is, and is only above zero if the loss is.
+- Turning those figures into a reply is only refused if one is too large for 64 bits, and never
+  because of `loss_per_customer_day`.
 
 Proved of every route (src/state.stet):
 - Only a caller who was signed in as a supervisor opens or closes an investigation, or withdraws or

@@ -178,6 +178,9 @@ test "the example in README.md loses 200 liters, and passes 200 more to south" {
     expect north.json_at("loss") == `{"liters":200,"is_estimate":false,"least":200,"most":200}`
     expect south.int_at("loss.liters") == 0
     expect north.text_at("status") == "measured" and south.text_at("status") == "measured"
+    expect north.int_at("customers") == 0 and rate_in(north) == "null"
+    expect south.int_at("customers") == 1
+    expect rate_in(south) == `{"liters":0,"is_estimate":false,"least":0,"most":0}`
   })
 }
 

@@ -102,6 +102,8 @@ data Shortfall is json.Json { reason: Text, meters: List<Text> }
 data Balance is json.Json {
   incomplete: Shortfall?,
   loss: Figure?,
+  customers: Int,
+  loss_per_customer_day: Figure?,
   supplied: Figure,
   transferred_in: Figure,
   transferred_out: Figure,
@@ -184,6 +186,10 @@ fn main() {
   if north.transferred_out.liters != transferred or south.transferred_in.liters != transferred {
     panic("the transfer is wrong")
   }
+
+  // The estate's last move took it south.
+  if north.customers != 0 or south.customers != customers { panic("a customer count is wrong") }
+  if south.loss_per_customer_day?.liters != 0 { panic("south's rate is wrong") }
 
   check_new_meters(api)
   check_largest_total(api)
