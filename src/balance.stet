@@ -171,7 +171,6 @@ pub proof fn a_loss_above_zero_is_real(lines: [Line], truth: fn(Line) -> Int) {
   }
 
   if loss(lines) is :known(lost) and lost.liters > 0 {
-    prove not lines.any(line => is_unbounded_transfer(line))
     sum_by_role(lines, line => gain(line.role, truth(line)), truth, truth, truth, truth)
     sum_le(lines, gain_with_least_transfer, line => gain(line.role, truth(line)))
   }

@@ -124,7 +124,6 @@ pub proof fn counts_all_served(state: State, section: SectionId, at: Moment, ids
   prove every id: MeterId { stored.has(id) == listed.has(id) }
   prove stored.all_distinct(id => id) and listed.all_distinct(id => id)
   prove is_permutation(listed, stored)
-  permutation_size(listed, stored)
 }
 
 // Whether a meter is one of the zone's customers at this moment, before any move that's made then.
@@ -303,10 +302,4 @@ pub proof fn customers_agree(before: State, after: State, limit: Moment, zone: Z
   prove every section: SectionId {
     zone_of(before, section, limit - 1us) == zone_of(after, section, limit - 1us)
   }
-
-  count_same(
-    before.meters.contents().keys(),
-    id => is_customer(before, id, zone, limit),
-    id => is_customer(after, id, zone, limit),
-  )
 }

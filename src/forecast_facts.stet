@@ -116,6 +116,4 @@ pub proof fn are_the_customers(state: State, section: SectionId, ids: [MeterId])
   prove every id: MeterId { stored.has(id) == ids.has(id) }
   prove stored.all_distinct(id => id) and ids.all_distinct(id => id)
   prove is_permutation(ids, stored)
-  permutation_size(ids, stored)
-  permutation_sorted(stored.sorted(), ids, (a, b) => a < b)
 }

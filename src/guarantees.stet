@@ -230,7 +230,7 @@ pub proof fn as_much_enters_as_leaves(state: State, period: Period, replies: [Ba
 
   // Both sides come from the same estimate of each dial, so its rounding cancels too.
   replies_add_up(state, period, replies, :transferred_in)
-  replies_add_up(state, period, replies, :transferred_out)
+  replies_add_up(state, period, replies, :transferred_out)  // This is the other side.
   network.transfers_cancel(
     state,
     (meter, at) => facts.estimate(state, meter, at),
@@ -332,9 +332,6 @@ pub proof fn the_option_only_fills_gaps(state: State, zone: ZoneId, period: Peri
       and ordinary.meters.all(entry => entry.volume is not none) {
     (ours, theirs) =
       (survey.lines(state, zone, period, false), survey.lines(state, zone, period, true))
-    prove every i, line in ours {
-      shows(ordinary.meters[i].volume, line.volume) and line.volume is not none
-    }
 
     prove every line in ours { line_facts.is_right(state, zone, period, line, true) } by {
       line_facts.read_line_is_right_either_way(state, zone, period, line)

@@ -255,6 +255,7 @@ pub proof fn there_is_one_survey(
 
   // The other way around too, so they have the same lines, and only their order could differ.
   prove every line in theirs { ours.has(line) } by {
+    // It holds for the same reason.
     has_every_right_line(state, zone, period, ours, line, is_provisional)
   }
 
@@ -436,21 +437,10 @@ pub proof fn right_line_is_labeled(
   require is_right(state, zone, period, line, is_provisional)
 
   claim is_labeled(state, line, is_provisional)
-
-  prove adds_up(
-    state,
-    line,
-    spans_of(state, line.meter, zone, line.role, period.from, period.to),
-    is_provisional,
-  )
 }
 
 pub proof fn read_line_is_right_either_way(state: State, zone: ZoneId, period: Period, line: Line) {
   require is_right(state, zone, period, line, false), line.volume is not none
 
   claim is_right(state, zone, period, line, true)
-
-  spans = spans_of(state, line.meter, zone, line.role, period.from, period.to)
-  prove adds_up(state, line, spans, false)
-  prove adds_up(state, line, spans, true)
 }

@@ -201,14 +201,8 @@ proof fn line_is_the_truth(
       // Each end of the span was read, unless it's an end of the period or the meter's removal.
       prove not line_facts.straddles_move(state, meter, zone, period, span)
       facts.a_reading_is_its_own_estimate(state, meter, span.from)
-      facts.a_reading_is_its_own_estimate(state, meter, span.to)
+      facts.a_reading_is_its_own_estimate(state, meter, span.to)  // This is its other end.
     }
-
-    sum_same(
-      spans,
-      span => line_facts.estimate_in(state, meter, span),
-      span => dial(meter, span.to) - dial(meter, span.from),
-    )
   }
 }
 
