@@ -97,9 +97,13 @@ Each figure has `liters`, `is_estimate`, and `least` and `most`, which bound wha
 - `provisional`: some customer's use was projected, even if by 0 liters. See below.
 - `incomplete`: `loss` is null, and `incomplete` has the `meters` that need readings and a `reason`.
   With `missing_readings`, some meter's readings don't cover the time that it counts for, and its
-  total is null too. With `uncertain_transfer`, the apparent loss could all be water that an
-  estimate put in the wrong zone. Such an estimate is of a link on the boundary, or of a meter whose
-  section moved during the period, between two of its readings.
+  total is null too. With `uncertain_transfer`, there's an apparent loss, but the bounds of the
+  *boundary estimates* are wide enough to explain all of it.
+
+A boundary estimate is an estimated entry for a link between zones, or for a meter that moved into
+or out of the zone during the period and wasn't read at that move. Its bounds include any doubt at
+the period's ends, and can be wider than they need to be. So **`uncertain_transfer` can withhold a
+real leak,** even one that the readings prove.
 
 ## Loss per customer per day
 
@@ -154,26 +158,26 @@ src/balances.stet), provisional or not:
   A section is where its latest move put it. Usage between readings is divided in proportion to time,
   and after a customer's last reading it's projected as above.
 - Loss is what entered less what left. Whatever the dials truly did between readings, the true
-  totals and the true loss are from `least` to `most`, and a figure that isn't an estimate is exact.
-- A zone that lost nothing is never shown a loss above zero, however its transfers were estimated
-  and its valves moved. That's if its supply, export and customer meters were read, or rightly
-  projected, at the period's ends and at any removal. In a zone that did lose water, an estimated loss can include some that was transferred.
+  totals and the true loss are from `least` to `most`, and those that aren't estimates are exact.
+- If a zone's supply, export and customer meters were read (or rightly projected) at the period's
+  ends and at any removal, it's only shown a loss above zero when it truly lost water, however its
+  valves moved. An estimated loss can still include some transferred water. Without those readings,
+  a zone that lost nothing can show an estimated or provisional loss.
 - Over all of the zones, as much is transferred in as out, to the liter, and the other totals add up
   to what they would with no moves. That's if no zone's total is null.
 - A move changes nothing in the balance for a period that ended by its moment.
-- A balance is incomplete, with no loss, exactly when readings are missing, or a loss above zero
-  could all be error in estimates that put water in the wrong zone, going by their bounds. It gives
-  that reason, and names every meter that lacks readings, or else every one with such an estimate.
-- A total is an estimate exactly when a meter starts or stops counting for it when it wasn't read.
-  The status is `estimated` exactly when a balance is complete, and has such a total and no projection.
+- A balance is incomplete, with no loss, in just the two cases under "A balance". It gives the
+  reason, and names every meter that lacks readings, or else every one with a boundary estimate.
+- A total is an estimate exactly when one of its meters wasn't read as it started or stopped counting.
+  A complete balance is `estimated` exactly when it has such a total and no projection.
 - An entry with a figure has a `projection` exactly when it runs past its meter's readings. Then it's
-  a customer's, the option was given, and the balance is `provisional` or `incomplete`.
+  a customer's, `provisional=true` was given, and the balance is `provisional` or `incomplete`.
 - A balance that lacks no readings is the same with `provisional=true` as without.
 - `customers` counts just the meters described above, once each. `loss_per_customer_day` is the
   reply's loss divided as above, and is null in just those three cases. It's an estimate exactly when
   the loss is, and is only above zero if the loss is.
-- Turning those figures into a reply is only refused if one is too large for 64 bits, and never
-  because of `loss_per_customer_day`.
+- A balance that has been worked out is only refused if one of its numbers is too large for 64 bits,
+  and never because of `loss_per_customer_day`.
 
 Proved of every route (src/state.stet):
 - Only a caller who was signed in as a supervisor opens or closes an investigation, or withdraws or
@@ -182,7 +186,7 @@ Proved of every route (src/state.stet):
 - Zones, sections and meters are never removed, and sections, moves and meters only name zones and
   sections that exist.
 
-Those rules are also checked on every change, except that what a section or a move names exists.
+The server also checks those rules on every change, apart from what sections and moves name.
 
 Where the proofs stop:
 - "True" means that meters are accurate and were read correctly, and that water only crosses a
@@ -191,12 +195,18 @@ Where the proofs stop:
   an empty store on, and nothing goes back over rows that were saved some other way.
 - They're about calls that return. That a balance doesn't panic or run out of time is only tested.
 
-Only tested: which role a token gets, that valid requests are accepted and stored as they were sent,
-that a repeat counts once, that the balance route passes on the zone, period and option that were
-asked for, that `projected_liters` adds up over the zones,
-and the JSON and status codes. Generated towns are entered through the routes, and their replies are
-compared with a step-by-step model. Simultaneous requests, and surviving crashes and power loss,
-are tested too.
+Only tested:
+- Which role a token gets, and the other rules about access: a stranger is refused, and only a
+  supervisor sees balances and investigations, adds zones and sections, or adds and changes meters.
+- Valid requests are accepted and stored as they were sent, a repeat counts once, and a withdrawal
+  takes only the reading or move that it names.
+- What was acknowledged survives crashes, power loss and simultaneous requests.
+- A balance is for the zone, period and `provisional` that were asked for, and `projected_liters`
+  adds up over the zones.
+- The lists, such as `GET /sections`, and all JSON and status codes.
+
+The tests also enter generated towns through the routes, and compare their balances with a
+step-by-step model.
 
 All rows are kept in memory. With 110,000 meters and 550,000 readings, the server took under 100 MB
 and started in a second, and a balance of 100,000 meters took a second. A balance also takes about
