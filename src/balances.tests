@@ -410,3 +410,56 @@ test "a move at the period's very end takes no customers out of its balance" {
     expect ten_days().int_at("customers") == 0 and ten_days("south").int_at("customers") == 4
   })
 }
+
+// How far a loss may rest on boundary estimates.
+
+// The section trunk is in north with mill, and `works` supplies it with this much in days 0 to 10.
+fn with_trunk(supplied: Int, scene: fn()) {
+  with_mill_lane(() => {
+    add_section("trunk", "north")
+    add_meter("works", "supply", into: "trunk")
+    days.add_readings("works", [(0, 0), (10, supplied)])
+    scene()
+  })
+}
+
+fn move_mill_south(day: Int) {
+  expect post_move("mill", "south", "{on_day(day)}").status() == 201
+}
+
+fn add_tee(readings: [(Int, Int)]) {
+  add_meter("tee", "link", from: "trunk", into: "mill")
+  days.add_readings("tee", readings)
+}
+
+fn expect_uncertain(reply: scenarios.Reply, meter: Str) {
+  expect reply.text_at("status") == "incomplete"
+  expect reply.json_at("incomplete")
+    == "\{\"reason\":\"uncertain_transfer\",\"meters\":[\"{meter}\"]}"
+  expect reply.json_at("loss") == "null" and rate_in(reply) == "null"
+}
+
+test "a loss is withheld if more than half of it could be transfer, until the link is read" {
+  supplied = each(10_001, 18_999)
+  with_trunk(supplied, () => {
+    move_mill_south(9)
+    add_tee([(0, 0), (10, 10_000)])
+    expect_uncertain(ten_days(), "tee")
+    expect ten_days().json_at("transferred_out")
+      == `{"liters":1000,"is_estimate":true,"least":0,"most":10000}`
+
+    days.add_readings("tee", [(9, 0)])
+    expect ten_days().text_at("status") == "measured"
+    expect ten_days().int_at("loss.liters") == supplied - 10_000
+  })
+}
+
+test "a loss is shown if exactly half of it is certain" {
+  with_trunk(19_000, () => {
+    move_mill_south(9)
+    add_tee([(0, 0), (10, 10_000)])
+    expect ten_days().text_at("status") == "estimated"
+    expect ten_days().json_at("loss")
+      == `{"liters":18000,"is_estimate":true,"least":9000,"most":19000}`
+  })
+}
