@@ -155,20 +155,21 @@ pub proof fn loss_follows_from_totals(lines: [Line]) {
   sum_le(lines, gain_with_least_transfer, gain_with_least_through_links)
 }
 
-// If only its transfers are in doubt, a zone is only shown a loss when it truly lost something.
-pub proof fn a_loss_above_zero_is_real(lines: [Line], truth: fn(Line) -> Int) {
+// If only its transfers are in doubt, a zone truly lost at least half of any loss that it's shown.
+pub proof fn a_known_loss_is_borne_out(lines: [Line], truth: fn(Line) -> Int) {
   require every line in lines {
     if line.volume is some(counted) {
       counted.allows(truth(line)) and (is_transfer(line) or truth(line) == counted.liters)
     }
   }
 
-  claim if loss(lines) is :known(lost) and lost.liters > 0 {
-    sum_of(lines, :supplied, truth) + sum_of(lines, :transferred_in, truth)
-      > sum_of(lines, :transferred_out, truth)
-        + sum_of(lines, :exported, truth)
-        + sum_of(lines, :consumed, truth)
-  }
+  spec truly_lost = sum_of(lines, :supplied, truth)
+    + sum_of(lines, :transferred_in, truth)
+    - sum_of(lines, :transferred_out, truth)
+    - sum_of(lines, :exported, truth)
+    - sum_of(lines, :consumed, truth)
+
+  claim if loss(lines) is :known(lost) and lost.liters > 0 { 2 * truly_lost >= lost.liters }
 
   if loss(lines) is :known(lost) and lost.liters > 0 {
     sum_by_role(lines, line => gain(line.role, truth(line)), truth, truth, truth, truth)

@@ -91,6 +91,34 @@ pub proof fn a_move_never_makes_a_leak(
   }
 }
 
+// Rule 11. When only boundary estimates are in doubt, at least half of any loss shown above zero is
+// real.
+pub proof fn boundary_estimates_never_mislead(
+  state: State,
+  dial: fn(MeterId, Moment) -> Int,
+  zone: ZoneId,
+  period: Period,
+  is_provisional: Bool,
+) {
+  require water.is_possible(state, dial)
+  require water.only_boundaries_are_in_doubt(state, dial, zone, period)
+
+  claim if report(state, zone, period, is_provisional) returns reply and reply.loss is some(shown) {
+    if shown.liters > 0 { 2 * water.lost(state, dial, zone, period) >= shown.liters }
+  }
+
+  if report(state, zone, period, is_provisional) returns _ {
+    water.shown_loss_is_real(
+      state,
+      dial,
+      zone,
+      period,
+      survey.lines(state, zone, period, is_provisional),
+      is_provisional,
+    )
+  }
+}
+
 // Rule 3. Moves from the end of a period on don't change its balance, whether they're reported or
 // withdrawn.
 pub proof fn later_moves_change_nothing(

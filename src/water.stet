@@ -44,6 +44,23 @@ pub spec fn ends_are_right(
     and (if counts_at_end { facts.estimate(state, meter, to) == dial(meter, to) })
 }
 
+// Whether each meter's ends are right, apart from those that moved into or out of the zone unread.
+// Nothing is asked of those, nor of a link.
+pub spec fn only_boundaries_are_in_doubt(
+  state: State,
+  dial: fn(MeterId, Moment) -> Int,
+  zone: ZoneId,
+  period: Period,
+) -> Bool {
+  every meter: MeterId {
+    ends_are_right(state, dial, meter, zone, period) or every role: Role {
+      spans = spans_of(state, meter, zone, role, period.from, period.to)
+      spans.is_empty()
+        or spans.any(span => line_facts.straddles_move(state, meter, zone, period, span))
+    }
+  }
+}
+
 // How far a meter's dial went from `from` until `to`, while it had this role for the zone.
 pub spec fn passed(
   state: State,
@@ -185,7 +202,7 @@ proof fn line_is_the_truth(
   is_provisional: Bool,
 ) {
   require is_possible(state, dial), is_right(state, zone, period, line, is_provisional)
-  require ends_are_right(state, dial, line.meter, zone, period)
+  require only_boundaries_are_in_doubt(state, dial, zone, period)
 
   claim if line.volume is some(counted) and not balance.is_transfer(line) {
     counted.liters == passed(state, dial, line.meter, zone, line.role, period.from, period.to)
@@ -194,6 +211,7 @@ proof fn line_is_the_truth(
   Line { meter, role, .. } = line
   spans = spans_of(state, meter, zone, role, period.from, period.to)
   if line.volume is not none and not balance.is_transfer(line) {
+    prove ends_are_right(state, dial, meter, zone, period)
     spans_miss_no_water(state, dial, meter, zone, role, period.from, period.to)
     prove every span in spans {
       line_facts.estimate_in(state, meter, span) == dial(meter, span.to) - dial(meter, span.from)
@@ -264,10 +282,10 @@ pub proof fn shown_loss_is_real(
   is_provisional: Bool,
 ) {
   require is_possible(state, dial), line_facts.is_survey(state, zone, period, lines, is_provisional)
-  require every meter: MeterId { ends_are_right(state, dial, meter, zone, period) }
+  require only_boundaries_are_in_doubt(state, dial, zone, period)
 
   claim if balance.loss(lines) is :known(shown) and shown.liters > 0 {
-    lost(state, dial, zone, period) > 0
+    2 * lost(state, dial, zone, period) >= shown.liters
   }
 
   prove every line in lines {
@@ -281,7 +299,7 @@ pub proof fn shown_loss_is_real(
   }
 
   if balance.loss(lines) is :known(_) {
-    balance.a_loss_above_zero_is_real(
+    balance.a_known_loss_is_borne_out(
       lines,
       line => passed(state, dial, line.meter, zone, line.role, period.from, period.to),
     )
