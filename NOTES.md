@@ -30,9 +30,6 @@
 ## Other rules that a user would notice
 - A period includes its start and not its end. If either falls between two readings, their usage is
   divided by time and shown with its bounds. So a zone that lost nothing can show an estimated loss.
-- A loss above zero that error in the estimated transfers could explain is withheld. That includes
-  the usage of a section that moved in the period, if its meters weren't read at the move. Any other
-  estimated transfer is shown with its bounds, though it may inflate a real loss or hide one.
 - A supervisor may do everything. A technician sees no balances or investigations.
 - A pipe with no meter in service is taken to be shut, even during a replacement.
 - Ids are the utility's own: 1 to 64 letters, digits, hyphens or underscores. A name has up to 200

@@ -97,13 +97,17 @@ Each figure has `liters`, `is_estimate`, and `least` and `most`, which bound wha
 - `provisional`: some customer's use was projected, even if by 0 liters. See below.
 - `incomplete`: `loss` is null, and `incomplete` has the `meters` that need readings and a `reason`.
   With `missing_readings`, some meter's readings don't cover the time that it counts for, and its
-  total is null too. With `uncertain_transfer`, there's an apparent loss, but the bounds of the
-  *boundary estimates* are wide enough to explain all of it.
+  total is null too. With `uncertain_transfer`, the *boundary estimates* leave the loss too much in
+  doubt, as below.
 
 A boundary estimate is an estimated entry for a link between zones, or for a meter that moved into
-or out of the zone during the period and wasn't read at that move. Its bounds include any doubt at
-the period's ends, and can be wider than they need to be. So **`uncertain_transfer` can withhold a
-real leak,** even one that the readings prove.
+or out of the zone during the period and wasn't read at that move. Letting those range over their
+bounds, with every other entry left as it is, gives a lowest and a highest loss.
+- A loss above zero is only shown if there's a lowest, and it's at least half of that loss.
+
+So **up to half of a loss that's shown can still be transfer, and the true loss can be larger.** A
+boundary estimate's bounds include any doubt at the period's ends, and can be wider than they need to
+be. So **`uncertain_transfer` can withhold a real leak,** even one that the readings prove.
 
 ## Loss per customer per day
 

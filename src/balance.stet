@@ -59,7 +59,8 @@ pub fn loss(lines: [Line]) -> Loss {
     == (lines.all(line => line.volume is not none)
       and lines.sum(line => gain(line.role, liters_of(line))) > 0
       and (lines.any(line => is_unbounded_transfer(line))
-        or lines.sum(line => gain_with_least_transfer(line)) <= 0))
+        or 2 * lines.sum(line => gain_with_least_transfer(line))
+          < lines.sum(line => gain(line.role, liters_of(line)))))
   claim if result is :uncertain_transfer { lines.any(line => is_estimated_transfer(line)) }
   claim if result is :known(lost) {
     lost.liters == lines.sum(line => gain(line.role, liters_of(line)))
@@ -87,7 +88,7 @@ pub fn loss(lines: [Line]) -> Loss {
     }
   }
 
-  could_be_transfer = is_doubt_unbounded or lost.liters <= transfer_doubt
+  could_be_transfer = is_doubt_unbounded or 2 * transfer_doubt > lost.liters
   if lost.liters > 0 and could_be_transfer { :uncertain_transfer } else { :known(lost) }
 }
 

@@ -42,23 +42,23 @@ test "an unread meter hides the loss and its own total, and no other" {
   expect total(lines, :transferred_out) is none and total(lines, :supplied) == exactly(1000)
 }
 
-test "a loss is only given if the transfer can't explain all of it" {
+test "a loss is only given if the transfer can't explain more than half of it" {
   sent = line(:transferred_out, about(200, 0, 400))
   expect loss([line(:supplied, exactly(200)), sent]) == :known(about(0, -200, 200))
   expect loss([line(:supplied, exactly(201)), sent]) == :uncertain_transfer
-  expect loss([line(:supplied, exactly(400)), sent]) == :uncertain_transfer
-  expect loss([line(:supplied, exactly(401)), sent]) == :known(about(201, 1, 401))
+  expect loss([line(:supplied, exactly(each(400, 401, 599))), sent]) == :uncertain_transfer
+  expect loss([line(:supplied, exactly(600)), sent]) == :known(about(400, 200, 600))
 
-  received = line(:transferred_in, about(200, 50, 400))
-  expect loss([received, line(:consumed, exactly(50))]) == :uncertain_transfer
-  expect loss([received, line(:consumed, exactly(49))]) == :known(about(151, 1, 351))
+  received = line(:transferred_in, about(200, 150, 400))
+  expect loss([received, line(:consumed, exactly(each(150, 101)))]) == :uncertain_transfer
+  expect loss([received, line(:consumed, exactly(100))]) == :known(about(100, 50, 300))
 }
 
-test "a loss is only given if the usage that straddles a move can't explain all of it" {
+test "a loss is only given if the usage that straddles a move can't explain more than half" {
   used = line(:consumed, about(200, 0, 400))
   moved = Line { ..used, straddles_move: true }
-  expect loss([line(:supplied, exactly(400)), moved]) == :uncertain_transfer
-  expect loss([line(:supplied, exactly(401)), moved]) == :known(about(201, 1, 401))
+  expect loss([line(:supplied, exactly(each(400, 401, 599))), moved]) == :uncertain_transfer
+  expect loss([line(:supplied, exactly(600)), moved]) == :known(about(400, 200, 600))
   expect loss([line(:supplied, exactly(400)), used]) == :known(about(200, 0, 400))
 }
 

@@ -490,9 +490,11 @@ fn expect_reply(reply: scenarios.Reply, model: [ModelLine], houses: Int, terms: 
     most: minus(entered.most, left.least),
   }
 
-  doubt = plus(minus(received.liters, received.least), minus(sent.most, sent.liters))
-  is_unbounded = doubtful.any(line => line.projection is not none)
-  if lost.liters > 0 and (is_unbounded or lost.liters <= (doubt else panic("it has bounds"))) {
+  // The boundary estimates range over their bounds, and every other entry is left as it is.
+  others = lost.liters - received.liters + sent.liters
+  lowest = plus(others, minus(received.least, sent.most))
+  is_shown = lost.liters <= 0 or (lowest is some(low) and 2 * low >= lost.liters)
+  if not is_shown {
     return expect_incomplete(reply, "uncertain_transfer", doubtful)
   }
 
