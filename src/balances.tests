@@ -463,3 +463,53 @@ test "a loss is shown if exactly half of it is certain" {
       == `{"liters":18000,"is_estimate":true,"least":9000,"most":19000}`
   })
 }
+
+test "a loss of zero is withheld if the link's estimate could hide a leak, until it's read" {
+  with_trunk(5000, () => {
+    move_mill_south(-1)
+    add_tee([(0, 0), (20, 10_000)])
+    expect_uncertain(ten_days(), "tee")
+
+    days.add_readings("tee", [(10, 0)])
+    expect ten_days().text_at("status") == "measured" and ten_days().int_at("loss.liters") == 5000
+  })
+}
+
+test "a loss below zero is only shown if no error in the link's estimate could hide a leak" {
+  supplied = each(4000, 4001)
+  with_trunk(supplied, () => {
+    move_mill_south(-1)
+    add_tee([(0, 0), (8, 4000), (12, 6000)])
+    if supplied == 4001 { return expect_uncertain(ten_days(), "tee") }
+
+    expect ten_days().text_at("status") == "estimated"
+    expect ten_days().json_at("loss")
+      == `{"liters":-1000,"is_estimate":true,"least":-2000,"most":0}`
+  })
+}
+
+test "a moved customer's projection can't hide a leak either" {
+  supplied = each(0, 400)
+  with_trunk(supplied, () => {
+    days.add_house("h", [(-30, 0), (0, 3000)])
+    move_mill_south(5)
+    reply = days.provisional(0, 10)
+    expect reply.int_at("projected_liters") == 500
+    if supplied == 400 { return expect_uncertain(reply, "h") }
+
+    expect reply.text_at("status") == "provisional"
+    expect reply.json_at("loss") == `{"liters":-500,"is_estimate":true,"least":null,"most":0}`
+  })
+}
+
+test "an estimate that's at no boundary withholds nothing" {
+  (supplied, lost) = each(
+    (1000, `{"liters":0,"is_estimate":true,"least":-1000,"most":1000}`),
+    (1001, `{"liters":1,"is_estimate":true,"least":-999,"most":1001}`),
+  )
+
+  with_trunk(supplied, () => {
+    days.add_house("h", [(0, 0), (20, 2000)])
+    expect ten_days().text_at("status") == "estimated" and ten_days().json_at("loss") == lost
+  })
+}
