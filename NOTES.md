@@ -25,7 +25,8 @@
    that ended by its moment, and neither makes nor loses water, projected or read.
 10. The loss per customer per day says no more than the loss: there's none without a loss, and it's
     an estimate exactly when the loss is.
-11. When only boundary estimates are in doubt, at least half of any loss shown above zero is real.
+11. When only boundary estimates are in doubt, at least half of any loss shown above zero is real,
+    and a zone that's shown zero or less lost nothing.
 
 ## Other rules that a user would notice
 - A period includes its start and not its end. If either falls between two readings, their usage is

@@ -156,7 +156,8 @@ pub proof fn loss_follows_from_totals(lines: [Line]) {
   sum_le(lines, gain_with_least_transfer, gain_with_least_through_links)
 }
 
-// If only its transfers are in doubt, a zone truly lost at least half of any loss that it's shown.
+// If only its transfers are in doubt, a zone truly lost at least half of any loss that it's shown,
+// and lost nothing if it's shown zero or less.
 pub proof fn a_known_loss_is_borne_out(lines: [Line], truth: fn(Line) -> Int) {
   require every line in lines {
     if line.volume is some(counted) {
@@ -170,7 +171,9 @@ pub proof fn a_known_loss_is_borne_out(lines: [Line], truth: fn(Line) -> Int) {
     - sum_of(lines, :exported, truth)
     - sum_of(lines, :consumed, truth)
 
-  claim if loss(lines) is :known(lost) and lost.liters > 0 { 2 * truly_lost >= lost.liters }
+  claim if loss(lines) is :known(lost) {
+    if lost.liters > 0 { 2 * truly_lost >= lost.liters } else { truly_lost <= 0 }
+  }
 
   if loss(lines) is :known(lost) and lost.liters > 0 {
     sum_by_role(lines, line => gain(line.role, truth(line)), truth, truth, truth, truth)

@@ -92,7 +92,7 @@ pub proof fn a_move_never_makes_a_leak(
 }
 
 // Rule 11. When only boundary estimates are in doubt, at least half of any loss shown above zero is
-// real.
+// real, and a zone that's shown zero or less lost nothing.
 pub proof fn boundary_estimates_never_mislead(
   state: State,
   dial: fn(MeterId, Moment) -> Int,
@@ -104,7 +104,8 @@ pub proof fn boundary_estimates_never_mislead(
   require water.only_boundaries_are_in_doubt(state, dial, zone, period)
 
   claim if report(state, zone, period, is_provisional) returns reply and reply.loss is some(shown) {
-    if shown.liters > 0 { 2 * water.lost(state, dial, zone, period) >= shown.liters }
+    truly_lost = water.lost(state, dial, zone, period)
+    if shown.liters > 0 { 2 * truly_lost >= shown.liters } else { truly_lost <= 0 }
   }
 
   if report(state, zone, period, is_provisional) returns _ {

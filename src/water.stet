@@ -284,8 +284,9 @@ pub proof fn shown_loss_is_real(
   require is_possible(state, dial), line_facts.is_survey(state, zone, period, lines, is_provisional)
   require only_boundaries_are_in_doubt(state, dial, zone, period)
 
-  claim if balance.loss(lines) is :known(shown) and shown.liters > 0 {
-    2 * lost(state, dial, zone, period) >= shown.liters
+  claim if balance.loss(lines) is :known(shown) {
+    truly_lost = lost(state, dial, zone, period)
+    if shown.liters > 0 { 2 * truly_lost >= shown.liters } else { truly_lost <= 0 }
   }
 
   prove every line in lines {
