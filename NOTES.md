@@ -44,8 +44,6 @@
 - With `provisional=true`, a customer's meter is projected for up to 364 days after its last
   reading, or until its removal. The basis is `last_year` if its readings span 364 days,
   `own_average` if they span 28, and else `section_median`. Any value but `true` or `false` gets 400.
-- If a move in the period began or ended a projected entry's time in the zone, and its meter wasn't
-  read at that move, any loss above zero is withheld.
 - If a section moves at the very moment that an unread meter on it is removed, the removal is what
   ends that meter's time in the zone. So its projection leaves the loss `provisional`.
 - A projection rests on all of the readings that are stored, even those from after the period.

@@ -104,6 +104,7 @@ A boundary estimate is an estimated entry for a link between zones, or for a met
 or out of the zone during the period and wasn't read at that move. Letting those range over their
 bounds, with every other entry left as it is, gives a lowest and a highest loss.
 - A loss above zero is only shown if there's a lowest, and it's at least half of that loss.
+- A loss of zero or below is only shown if the highest is zero or below too.
 
 So **up to half of a loss that's shown can still be transfer, and the true loss can be larger.** A
 boundary estimate's bounds include any doubt at the period's ends, and can be wider than they need to
@@ -152,7 +153,8 @@ it. The basis is the first of these that applies:
 summer, which looks like a leak, and the other way around can hide one.
 
 Any other missing reading still gives `missing_readings`. If a projected meter moved into or out of
-the zone in the period, and wasn't read at that move, any loss above zero is `uncertain_transfer`.
+the zone in the period, and wasn't read at that move, there's no lowest loss. So the balance is
+`uncertain_transfer` unless even the highest is zero or below.
 
 ## What's proved, and what's tested
 

@@ -57,10 +57,15 @@ pub fn loss(lines: [Line]) -> Loss {
   claim (result is :missing_readings) == lines.any(line => line.volume is none)
   claim (result is :uncertain_transfer)
     == (lines.all(line => line.volume is not none)
-      and lines.sum(line => gain(line.role, liters_of(line))) > 0
-      and (lines.any(line => is_unbounded_transfer(line))
-        or 2 * lines.sum(line => gain_with_least_transfer(line))
-          < lines.sum(line => gain(line.role, liters_of(line)))))
+      and if lines.sum(line => gain(line.role, liters_of(line))) > 0 {
+        lines.any(line => is_unbounded_transfer(line))
+          or 2 * lines.sum(line => gain_with_least_transfer(line))
+            < lines.sum(line => gain(line.role, liters_of(line)))
+      } else {
+        lines.any(line => is_uncapped_transfer(line))
+          or lines.sum(line => gain_with_most_transfer(line)) > 0
+      })
+
   claim if result is :uncertain_transfer { lines.any(line => is_estimated_transfer(line)) }
   claim if result is :known(lost) {
     lost.liters == lines.sum(line => gain(line.role, liters_of(line)))
@@ -70,26 +75,34 @@ pub fn loss(lines: [Line]) -> Loss {
   }
 
   var lost = volume.zero
-  var transfer_doubt: i128 = 0  // how much of `lost` may be water that's in the wrong zone
-  var is_doubt_unbounded = false
+
+  // The same loss, where only the boundary estimates range over their bounds.
+  var range = volume.zero
   for done, line in lines {
-    invariant lost.liters - transfer_doubt
-      == lines[..done].sum(each => gain_with_least_transfer(each))
-    invariant is_doubt_unbounded == lines[..done].any(each => is_unbounded_transfer(each))
+    invariant is_bound(
+      range.least,
+      lines[..done].any(each => is_unbounded_transfer(each)),
+      lines[..done].sum(each => gain_with_least_transfer(each)),
+    )
+    invariant is_bound(
+      range.most,
+      lines[..done].any(each => is_uncapped_transfer(each)),
+      lines[..done].sum(each => gain_with_most_transfer(each)),
+    )
 
     counted = line.volume else return :missing_readings
     gained = if line.role.enters { counted } else { counted.negated() }
     lost = lost.plus(gained)
-    if line.is_between_zones() {
-      match gained.least {
-        some(least) => transfer_doubt += gained.liters - least
-        none => is_doubt_unbounded = true
-      }
-    }
+    range = range.plus(if line.is_between_zones() { gained } else { volume.exactly(gained.liters) })
   }
 
-  could_be_transfer = is_doubt_unbounded or 2 * transfer_doubt > lost.liters
-  if lost.liters > 0 and could_be_transfer { :uncertain_transfer } else { :known(lost) }
+  is_settled = if lost.liters > 0 {
+    range.least is some(lowest) and 2 * lowest >= lost.liters
+  } else {
+    range.most is some(highest) and highest <= 0
+  }
+
+  if is_settled { :known(lost) } else { :uncertain_transfer }
 }
 
 // Each line is paired with the amount that truly passed its meter. If the zone lost nothing, and
@@ -175,9 +188,13 @@ pub proof fn a_known_loss_is_borne_out(lines: [Line], truth: fn(Line) -> Int) {
     if lost.liters > 0 { 2 * truly_lost >= lost.liters } else { truly_lost <= 0 }
   }
 
-  if loss(lines) is :known(lost) and lost.liters > 0 {
+  if loss(lines) is :known(lost) {
     sum_by_role(lines, line => gain(line.role, truth(line)), truth, truth, truth, truth)
-    sum_le(lines, gain_with_least_transfer, line => gain(line.role, truth(line)))
+    if lost.liters > 0 {
+      sum_le(lines, gain_with_least_transfer, line => gain(line.role, truth(line)))
+    } else {
+      sum_le(lines, line => gain(line.role, truth(line)), gain_with_most_transfer)
+    }
   }
 }
 
@@ -273,9 +290,14 @@ spec fn lacks_most_gain(line: Line) -> Bool {
 }
 
 spec fn is_unbounded_transfer(line: Line) -> Bool { is_transfer(line) and lacks_least_gain(line) }
+spec fn is_uncapped_transfer(line: Line) -> Bool { is_transfer(line) and lacks_most_gain(line) }
 
 spec fn gain_with_least_transfer(line: Line) -> Int {
   if is_transfer(line) { least_gain(line) } else { gain(line.role, liters_of(line)) }
+}
+
+spec fn gain_with_most_transfer(line: Line) -> Int {
+  if is_transfer(line) { most_gain(line) } else { gain(line.role, liters_of(line)) }
 }
 
 spec fn gain_with_least_through_links(line: Line) -> Int {

@@ -1,6 +1,4 @@
-fn exactly(liters: Int) -> Volume {
-  Volume { liters, least: liters, most: liters, is_estimate: false }
-}
+import ./volume { exactly }
 
 fn about(liters: Int, least: i128?, most: i128?) -> Volume {
   Volume { liters, least, most, is_estimate: true }
@@ -44,7 +42,6 @@ test "an unread meter hides the loss and its own total, and no other" {
 
 test "a loss is only given if the transfer can't explain more than half of it" {
   sent = line(:transferred_out, about(200, 0, 400))
-  expect loss([line(:supplied, exactly(200)), sent]) == :known(about(0, -200, 200))
   expect loss([line(:supplied, exactly(201)), sent]) == :uncertain_transfer
   expect loss([line(:supplied, exactly(each(400, 401, 599))), sent]) == :uncertain_transfer
   expect loss([line(:supplied, exactly(600)), sent]) == :known(about(400, 200, 600))
@@ -62,6 +59,19 @@ test "a loss is only given if the usage that straddles a move can't explain more
   expect loss([line(:supplied, exactly(400)), used]) == :known(about(200, 0, 400))
 }
 
+test "a loss of zero or below is only given if the transfer can't hide one above zero" {
+  sent = line(:transferred_out, about(200, 0, 400))
+  expect loss([line(:supplied, exactly(each(1, 200))), sent]) == :uncertain_transfer
+  expect loss([line(:supplied, exactly(0)), sent]) == :known(about(-200, -400, 0))
+
+  received = line(:transferred_in, about(200, 150, 400))
+  expect loss([received, line(:consumed, exactly(399))]) == :uncertain_transfer
+  expect loss([received, line(:consumed, exactly(400))]) == :known(about(-200, -250, 0))
+
+  // Doubt that's at no boundary only shows in the bounds.
+  expect loss([received, line(:consumed, about(400, 0, 400))]) == :known(about(-200, -250, 400))
+}
+
 test "usage that has no most leaves its total with no most, and the loss with no least" {
   lines = [
     line(:supplied, exactly(500)),
@@ -74,6 +84,6 @@ test "usage that has no most leaves its total with no most, and the loss with no
 
 test "usage that straddles a move and has no most could explain any loss" {
   moved = Line { ..line(:consumed, about(200, 0, none)), straddles_move: true }
-  expect loss([line(:supplied, exactly(each(201, 1_000_000))), moved]) == :uncertain_transfer
-  expect loss([line(:supplied, exactly(200)), moved]) == :known(about(0, none, 200))
+  expect loss([line(:supplied, exactly(each(200, 201, 1_000_000))), moved]) == :uncertain_transfer
+  expect loss([line(:supplied, exactly(0)), moved]) == :known(about(-200, none, 0))
 }

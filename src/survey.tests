@@ -493,7 +493,9 @@ fn expect_reply(reply: scenarios.Reply, model: [ModelLine], houses: Int, terms: 
   // The boundary estimates range over their bounds, and every other entry is left as it is.
   others = lost.liters - received.liters + sent.liters
   lowest = plus(others, minus(received.least, sent.most))
-  is_shown = lost.liters <= 0 or (lowest is some(low) and 2 * low >= lost.liters)
+  highest = plus(others, minus(received.most, sent.least))
+  is_shown = (lost.liters > 0 and lowest is some(low) and 2 * low >= lost.liters)
+    or (lost.liters <= 0 and highest is some(high) and high <= 0)
   if not is_shown {
     return expect_incomplete(reply, "uncertain_transfer", doubtful)
   }

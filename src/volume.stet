@@ -12,6 +12,10 @@ pub spec fn Volume.allows(self, truth: Int) -> Bool {
 
 pub const zero = Volume { liters: 0, least: 0, most: 0, is_estimate: false }
 
+pub fn exactly(liters: i128) -> Volume {
+  Volume { liters, least: liters, most: liters, is_estimate: false }
+}
+
 // What a meter counted from one moment to a later one.
 pub fn between(start: Dial, end: Dial) -> Volume {
   require start.liters <= end.liters

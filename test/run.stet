@@ -110,8 +110,24 @@ data Balance is json.Json {
   consumed: Figure,
 }
 
-fn balance(api: web.Client, zone: Str) -> Balance {
-  api.get_json<Balance>("/zones/{zone}/balance?from={day(0)}&to={day(moves)}")
+fn Balance.unaccounted(self) -> Int {
+  @supplied.liters + @transferred_in.liters - @transferred_out.liters - @consumed.liters
+}
+
+fn balance(api: web.Client, zone: Str, from: Int = 0) -> Balance {
+  api.get_json<Balance>("/zones/{zone}/balance?from={day(from)}&to={day(moves)}")
+}
+
+// Once the houses are read at the estate's last move, south is known to have lost nothing since.
+fn check_last_day(api: web.Client) {
+  _ = tasks.map_index(customers, 32, n => {
+    reading = json.object().put("at", day(moves - 1)).put("liters", 300 * (moves - 1))
+    post(api, "/meters/house-{n}/readings", reading)
+  })
+
+  south = balance(api, "south", from: moves - 1)
+  if south.loss?.liters != 0 { panic("south's loss is wrong") }
+  if south.loss_per_customer_day?.liters != 0 { panic("south's rate is wrong") }
 }
 
 // 9,223 of the largest readings fit in 64 bits, and one more doesn't.
@@ -173,13 +189,14 @@ fn main() {
   _ = exec.stop(server, :kill, 0s)
   server = start()
   (north, south) = (balance(api, "north"), balance(api, "south"))
-  unaccounted = north.supplied.liters - north.transferred_out.liters - north.consumed.liters
-  if unaccounted != 1000 * moves or south.loss?.liters != 0 { panic("a loss is wrong") }
+  if north.unaccounted() != 1000 * moves or south.unaccounted() != 0 { panic("a total is wrong") }
 
-  // No house was read at a move, and their usage could explain far more than north's leak.
-  why = north.incomplete else panic("north's balance should be incomplete")
-  if north.loss is not none or why.reason != "uncertain_transfer" or why.meters.size != customers {
-    panic("north's loss should wait for the houses' readings")
+  // No house was read at a move, and their usage could explain north's leak, or hide one in south.
+  for zone in [north, south] {
+    why = zone.incomplete else panic("both balances should be incomplete")
+    if zone.loss is not none or why.reason != "uncertain_transfer" or why.meters.size != customers {
+      panic("a loss should wait for the houses' readings")
+    }
   }
 
   transferred = 300 * customers * moves / 2
@@ -189,8 +206,8 @@ fn main() {
 
   // The estate's last move took it south.
   if north.customers != 0 or south.customers != customers { panic("a customer count is wrong") }
-  if south.loss_per_customer_day?.liters != 0 { panic("south's rate is wrong") }
 
+  check_last_day(api)
   check_new_meters(api)
   check_largest_total(api)
 
