@@ -1,6 +1,6 @@
 import tasks
 import server/scenarios
-import ./scenes { feb, post_move, supervisor, technician, with_mill_lane }
+import ./scenes { expect_conflict, feb, post_move, supervisor, technician, with_mill_lane }
 
 with scenarios
 
@@ -77,5 +77,16 @@ test "only a supervisor withdraws a move" {
     expect technician().get("/sections").text_at("items.0.zone") == "north"
     expect member_count("south", feb(11)) == 0
     expect technician().get("/sections/mill/moves").int_at("items.size") == 1
+  })
+}
+
+test "a technician can't bring back a withdrawn move, but can report another valve" {
+  with_mill_lane(() => {
+    expect post_valve("V17").status() == 201
+    expect supervisor().delete("/sections/mill/moves/{feb(10)}").status() == 204
+    expect_conflict(post_valve("V17"), "withdrawn")
+    expect_conflict(post_move("mill", "south", feb(10)), "withdrawn")
+    expect technician().get("/sections/mill/moves").int_at("items.size") == 0
+    expect post_valve("V18").status() == 201
   })
 }

@@ -1,8 +1,10 @@
 import tasks
 import server/scenarios
 import ./scenes {
-  add_meter, add_readings, feb, meter_body, post_reading, supervisor, technician, with_mill_lane,
+  add_meter, add_readings, expect_conflict, feb, meter_body, post_reading, supervisor, technician,
+  with_mill_lane,
 }
+import ./days
 
 with scenarios
 
@@ -108,4 +110,29 @@ fn report(which: Int) -> scenarios.Reply {
   } else {
     scenes.post_move("mill", "south", feb(10))
   }
+}
+
+test "a withdrawn reading only comes back if a supervisor sends it" {
+  days.with_works([(0, 0), (10, 1000)], () => {
+    days.add_house("h", [(0, 0)])
+    at = "{days.on_day(10)}"
+    for liters in [100, 200] {
+      expect post_reading("h", at, liters).status() == 201
+      expect supervisor().delete("/meters/h/readings/{at}").status() == 204
+      expect_conflict(post_reading("h", at, liters), "withdrawn")
+      expect supervisor().get(days.path(0, 10)).text_at("incomplete.reason") == "missing_readings"
+    }
+
+    scenarios.kill()
+    scenarios.start([])
+    for liters in [100, 200] { expect_conflict(post_reading("h", at, liters), "withdrawn") }
+    expect technician().get("/meters/h/readings").int_at("items.size") == 1
+
+    body = json.object().put("at", at).put("liters", 100).finish()
+    expect supervisor().post("/meters/h/readings", body).status() == 201
+    balance = supervisor().get(days.path(0, 10))
+    expect balance.text_at("status") == "measured" and balance.int_at("loss.liters") == 900
+    expect post_reading("h", at, 100).status() == 200
+    expect_conflict(post_reading("h", at, 200), "reading_differs")
+  })
 }

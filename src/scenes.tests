@@ -75,3 +75,8 @@ pub fn open_investigation(client: TestClient, zone: Str) -> Reply {
   body = json.object().put("zone", zone).put("from", feb(1)).put("to", feb(5))
   client.post("/investigations", body.put("note", "High night flow").finish())
 }
+
+pub fn expect_conflict(reply: Reply, code: Str) {
+  expect reply.status() == 409
+  expect reply.text_at("error") == code
+}
