@@ -1,8 +1,9 @@
 import json
+import tasks
 import server/access_test { Customer }
 import server/request_search
 import server/scenarios { anonymous, kill, start }
-import ./scenes { feb, add_zone, signed_in, supervisor, technician, with_server }
+import ./scenes { feb, add_zone, expect_conflict, signed_in, supervisor, technician, with_server }
 
 with scenarios
 
@@ -175,5 +176,105 @@ test "withdrawing a reading or a move leaves all the others as they were" {
     kept = lists.map(list => rows_at(list).filter(row => list != path or row.at != feb(day)))
     expect supervisor().delete("{path}/{feb(day)}").status() == 204
     expect lists.map(list => rows_at(list)) == kept
+  })
+}
+
+// A plain model of what the server remembers.
+data Ledger { stored: List<Report> = [], withdrawn: List<Report> = [] }
+
+fn Report.day(self) -> Day {
+  match self {
+    :reading(day, _) | :move(day, _, _) => day
+  }
+}
+
+fn Report.address(self) -> Text { "{@path()}/{feb(@day())}" }
+
+fn Report.repeats(self, first: Report) -> Bool {
+  self == first or (first is :move(day, zone, _) and self == :move(day, zone, none))
+}
+
+fn Report.contradicts(self, other: Report) -> Bool {
+  self is :reading(day, liters)
+    and other is :reading(other_day, other_liters)
+    and (day - other_day) * (liters - other_liters) < 0
+}
+
+// Sends a report, and expects the answer that NOTES.md gives.
+fn Ledger.send(edit self, report: Report, by_supervisor: Bool) {
+  client = if by_supervisor { supervisor() } else { technician() }
+  reply = client.post(report.path(), report.body())
+  if @stored.any(first => report.repeats(first)) {
+    expect reply.status() == 200
+  } else if @stored.any(other => other.address() == report.address()) {
+    expect_conflict(
+      reply,
+      if report is :reading(_, _) { "reading_differs" } else { "move_differs" },
+    )
+  } else if @stored.any(other => report.contradicts(other)) {
+    expect_conflict(reply, "runs_backward")
+  } else if not by_supervisor and @withdrawn.any(first => report.repeats(first)) {
+    expect_conflict(reply, "withdrawn")
+  } else {
+    expect reply.status() == 201
+    @stored.push(report)
+  }
+}
+
+// Withdraws whatever is stored for this report's moment.
+fn Ledger.withdraw(edit self, report: Report) {
+  taken = @stored.filter(other => other.address() == report.address())
+  expect supervisor().delete(report.address()).status() == if taken.is_empty() { 404 } else { 204 }
+  @stored.retain(other => not taken.has(other))
+  @withdrawn.append(taken)
+}
+
+data Step { report: Report, by_supervisor: Bool, is_withdrawn: Bool }
+
+test "any reports and withdrawals get the model's answers, and so does their repeat after a restart" (
+  steps: [Step; 8],
+) {
+  set_time_limit(120s)
+  scenes.with_mill_lane(() => {
+    scenes.add_meter("house", "customer", from: "mill")
+    var ledger = Ledger {}
+    for step in steps {
+      ledger.send(step.report, step.by_supervisor)
+      if step.is_withdrawn { ledger.withdraw(step.report) }
+    }
+
+    kill()
+    start([])
+    for step in steps { ledger.send(step.report, false) }
+    expect ledger.stored.all(report => report.is_stored())
+    expect rows_at("/meters/house/readings").size + rows_at("/sections/mill/moves").size
+      == ledger.stored.size
+  })
+}
+
+test "a report that races its own withdrawal doesn't bring it back" {
+  report = each(Report.reading(1, 0), Report.move(1, :south, none))
+  scenes.with_mill_lane(() => {
+    scenes.add_meter("house", "customer", from: "mill")
+    expect technician().post(report.path(), report.body()).status() == 201
+    statuses = simulate(only: [], () => tasks.map_index(3, i => {
+      if i == 1 { return supervisor().delete(report.address()).status() }
+      technician().post(report.path(), report.body()).status()
+    }))
+
+    expect statuses[1] == 204 and statuses[0] is 200 | 409 and statuses[2] is 200 | 409
+    expect not report.is_stored()
+  })
+}
+
+test "a retry under the first idempotency key gets the first reply, and brings nothing back" {
+  report = each(Report.reading(1, 0), Report.move(1, :south, none))
+  scenes.with_mill_lane(() => {
+    scenes.add_meter("house", "customer", from: "mill")
+    client = technician().with_header("idempotency-key", "round-1")
+    expect client.post(report.path(), report.body()).status() == 201
+    expect supervisor().delete(report.address()).status() == 204
+    expect client.post(report.path(), report.body()).status() == 201
+    expect not report.is_stored()
   })
 }

@@ -20,6 +20,13 @@ pub type Note = Text where 1 <= it.size <= 4_000
 pub data Signed { note: Note, by: Text, at: Moment }
 pub data Investigation { zone: ZoneId, period: Period, opened: Signed, closed: Signed? }
 
+// The last part is the valve, or "" if the report names none.
+pub type MoveReport = (SectionId, Moment, ZoneId, Text)
+
+pub fn move_report(id: SectionId, at: Moment, zone: ZoneId, valve: Name?) -> MoveReport {
+  (id, at, zone, Text(valve else ""))
+}
+
 pub type State {
   pub zones: store.Table<ZoneId, Zone> = store.Table(),
   pub sections: store.Table<SectionId, Section, store.InMemory, SectionIndexes> = store.Table(),
@@ -27,6 +34,10 @@ pub type State {
   pub meters: store.Table<MeterId, Meter, store.InMemory, MeterIndexes> = store.Table(),
   pub readings: store.Table<(MeterId, Moment), ReadingRow> = store.Table(),
   pub investigations: store.Table<Text, Investigation> = store.Table(),
+
+  // Each key is a report that would repeat one that was withdrawn.
+  pub withdrawn_moves: store.Table<MoveReport, ()> = store.Table(),
+  pub withdrawn_readings: store.Table<(MeterId, Moment, Liters), ()> = store.Table(),
 }
 
 pub State is store.Tables
@@ -172,7 +183,17 @@ pub State is saved_state.Stored {
   // has it proved that no route breaks that rule.
   fn rules(before: State, after: State, edit tx: Tx) {
     // A new table won't compile until it's listed here.
-    State { zones, sections, moves, meters, readings, investigations } = after
+    State {
+      zones,
+      sections,
+      moves,
+      meters,
+      readings,
+      investigations,
+      withdrawn_moves,
+      withdrawn_readings,
+    } = after
+
     by_supervisor = tx.role >= supervisor_role
 
     zones_stay = zones.all_changes(before.zones, (id, _, _) => zones.has(id))
@@ -232,6 +253,48 @@ pub State is saved_state.Stored {
     kept_readings =
       tx.keeps_rule("a reading is kept, unless a supervisor withdraws it", readings_are_kept)
     proved require kept_readings
+
+    moves_are_remembered = moves.all_changes(before.moves, ((id, at), old_row, _) => {
+      row = old_row else return true
+      withdrawn_moves.has(move_report(id, at, row.zone, row.valve))
+        and withdrawn_moves.has(move_report(id, at, row.zone, none))
+    })
+
+    readings_are_remembered = readings.all_changes(before.readings, ((id, at), old_row, _) => {
+      row = old_row else return true
+      withdrawn_readings.has((id, at, row.liters))
+    })
+
+    none_is_forgotten = withdrawn_moves.all_changes(
+      before.withdrawn_moves,
+      (key, _, _) => withdrawn_moves.has(key),
+    )
+      and withdrawn_readings.all_changes(
+        before.withdrawn_readings,
+        (key, _, _) => withdrawn_readings.has(key),
+      )
+
+    kept_withdrawals = tx.keeps_rule(
+      "a withdrawal is remembered for good",
+      moves_are_remembered and readings_are_remembered and none_is_forgotten,
+    )
+    proved require kept_withdrawals
+
+    no_move_is_back = moves.all_changes(before.moves, ((id, at), _, new_row) => {
+      row = new_row else return true
+      not before.withdrawn_moves.has(move_report(id, at, row.zone, row.valve))
+    })
+
+    no_reading_is_back = readings.all_changes(before.readings, ((id, at), _, new_row) => {
+      row = new_row else return true
+      not before.withdrawn_readings.has((id, at, row.liters))
+    })
+
+    kept_withdrawn = tx.keeps_rule(
+      "only a supervisor brings back a withdrawn reading or move",
+      by_supervisor or (no_move_is_back and no_reading_is_back),
+    )
+    proved require kept_withdrawn
 
     only_supervisors =
       by_supervisor or investigations.all_changes(before.investigations, (_, _, _) => false)

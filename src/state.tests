@@ -9,6 +9,10 @@ fn reading(liters: Liters) -> ReadingRow {
   ReadingRow { liters, reported_by: "tess", reported_at: hour(9) }
 }
 
+fn move(valve: Name?) -> MoveRow {
+  MoveRow { zone: "north", valve, reported_by: "tess", reported_at: hour(9) }
+}
+
 fn signed() -> Signed { Signed { note: "a note", by: "sam", at: hour(9) } }
 
 fn meter_on(section: SectionId) -> Meter {
@@ -26,12 +30,13 @@ fn investigation(closed: Signed?) -> Investigation {
 
 fn sample() -> State {
   var state = State {}
-  move = MoveRow { zone: "north", valve: none, reported_by: "tess", reported_at: hour(9) }
   state.zones.insert("north", Zone { name: "North" })
   state.sections.insert("mill", Section { name: "Mill Lane", first_zone: "north" })
-  state.moves.insert(("mill", hour(1)), move)
+  state.moves.insert(("mill", hour(1)), move("V17"))
   state.meters.insert("house", meter_on("mill"))
   state.readings.insert(("house", hour(5)), reading(100))
+  state.withdrawn_moves.insert(("mill", hour(2), "north", ""), ())
+  state.withdrawn_readings.insert(("house", hour(7), 200), ())
   state.investigations.insert("open", investigation(none))
   state.investigations.insert("closed", investigation(signed()))
   state
@@ -58,13 +63,35 @@ test "nothing that a balance refers to goes missing" {
   expect is_refused(state => state.meters.insert("shed", meter_on("nowhere")))
 }
 
+// These remove the sample's reading or move, and remember it by what they're given.
+fn withdraw_reading(edit state: State, liters: Liters) {
+  state.readings.remove(("house", hour(5)))
+  state.withdrawn_readings.insert(("house", hour(5), liters), ())
+}
+
+fn withdraw_move(edit state: State, valves: [Str]) {
+  state.moves.remove(("mill", hour(1)))
+  for valve in valves {
+    state.withdrawn_moves.insert(("mill", hour(1), "north", valve), ())
+  }
+}
+
 test "moves and readings are kept, unless a supervisor withdraws them" {
-  expect needs_supervisor(state => state.readings.remove(("house", hour(5))))
-  expect needs_supervisor(state => state.moves.remove(("mill", hour(1))))
+  expect needs_supervisor(state => withdraw_reading(edit state, 100))
+  expect needs_supervisor(state => withdraw_move(edit state, ["V17", ""]))
   expect is_refused(state => state.sections.put("mill", Section {
     name: "Mill Lane",
     first_zone: "south",
   }))
+}
+
+test "a withdrawal is remembered for good, and only a supervisor brings back what it took" {
+  expect is_refused(state => withdraw_reading(edit state, 101))
+  expect is_refused(state => withdraw_move(edit state, [each("V17", "")]))
+  expect is_refused(state => state.withdrawn_readings.remove(("house", hour(7), 200)))
+  expect is_refused(state => state.withdrawn_moves.remove(("mill", hour(2), "north", "")))
+  expect needs_supervisor(state => state.readings.insert(("house", hour(7)), reading(200)))
+  expect needs_supervisor(state => state.moves.insert(("mill", hour(2)), move(none)))
 }
 
 test "a meter never runs backward" {
