@@ -54,6 +54,11 @@
 - Sending the same reading or move again gets 200. A different one for the same moment gets 409,
   until a supervisor withdraws the first. A move differs if it names another zone, or a valve that
   the first didn't, so name all of a move's valves in its one `valve`.
+- A report that would repeat a withdrawn one only gets `withdrawn` if nothing else refuses it. A
+  move that names a valve doesn't repeat one that named none.
+- A retry under the same `idempotency-key` gets the first reply for a day, and stores nothing. So it
+  can get 201 for a reading or a move that has since been withdrawn, and stays so.
+- Withdrawals that were made before the server began to remember them block nothing.
 - A reading or a move more than 5 minutes ahead of the server's clock gets 422.
 - A move names only the zone that the section joins, and holds until the section's next move. One
   to the zone that it's already in is accepted, since an earlier move may not be reported yet.

@@ -81,6 +81,9 @@ sections are in different zones.
 replacement's installation. Water that passes then can show as a `measured` loss. If the pipe was
 open, enter a meter with no readings for that time, which makes the balance incomplete.
 
+**A withdrawal is remembered for good.** If a technician sends the same reading or move again, it gets
+409 with the error `withdrawn`. A supervisor can still enter it.
+
 Times are RFC 3339. A list has `items` and `next`, and takes `limit` and `cursor`. A refusal has an
 `error` code and a `message`. `GET /healthz` needs no token.
 

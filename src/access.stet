@@ -21,6 +21,18 @@ pub fn check_supervisor(tx: Tx) {
   if tx.role < supervisor_role { fail error.forbidden() }
 }
 
+// A change that would store a withdrawn reading or move again calls this first.
+pub fn check_may_bring_back(tx: Tx) {
+  claim succeeds == (tx.role >= supervisor_role)
+
+  if tx.role < supervisor_role {
+    fail error.conflict(
+      "that was withdrawn, and only a supervisor can enter it again",
+      code: "withdrawn",
+    )
+  }
+}
+
 pub type Tokens { technicians: config.Tokens, supervisors: config.Tokens }
 
 pub fn read_tokens() -> Tokens {

@@ -6,7 +6,7 @@ import server/verbs { Verbs }
 import ./access { Employee, Supervisor }
 import ./ids { Name, SectionId, ZoneId }
 import ./requests { Listing, Paging }
-import ./state { database, MoveRow }
+import ./state { database, move_report, MoveRow }
 
 pub fn add_routes(edit router: http.Router<Text>) {
   router.read("GET /sections/:id/moves", list)
@@ -54,6 +54,10 @@ fn record(caller: Employee, request: Request, id: SectionId, new: NewMove) -> Re
       fail error.conflict("that moment's move has another zone or valve", code: "move_differs")
     }
 
+    if state.withdrawn_moves.has(move_report(id, new.at, new.zone, new.valve)) {
+      access.check_may_bring_back(tx)
+    }
+
     row = MoveRow { zone: new.zone, valve: new.valve, reported_by: tx.user_id, reported_at: tx.now }
     state.moves.insert((id, new.at), row)
     Created(move_json(new.at, row)).respond()
@@ -63,8 +67,12 @@ fn record(caller: Employee, request: Request, id: SectionId, new: NewMove) -> Re
 fn withdraw(caller: Supervisor, request: Request, id: SectionId, at: Moment) -> Response {
   database.write(request, caller, (state, tx) => {
     access.check_supervisor(tx)
-    if not state.moves.has((id, at)) { fail error.not_found() }
+    row = error.found(state.moves.get((id, at)))
     state.moves.remove((id, at))
+
+    // A report repeats a move if it names the same valve, or none.
+    state.withdrawn_moves.put(move_report(id, at, row.zone, row.valve), ())
+    state.withdrawn_moves.put(move_report(id, at, row.zone, none), ())
     http.empty(204)
   })
 }

@@ -48,6 +48,8 @@ fn record(caller: Employee, request: Request, id: MeterId, new: Reading) -> Resp
       fail error.conflict("the meter read {other.liters} at {other.at}", code: "runs_backward")
     }
 
+    if state.withdrawn_readings.has((id, new.at, new.liters)) { access.check_may_bring_back(tx) }
+
     row = ReadingRow { liters: new.liters, reported_by: tx.user_id, reported_at: tx.now }
     state.readings.insert((id, new.at), row)
     Created(reading_json(new.at, row)).respond()
@@ -58,8 +60,9 @@ fn record(caller: Employee, request: Request, id: MeterId, new: Reading) -> Resp
 fn withdraw(caller: Supervisor, request: Request, id: MeterId, at: Moment) -> Response {
   database.write(request, caller, (state, tx) => {
     access.check_supervisor(tx)
-    if not state.readings.has((id, at)) { fail error.not_found() }
+    row = error.found(state.readings.get((id, at)))
     state.readings.remove((id, at))
+    state.withdrawn_readings.put((id, at, row.liters), ())
     http.empty(204)
   })
 }
