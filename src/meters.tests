@@ -2,6 +2,7 @@ import server/scenarios
 import ./scenes {
   add_meter, add_section, feb, meter_body, post_meter, supervisor, technician, with_mill_lane,
 }
+import ./days
 
 with scenarios
 
@@ -76,5 +77,74 @@ test "a time keeps its microseconds through a restart" {
     scenarios.start([])
     expect technician().get("/meters/house").text_at("installed_at") == at
     expect technician().get("/meters/house/readings").text_at("items.0.at") == at
+  })
+}
+
+// Edits from an older copy.
+
+fn with_house(scene: fn()) {
+  with_mill_lane(() => {
+    add_section("trunk", "north")
+    add_meter("h", "customer", from: "mill")
+    scene()
+  })
+}
+
+fn house() -> scenarios.Reply { supervisor().get("/meters/h") }
+
+fn put_house(if_match: Str?, body: Str) -> scenarios.Reply {
+  client = if if_match is some(tags) {
+    supervisor().with_header("if-match", tags)
+  } else {
+    supervisor()
+  }
+
+  client.put("/meters/h", body)
+}
+
+const removal = `{"measures":{"kind":"customer","from":"mill"},"removed_at":"2024-01-06T00:00:00Z"}`
+const on_trunk = `{"measures":{"kind":"customer","from":"trunk"}}`
+
+test "an edit whose If-Match matches nothing doesn't undo a removal" {
+  with_house(() => {
+    expect put_house(none, removal).status() == 200
+    removed = house().body
+    expect put_house(each(`"nothing"`, "nothing", ""), on_trunk).status() == 412
+    expect house().body == removed
+  })
+}
+
+test "a meter's tag outlasts readings and restarts, but not an edit" {
+  with_house(() => {
+    tag = house().header("etag")
+    days.add_readings("h", [(0, 0)])
+    scenarios.kill()
+    scenarios.start([])
+    expect house().header("etag") == tag
+    expect put_house(tag, removal).status() == 200
+
+    expect put_house(tag, on_trunk).status() == 412
+    expect house().text_at("measures.from") == "mill"
+    expect house().text_at("removed_at") == "{days.on_day(5)}"
+
+    current = house().header("etag")
+    if_match: Text? = each(some(current), some("{tag}, {current}"), some("*"), none)
+    expect put_house(if_match, on_trunk).status() == 200
+    expect house().body == `{"id":"h","measures":{"kind":"customer","from":"trunk"}}`
+  })
+}
+
+test "an outdated tag is refused after an unknown meter, and before an unknown section" {
+  with_house(() => {
+    client = supervisor().with_header("if-match", each(`"nothing"`, "*"))
+    expect client.put("/meters/shed", on_trunk).status() == 404
+    expect put_house(`"nothing"`, meter_body("customer", from: "none").finish()).status() == 412
+  })
+}
+
+test "without If-Match, other conditions are ignored" {
+  (name, value) = each(("if-none-match", "*"), ("if-unmodified-since", "never"))
+  with_house(() => {
+    expect supervisor().with_header(name, value).put("/meters/h", on_trunk).status() == 200
   })
 }
