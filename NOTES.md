@@ -28,6 +28,7 @@
 11. When only boundary estimates are in doubt, at least half of any loss shown above zero is real,
     and a zone that's shown zero or less lost nothing.
 12. Only a supervisor can bring back a withdrawn reading or move.
+13. A `PUT` with an outdated tag changes nothing, even when two supervisors race.
 
 ## Other rules that a user would notice
 - A period includes its start and not its end. If either falls between two readings, their usage is

@@ -1,3 +1,4 @@
+import tasks
 import server/scenarios
 import ./scenes {
   add_meter, add_section, feb, meter_body, post_meter, supervisor, technician, with_mill_lane,
@@ -146,5 +147,60 @@ test "without If-Match, other conditions are ignored" {
   (name, value) = each(("if-none-match", "*"), ("if-unmodified-since", "never"))
   with_house(() => {
     expect supervisor().with_header(name, value).put("/meters/h", on_trunk).status() == 200
+  })
+}
+
+type Kind = supply | customer | export
+type Place = mill | trunk
+type Micros = Int where 0 <= it <= 1
+
+// `copy_of` chooses which of the copies so far the edit was made from.
+data Edit { kind: Kind, place: Place, installed: Micros?, removed: Micros?, copy_of: u8 }
+
+fn Edit.body(self) -> Text {
+  pipe = if @kind is :supply {
+    meter_body("supply", into: @place.name)
+  } else {
+    meter_body(@kind.name, from: @place.name)
+  }
+
+  pipe
+    .put("installed_at", @installed.map(n => days.on_day(0) + 1us * n))
+    .put("removed_at", @removed.map(n => days.on_day(5) + 1us * n))
+    .finish()
+}
+
+test "an edit is only taken if its copy is what's stored, and tags differ just when copies do" (
+  edits: [Edit; 8],
+) {
+  with_house(() => {
+    var copies: List<scenarios.Reply> = [house()]
+    for change in edits {
+      (before, theirs) = (house(), copies[Int(change.copy_of) % copies.size])
+      status = put_house(theirs.header("etag"), change.body()).status()
+      if theirs.body == before.body {
+        expect status == 200
+      } else {
+        expect status == 412 and house().body == before.body
+        expect put_house(before.header("etag"), change.body()).status() == 200
+      }
+
+      after = house()
+      for earlier in copies {
+        expect (earlier.header("etag") == after.header("etag")) == (earlier.body == after.body)
+      }
+
+      copies.push(after)
+    }
+  })
+}
+
+test "of two edits that race from the same copy, one is kept and the other changes nothing" {
+  with_house(() => {
+    (tag, bodies) = (house().header("etag"), [removal, on_trunk])
+    statuses = simulate(only: [], () => tasks.map_index(2, i => put_house(tag, bodies[i]).status()))
+    expect statuses.sorted() == [200, 412]
+    expect house().contains("removed_at") == (statuses[0] == 200)
+    expect house().text_at("measures.from") == if statuses[0] == 200 { "mill" } else { "trunk" }
   })
 }
