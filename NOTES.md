@@ -52,6 +52,8 @@
 - An incomplete balance still shows the entries that could be projected, and their sum.
 - `PUT /meters/:id` replaces the whole description, for the past as well. It's refused if the meter
   has readings from outside the new time in service.
+- A meter's tag depends only on its id and description, so one that's put back as it was has its old
+  tag again. A bad body's 400 and an unknown meter's 404 come before 412, and other refusals after.
 - Sending the same reading or move again gets 200. A different one for the same moment gets 409,
   until a supervisor withdraws the first. A move differs if it names another zone, or a valve that
   the first didn't, so name all of a move's valves in its one `valve`.

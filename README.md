@@ -84,6 +84,10 @@ open, enter a meter with no readings for that time, which makes the balance inco
 **A withdrawal is remembered for good.** If a technician sends the same reading or move again, it gets
 409 with the error `withdrawn`. A supervisor can still enter it.
 
+**To keep one edit from undoing another,** send the `ETag` of `GET /meters/:id` back as the `If-Match`
+of the `PUT`. If the meter's description is no longer that one, it gets 412 with the error
+`outdated_tag`, and changes nothing. With `If-Match: *`, or without the header, it isn't checked.
+
 Times are RFC 3339. A list has `items` and `next`, and takes `limit` and `cursor`. A refusal has an
 `error` code and a `message`. `GET /healthz` needs no token.
 

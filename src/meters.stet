@@ -1,7 +1,9 @@
 // The routes for meters.
+import codec
 import error
 import format
 import json { Json }
+import sha256
 import server/http { Created, Reply, Request, Response }
 import server/verbs { Verbs }
 import ./access { Employee, Supervisor }
@@ -36,8 +38,22 @@ fn list(_: Employee, request: Request, paging: Paging) -> Listing<MeterJson> {
   })
 }
 
-fn show(_: Employee, request: Request, id: MeterId) -> MeterJson {
-  meter_json(id, error.found(database.read(request, state => state.meters.get(id))))
+// The tag is a hash of the description, so nothing else changes it, and it needn't be stored.
+fn etag_of(id: MeterId, meter: Meter) -> Text {
+  "\"{codec.hex(sha256.sha256(json.encode(meter_json(id, meter))))}\""
+}
+
+// `Request.check_preconditions` would apply the other conditional headers too, which are ignored.
+fn check_if_match(request: Request, etag: Str) {
+  tags = request.header_bytes("if-match") else return
+  if tags.trim() != "*" and not tags.split(',').any(tag => tag.trim() == etag.bytes) {
+    fail error.new(412, "that isn't the meter's current tag", code: "outdated_tag")
+  }
+}
+
+fn show(_: Employee, request: Request, id: MeterId) -> Response {
+  meter = error.found(database.read(request, state => state.meters.get(id)))
+  http.json_of(200, meter_json(id, meter)).header("etag", etag_of(id, meter))
 }
 
 // Refuses a description that doesn't fit the stored sections, or the readings under this id.
@@ -60,7 +76,7 @@ fn create(caller: Supervisor, request: Request, new: MeterJson) -> Response {
 // Records that a meter was removed, or mends a mistake in how it was entered.
 fn correct(caller: Supervisor, request: Request, id: MeterId, meter: Meter) -> Response {
   database.write(request, caller, (state, _) => {
-    if not state.meters.has(id) { fail error.not_found() }
+    check_if_match(request, etag_of(id, error.found(state.meters.get(id))))
     check_description(state, id, meter)
     state.meters.put(id, meter)
     http.json_of(200, meter_json(id, meter))

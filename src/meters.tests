@@ -109,9 +109,10 @@ const on_trunk = `{"measures":{"kind":"customer","from":"trunk"}}`
 test "an edit whose If-Match matches nothing doesn't undo a removal" {
   with_house(() => {
     expect put_house(none, removal).status() == 200
-    removed = house().body
-    expect put_house(each(`"nothing"`, "nothing", ""), on_trunk).status() == 412
-    expect house().body == removed
+    removed = house()
+    weak = "W/{removed.header("etag")}"
+    expect put_house(each(`"nothing"`, "nothing", " ", `"*"`, weak), on_trunk).status() == 412
+    expect house().body == removed.body
   })
 }
 
