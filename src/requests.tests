@@ -1,0 +1,101 @@
+// Times in bodies and queries, on every route that takes one.
+import json
+import server/rules
+import server/saved_state
+import server/scenarios { Reply }
+import ./main
+import ./meter { Meter, Outlet }
+import ./scenes { add_meter, meter_body, post_meter, supervisor, technician, with_mill_lane }
+import ./state { database, MoveRow, ReadingRow, Section, Zone }
+
+with scenarios
+
+const too_early = "0000-01-01T00:00:00+23:59"
+const too_late = "9999-12-31T23:59:59-05:00"
+
+fn expect_refused(reply: Reply, field: Str) {
+  expect reply.status() == 400
+  expect reply.text_at("field") == field
+}
+
+fn new_house(field: Str, at: Str) -> json.Writer {
+  meter_body("customer", from: "mill").put(field, at)
+}
+
+fn balance(from: Str, to: Str) -> Reply {
+  supervisor().get("/zones/north/balance?from={from.percent_encode()}&to={to.percent_encode()}")
+}
+
+fn sections_at(at: Str) -> Reply { technician().get("/sections?at={at.percent_encode()}") }
+
+fn investigate(from: Str, to: Str) -> Reply {
+  body = json.object().put("zone", "north").put("from", from).put("to", to).put("note", "Wet road")
+  supervisor().post("/investigations", body.finish())
+}
+
+test "a meter can't be removed after the year 9999" {
+  with_mill_lane(() => {
+    expect_refused(post_meter("h", new_house("removed_at", too_late)), "removed_at")
+    expect technician().get("/meters/h").status() == 404
+    expect post_meter("h", new_house("removed_at", "9999-12-31T23:59:59Z")).status() == 201
+  })
+}
+
+test "no report, list or period is from before the year 0000" {
+  with_mill_lane(() => {
+    add_meter("h", "customer", from: "mill")
+    expect_refused(balance(too_early, scenes.feb(1)), "from")
+    expect_refused(investigate(too_early, scenes.feb(1)), "from")
+    expect_refused(scenes.post_reading("h", too_early, 0), "at")
+    expect_refused(scenes.post_move("mill", "south", too_early), "at")
+    expect_refused(sections_at(too_early), "at")
+    expect balance("0000-01-01T00:00:00Z", "9999-12-31T23:59:59Z").status() == 200
+  })
+}
+
+// Saves rows with times that only an earlier release took.
+fn save_old_data() {
+  with saved_state.Store = database.open() {
+    database.change(rules.no_caller(), (state, tx) => {
+      at = Moment.from_seconds(-62_167_305_540)
+      state.zones.insert("north", Zone { name: "North" })
+      state.sections.insert("mill", Section { name: "Mill Lane", first_zone: "north" })
+      state.meters.insert("h", Meter {
+        measures: :customer(Outlet { from: "mill" }),
+        installed_at: none,
+        removed_at: Moment.from_seconds(253_402_318_799),
+      })
+
+      state.readings.insert(("h", at), ReadingRow {
+        liters: 0,
+        reported_by: "tess",
+        reported_at: tx.now,
+      })
+
+      state.moves.insert(("mill", at), MoveRow {
+        zone: "north",
+        valve: none,
+        reported_by: "tess",
+        reported_at: tx.now,
+      })
+    })
+  }
+}
+
+fn main_on_old_data() -> u8 {
+  save_old_data() catch _ { return 1 }
+  main.main()
+}
+
+test "data with such times still opens, and such a reading or move can be withdrawn" {
+  at = each(too_early, "-000001-12-31T00:01:00.000Z")
+  scenarios.run(main_on_old_data, settings: scenes.tokens, () => {
+    expect technician().get("/meters/h").text_at("removed_at") == "+010000-01-01T04:59:59.000Z"
+    expect technician().get("/meters").int_at("items.size") == 1
+    for list in ["/meters/h/readings", "/sections/mill/moves"] {
+      expect technician().get(list).int_at("items.size") == 1
+      expect supervisor().delete("{list}/{at}").status() == 204
+      expect technician().get(list).int_at("items.size") == 0
+    }
+  })
+}
