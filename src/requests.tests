@@ -1,5 +1,6 @@
 // Times in bodies and queries, on every route that takes one.
 import json
+import time
 import server/rules
 import server/saved_state
 import server/scenarios { Reply }
@@ -50,6 +51,64 @@ test "no report, list or period is from before the year 0000" {
     expect_refused(scenes.post_move("mill", "south", too_early), "at")
     expect_refused(sections_at(too_early), "at")
     expect balance("0000-01-01T00:00:00Z", "9999-12-31T23:59:59Z").status() == 200
+  })
+}
+
+type OffsetMinutes = Int where -1439 <= it <= 1439
+
+fn with_offset(at: Moment, minutes: OffsetMinutes) -> Text {
+  local = "{at + 1m * minutes}"
+  sign = if minutes < 0 { "-" } else { "+" }
+  "{local.trim_suffix("Z")}{sign}{(minutes.abs() / 60).zero_pad(2)}:{(minutes.abs() % 60).zero_pad(2)}"
+}
+
+// `steps` is how far the time is from one end of those years. `time.parse` only reads RFC 3339.
+test "any time field takes just the times that RFC 3339 can give back in UTC" (
+  steps: i8,
+  is_in_hours: Bool,
+  is_late: Bool,
+  minutes: OffsetMinutes,
+) {
+  (first, last) = ("0000-01-01T00:00:00.000Z", "9999-12-31T23:59:59.999999Z")
+  end = time.parse(if is_late { last } else { first }) else panic("both are RFC 3339")
+  at = end + (if is_in_hours { 1h } else { 1us }) * steps
+  (sent, in_utc) = (with_offset(at, minutes), "{at}")
+  with_mill_lane(() => {
+    add_meter("h", "customer", from: "mill")
+    add_meter("edited", "customer", from: "mill")
+
+    // Each has its field, and its status if the time is in range.
+    replies = [
+      ("installed_at", 201, post_meter("a", new_house("installed_at", sent))),
+      ("removed_at", 201, post_meter("b", new_house("removed_at", sent))),
+      (
+        "installed_at",
+        200,
+        supervisor().put("/meters/edited", new_house("installed_at", sent).finish()),
+      ),
+      (
+        "removed_at",
+        200,
+        supervisor().put("/meters/edited", new_house("removed_at", sent).finish()),
+      ),
+      ("at", if is_late { 422 } else { 201 }, scenes.post_reading("h", sent, 0)),
+      ("at", if is_late { 422 } else { 201 }, scenes.post_move("mill", "south", sent)),
+      ("from", if in_utc == last { 400 } else { 200 }, balance(sent, last)),
+      ("to", if in_utc == first { 400 } else { 200 }, balance(first, sent)),
+      ("from", if in_utc == last { 400 } else { 201 }, investigate(sent, last)),
+      ("to", if in_utc == first { 400 } else { 201 }, investigate(first, sent)),
+    ]
+
+    if time.parse(in_utc) is none {
+      for (field, _, reply) in replies { expect_refused(reply, field) }
+      return expect_refused(sections_at(sent), "at")
+    }
+
+    expect sections_at(sent).status() == 200
+    for (field, status, reply) in replies {
+      expect reply.status() == status
+      if status < 400 { expect reply.text_at(field) == in_utc }
+    }
   })
 }
 
