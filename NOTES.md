@@ -63,6 +63,8 @@
   can get 201 for a reading or a move that has since been withdrawn, and stays so.
 - Withdrawals that were made before the server began to remember them block nothing.
 - A reading or a move more than 5 minutes ahead of the server's clock gets 422.
+- A time outside the years 0000 to 9999 that older data holds is still shown with a sign and a
+  six-digit year. Such a reading or move can be withdrawn by that time, and a `PUT` mends a meter's.
 - A move names only the zone that the section joins, and holds until the section's next move. One
   to the zone that it's already in is accepted, since an earlier move may not be reported yet.
 - A balance is worked out afresh each time, so a late or withdrawn reading can change an old one.

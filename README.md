@@ -88,7 +88,8 @@ open, enter a meter with no readings for that time, which makes the balance inco
 of the `PUT`. If the meter's description is no longer that one, it gets 412 with the error
 `outdated_tag`, and changes nothing. With `If-Match: *`, or without the header, it isn't checked.
 
-Times are RFC 3339. A list has `items` and `next`, and takes `limit` and `cursor`. A refusal has an
+Times are RFC 3339. One in a body or a query gets 400, with its `field`, unless it's in the years
+0000 to 9999 in UTC. A list has `items` and `next`, and takes `limit` and `cursor`. A refusal has an
 `error` code and a `message`. `GET /healthz` needs no token.
 
 ## A balance

@@ -13,7 +13,7 @@ import ./ids { MeterId, ZoneId }
 import ./line_facts
 import ./network
 import ./period { Period }
-import ./requests
+import ./requests { Time }
 import ./state { database, State }
 import ./survey
 import ./volume { Volume }
@@ -64,7 +64,7 @@ BalanceJson is Json { writes_null = true }
 // A query's Bool would also take other words, such as "yes".
 type Flag = Text where it == "true" or it == "false", "must be true or false"
 
-data BalanceQuery is http.Query { from: Moment, to: Moment, provisional: Flag = "false" }
+data BalanceQuery is http.Query { from: Time, to: Time, provisional: Flag = "false" }
 
 fn show(_: Supervisor, request: Request, id: ZoneId, query: BalanceQuery) -> BalanceJson {
   period = requests.checked_period(query.from, query.to)

@@ -1,10 +1,9 @@
 // What a meter's dial showed, both when it was read and in between.
-import json { Json }
 
 // Fifteen digits, which any JSON reader holds exactly.
 pub type Liters = Int where 0 <= it <= 999_999_999_999_999
 
-pub data Reading is Json { at: Moment, liters: Liters }
+pub data Reading { at: Moment, liters: Liters }
 
 // A dial never runs backward, so its true value was from `least` to `most`. After its last reading
 // it has no `most`, and can be projected past the largest reading.

@@ -5,7 +5,7 @@ import server/http { Created, Reply, Request, Response }
 import server/verbs { Verbs }
 import ./access { Supervisor }
 import ./ids { ZoneId }
-import ./requests { Listing, Paging }
+import ./requests { Listing, Paging, Time }
 import ./state { database, Investigation, Note, Signed }
 
 pub fn add_routes(edit router: http.Router<Text>) {
@@ -64,7 +64,7 @@ fn show(_: Supervisor, request: Request, id: Str) -> InvestigationJson {
   investigation_json(id, error.found(database.read(request, state => state.investigations.get(id))))
 }
 
-data Opening is Json { zone: ZoneId, from: Moment, to: Moment, note: Note }
+data Opening is Json { zone: ZoneId, from: Time, to: Time, note: Note }
 
 fn open(caller: Supervisor, request: Request, opening: Opening) -> Response {
   period = requests.checked_period(opening.from, opening.to)

@@ -57,6 +57,6 @@ pub fn Meter.service_during(self, period: Period) -> Period? {
   if from < to { Period { from, to } } else { none }
 }
 
-fn is_in_order(first: Moment?, second: Moment?) -> Bool {
+pub fn is_in_order(first: Moment?, second: Moment?) -> Bool {
   not (first is some(earlier) and second is some(later) and later < earlier)
 }

@@ -8,18 +8,14 @@ import server/http { Created, Reply, Request, Response }
 import server/verbs { Verbs }
 import ./access { Employee, Supervisor }
 import ./ids { MeterId }
-import ./meter { Meter }
-import ./requests { Listing, Paging }
+import ./meter { is_in_order, Meter, Pipe }
+import ./requests { Listing, Paging, Time }
 import ./state { database, State }
 
 pub fn add_routes(edit router: http.Router<Text>) {
   router.read("GET /meters", list)
   router.read("GET /meters/:id", show)
-
-  // allow(mass-assignment): a supervisor describes the whole meter
   router.write("POST /meters", create)
-
-  // allow(mass-assignment): likewise
   router.write("PUT /meters/:id", correct)
 }
 
@@ -56,6 +52,16 @@ fn show(_: Employee, request: Request, id: MeterId) -> Response {
   http.json_of(200, meter_json(id, meter)).header("etag", etag_of(id, meter))
 }
 
+// A meter as a supervisor sends it.
+data Description is Json { measures: Pipe, installed_at: Time?, removed_at: Time? }
+  where is_in_order(installed_at, removed_at), "can't be removed before it's installed"
+
+fn Description.meter(self) -> Meter {
+  Meter { measures: @measures, installed_at: @installed_at, removed_at: @removed_at }
+}
+
+data NewMeter is Json { id: MeterId, description: format.Flat<Description> }
+
 // Refuses a description that doesn't fit the stored sections, or the readings under this id.
 fn check_description(state: State, id: MeterId, meter: Meter) {
   requests.check_known("measures", meter.measures.sections().all(each => state.sections.has(each)))
@@ -64,17 +70,19 @@ fn check_description(state: State, id: MeterId, meter: Meter) {
   }
 }
 
-fn create(caller: Supervisor, request: Request, new: MeterJson) -> Response {
+fn create(caller: Supervisor, request: Request, new: NewMeter) -> Response {
+  meter = new.description.value.meter()
   database.write(request, caller, (state, _) => {
     if state.meters.has(new.id) { fail requests.id_taken() }
-    check_description(state, new.id, new.meter.value)
-    state.meters.insert(new.id, new.meter.value)
-    Created(new).respond()
+    check_description(state, new.id, meter)
+    state.meters.insert(new.id, meter)
+    Created(meter_json(new.id, meter)).respond()
   })
 }
 
 // Records that a meter was removed, or mends a mistake in how it was entered.
-fn correct(caller: Supervisor, request: Request, id: MeterId, meter: Meter) -> Response {
+fn correct(caller: Supervisor, request: Request, id: MeterId, new: Description) -> Response {
+  meter = new.meter()
   database.write(request, caller, (state, _) => {
     check_if_match(request, etag_of(id, error.found(state.meters.get(id))))
     check_description(state, id, meter)

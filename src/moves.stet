@@ -5,7 +5,7 @@ import server/http { Created, Reply, Request, Response }
 import server/verbs { Verbs }
 import ./access { Employee, Supervisor }
 import ./ids { Name, SectionId, ZoneId }
-import ./requests { Listing, Paging }
+import ./requests { Listing, Paging, Time }
 import ./state { database, move_report, MoveRow }
 
 pub fn add_routes(edit router: http.Router<Text>) {
@@ -37,7 +37,7 @@ fn list(_: Employee, request: Request, id: SectionId, paging: Paging) -> Listing
   })
 }
 
-data NewMove is Json { at: Moment, zone: ZoneId, valve: Name? }
+data NewMove is Json { at: Time, zone: ZoneId, valve: Name? }
 
 // A move to the zone that the section seems to be in already is accepted, since the move that took
 // it out of that zone may not have been reported yet.

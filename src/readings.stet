@@ -4,9 +4,9 @@ import json { Json }
 import server/http { Created, Reply, Request, Response }
 import server/verbs { Verbs }
 import ./access { Employee, Supervisor }
-import ./dial { Reading }
+import ./dial { Liters, Reading }
 import ./ids { MeterId }
-import ./requests { Listing, Paging }
+import ./requests { Listing, Paging, Time }
 import ./state { database, ReadingRow }
 
 pub fn add_routes(edit router: http.Router<Text>) {
@@ -31,7 +31,9 @@ fn list(_: Employee, request: Request, id: MeterId, paging: Paging) -> Listing<R
   })
 }
 
-fn record(caller: Employee, request: Request, id: MeterId, new: Reading) -> Response {
+data NewReading is Json { at: Time, liters: Liters }
+
+fn record(caller: Employee, request: Request, id: MeterId, new: NewReading) -> Response {
   database.write(request, caller, (state, tx) => {
     meter = error.found(state.meters.get(id))
     requests.check_has_happened(new.at, tx.now)
@@ -44,7 +46,7 @@ fn record(caller: Employee, request: Request, id: MeterId, new: Reading) -> Resp
       fail error.conflict("the meter read {known.liters} at that moment", code: "reading_differs")
     }
 
-    if state.contradiction(id, new) is some(other) {
+    if state.contradiction(id, Reading { at: new.at, liters: new.liters }) is some(other) {
       fail error.conflict("the meter read {other.liters} at {other.at}", code: "runs_backward")
     }
 

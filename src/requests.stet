@@ -1,4 +1,4 @@
-// What several routes share: pages of a list, and the usual refusals.
+// What several routes share: pages of a list, times, and the usual refusals.
 import error
 import json { Json }
 import server/http
@@ -15,6 +15,14 @@ pub Listing<T: Json + Owned> is Json { writes_null = true }
 pub fn Listing.new(take page: store.Page<T>) -> Listing<T> {
   Listing { items: page.items, next: page.next }
 }
+
+const start_of_year_0 = Moment.from_seconds(-62_167_219_200)
+const end_of_year_9999 = Moment.from_seconds(253_402_300_800)
+
+// A time in a body or a query, which a reply can give back as RFC 3339. Stored rows and the paths
+// that name them take any Moment, since older data may have others.
+pub type Time = Moment
+  where start_of_year_0 <= it < end_of_year_9999, "must be in the years 0000 to 9999 in UTC"
 
 pub fn id_taken() -> error.Error { error.conflict("that id is in use", code: "id_taken") }
 

@@ -5,7 +5,7 @@ import server/http { Created, Reply, Request, Response }
 import server/verbs { Verbs }
 import ./access { Employee, Supervisor }
 import ./ids { Name, SectionId, ZoneId }
-import ./requests { Listing, Paging }
+import ./requests { Listing, Paging, Time }
 import ./state { database, Section, State }
 
 pub fn add_routes(edit router: http.Router<Text>) {
@@ -20,7 +20,7 @@ fn section_json(state: State, id: SectionId, section: Section, at: Moment) -> Se
   SectionJson { id, name: section.name, zone: state.history(id, at, at).zone_at(at) }
 }
 
-data Filter is http.Query { zone: ZoneId?, at: Moment? }
+data Filter is http.Query { zone: ZoneId?, at: Time? }
 
 fn list(_: Employee, request: Request, filter: Filter, paging: Paging) -> Listing<SectionJson> {
   at = filter.at else Clock.now()
