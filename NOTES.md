@@ -1,11 +1,9 @@
 # Notes
 
 ## Open questions about the spec
-- **Whose customers are on a section that moves at exactly a balance's `to`?** The ticket for
-  `customers` goes by `GET /sections` at `to`, which already lists it in its new zone. But then that
-  move would change a balance that ended by its moment, against rules 3 and 9. The rules are kept:
-  for that balance, the section's customers count in the zone that it's leaving. To follow the
-  ticket there, those rules would need an exception for `customers` and `loss_per_customer_day`.
+- **Should a retry under its first `idempotency-key` get `withdrawn`?** For a day, such a retry gets
+  the first reply again, as on every route. So it can get 201 for a reading or a move that has since
+  been withdrawn. It stores nothing, so rule 12 holds. With another key, or none, it gets 409.
 
 ## Rules that must always hold
 1. Water passed between zones leaves one and enters the other in equal amounts, and is never
@@ -59,8 +57,6 @@
   the first didn't, so name all of a move's valves in its one `valve`.
 - A report that would repeat a withdrawn one only gets `withdrawn` if nothing else refuses it. A
   move that names a valve doesn't repeat one that named none.
-- A retry under the same `idempotency-key` gets the first reply for a day, and stores nothing. So it
-  can get 201 for a reading or a move that has since been withdrawn, and stays so.
 - Withdrawals that were made before the server began to remember them block nothing.
 - A reading or a move more than 5 minutes ahead of the server's clock gets 422.
 - A time outside the years 0000 to 9999 that older data holds is still shown with a sign and a
@@ -73,7 +69,8 @@
   the loss's `least` and `most`. Those bounds may be wider than they need to be.
 - A total too large for 64 bits gets 422.
 - Every balance has `customers`: the zone's customer meters that are in service at `to`, read or
-  not. One installed at that moment counts, and one removed at it doesn't.
+  not. One installed at that moment counts, and one removed at it doesn't. If a section moves at
+  exactly `to`, its customers count in the zone that it's leaving.
 - `loss_per_customer_day` divides each of the loss's numbers by `customers` and the period's exact
   days, and rounds down once. It's null with no loss, no customers, or a number beyond 64 bits.
 - An investigation can be opened whatever the balance says, and a zone can have several. A closed

@@ -174,9 +174,10 @@ src/balances.stet), provisional or not:
 - Loss is what entered less what left. Whatever the dials truly did between readings, the true
   totals and the true loss are from `least` to `most`, and those that aren't estimates are exact.
 - If a zone's supply, export and customer meters were read (or rightly projected) at the period's
-  ends and at any removal, it's only shown a loss above zero when it truly lost water, however its
-  valves moved. An estimated loss can still include some transferred water. Without those readings,
-  a zone that lost nothing can show an estimated or provisional loss.
+  ends and at any removal, then at least half of any loss that it's shown above zero is real, and if
+  it's shown zero or less it lost nothing. That holds however its valves moved, and asks nothing of
+  a meter with a boundary estimate. Without those readings, an estimated or provisional loss can
+  still show a leak that isn't there, or hide one.
 - Over all of the zones, as much is transferred in as out, to the liter, and the other totals add up
   to what they would with no moves. That's if no zone's total is null.
 - A move changes nothing in the balance for a period that ended by its moment.
@@ -196,6 +197,8 @@ src/balances.stet), provisional or not:
 Proved of every route (src/state.stet):
 - Only a caller who was signed in as a supervisor opens or closes an investigation, or withdraws or
   changes a stored reading or move. An investigation only changes by being closed, once.
+- Every withdrawal is remembered for good, and only a supervisor can store that reading or move again.
+  That leaves out withdrawals made by a release that didn't remember them.
 - No meter runs backward, or is read while it's out of service.
 - Zones, sections and meters are never removed, and sections, moves and meters only name zones and
   sections that exist.
@@ -214,6 +217,10 @@ Only tested:
   supervisor sees balances and investigations, adds zones and sections, or adds and changes meters.
 - Valid requests are accepted and stored as they were sent, a repeat counts once, and a withdrawal
   takes only the reading or move that it names.
+- A technician's report is only refused as `withdrawn` if it repeats one that was.
+- A meter's tag changes just when its description does, and a `PUT` with an outdated one changes
+  nothing, even in a race.
+- A time outside the years 0000 to 9999 is refused, and older data that has one still opens.
 - What was acknowledged survives crashes, power loss and simultaneous requests.
 - A balance is for the zone, period and `provisional` that were asked for, and `projected_liters`
   adds up over the zones.

@@ -396,7 +396,7 @@ test "customers who moved in the period count for the zone that they ended it in
   })
 }
 
-// Rule 3 of NOTES.md, whose open question is about this case.
+// Rule 3 of NOTES.md.
 test "a move at the period's very end takes no customers out of its balance" {
   with_houses([(10, 10_000)], [(10, 1000)], () => {
     install_house("d", on_day(10))
