@@ -249,6 +249,7 @@ pub proof fn there_is_one_survey(
 
   claim ours == theirs
 
+  // Each of our lines is right, so they have it too.
   prove every line in ours { theirs.has(line) } by {
     has_every_right_line(state, zone, period, theirs, line, is_provisional)
   }

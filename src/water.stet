@@ -211,7 +211,6 @@ proof fn line_is_the_truth(
   Line { meter, role, .. } = line
   spans = spans_of(state, meter, zone, role, period.from, period.to)
   if line.volume is not none and not balance.is_transfer(line) {
-    prove ends_are_right(state, dial, meter, zone, period)
     spans_miss_no_water(state, dial, meter, zone, role, period.from, period.to)
     prove every span in spans {
       line_facts.estimate_in(state, meter, span) == dial(meter, span.to) - dial(meter, span.from)
