@@ -91,7 +91,7 @@ pub proof fn a_move_never_makes_a_leak(
   }
 }
 
-// Rule 11. When only boundary estimates are in doubt, at least half of any loss shown above zero is
+// Rule 1. When only boundary estimates are in doubt, at least half of any loss shown above zero is
 // real, and a zone that's shown zero or less lost nothing.
 pub proof fn boundary_estimates_never_mislead(
   state: State,
@@ -370,7 +370,7 @@ pub proof fn the_option_only_fills_gaps(state: State, zone: ZoneId, period: Peri
   }
 }
 
-// Rule 10. The rate is the reply's own loss, shared among the zone's customers, and says no more.
+// Rule 9. The rate is the reply's own loss, shared among the zone's customers, and says no more.
 pub proof fn the_rate_follows_the_loss(
   state: State,
   zone: ZoneId,
@@ -386,7 +386,7 @@ pub proof fn the_rate_follows_the_loss(
   }
 }
 
-// Rules 1 and 10. No crew is sent by a rate above zero unless the loss is above zero too.
+// Rules 1 and 9. No crew is sent by a rate above zero unless the loss is above zero too.
 pub proof fn the_rate_makes_no_leak(
   state: State,
   zone: ZoneId,
