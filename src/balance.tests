@@ -1,3 +1,4 @@
+import ./calendar { hours }
 import ./volume { exactly }
 
 fn about(liters: Int, least: i128?, most: i128?) -> Volume {
@@ -5,13 +6,7 @@ fn about(liters: Int, least: i128?, most: i128?) -> Volume {
 }
 
 fn line(role: Role, counted: Volume?) -> Line {
-  Line {
-    meter: "m",
-    role,
-    extent: Period { from: Moment.epoch(), to: Moment.epoch() + 1h },
-    volume: counted,
-    straddles_move: false,
-  }
+  Line { meter: "m", role, extent: hours(0, 1), volume: counted, straddles_move: false }
 }
 
 test "loss is what entered, less what left or reached customers" {

@@ -1,8 +1,9 @@
 import server/scenarios
-import ./days { on_day }
+import ./calendar { hour, hours, on_day }
+import ./days
 import ./scenes {
-  add_meter, add_readings, add_section, feb, meter_body, post_meter, post_move, supervisor,
-  technician, with_mill_lane,
+  add_meter, add_readings, add_section, meter_body, post_meter, post_move, supervisor, technician,
+  with_mill_lane,
 }
 
 with scenarios
@@ -22,7 +23,7 @@ fn with_town(scene: fn()) {
 }
 
 fn balance_of(zone: Str, from: Int, to: Int) -> scenarios.Reply {
-  supervisor().get("/zones/{zone}/balance?from={feb(from)}&to={feb(to)}")
+  supervisor().get("/zones/{zone}/balance?from={on_day(from)}&to={on_day(to)}")
 }
 
 test "water passed between zones leaves one and enters the other, and isn't loss" {
@@ -49,7 +50,7 @@ test "a late move shifts customers from its moment on, and leaves earlier balanc
     add_readings("house", [(1, 0), (3, 300), (5, 1000)])
     earlier = ["north", "south"].map(zone => balance_of(zone, 1, 3).body)
 
-    expect post_move("mill", "south", feb(3)).status() == 201
+    expect post_move("mill", "south", on_day(3)).status() == 201
     expect ["north", "south"].map(zone => balance_of(zone, 1, 3).body) == earlier
     expect balance_of("north", 1, 5).int_at("consumed.liters") == 300
     expect balance_of("south", 1, 5).int_at("consumed.liters") == 700
@@ -61,7 +62,7 @@ test "usage that straddles a move is divided by time, and labeled an estimate" {
   with_town(() => {
     add_meter("house", "customer", from: "mill")
     add_readings("house", [(1, 0), (5, 1001)])
-    expect post_move("mill", "south", feb(2)).status() == 201
+    expect post_move("mill", "south", on_day(2)).status() == 201
 
     (north, south) = (balance_of("north", 1, 5), balance_of("south", 1, 5))
     expect north.json_at("consumed") == `{"liters":250,"is_estimate":true,"least":0,"most":1001}`
@@ -70,7 +71,7 @@ test "usage that straddles a move is divided by time, and labeled an estimate" {
     expect south.json_at("supplied.is_estimate") == "false"
 
     // Two stays between the same readings can't have used more than the meter counted.
-    expect post_move("mill", "north", feb(4)).status() == 201
+    expect post_move("mill", "north", on_day(4)).status() == 201
     expect balance_of("north", 1, 5).json_at("consumed")
       == `{"liters":501,"is_estimate":true,"least":0,"most":1001}`
   })
@@ -80,8 +81,8 @@ test "a period that lies between two readings may have had none of their usage, 
   with_town(() => {
     add_meter("house", "customer", from: "mill")
     add_readings("house", [(1, 0), (9, 800)])
-    expect post_move("mill", "south", feb(3)).status() == 201
-    expect post_move("mill", "north", feb(4)).status() == 201
+    expect post_move("mill", "south", on_day(3)).status() == 201
+    expect post_move("mill", "north", on_day(4)).status() == 201
     expect balance_of("north", 2, 5).json_at("consumed")
       == `{"liters":200,"is_estimate":true,"least":0,"most":800}`
   })
@@ -106,7 +107,7 @@ test "a meter inside a zone needs no readings, until a move puts it on the bound
   with_town(() => {
     add_meter("tee", "link", from: "main", into: "mill")
     expect balance_of("north", 1, 5).text_at("status") == "measured"
-    expect post_move("mill", "south", feb(3)).status() == 201
+    expect post_move("mill", "south", on_day(3)).status() == 201
     expect balance_of("north", 1, 3).text_at("status") == "measured"
     expect balance_of("north", 1, 5).text_at("status") == "incomplete"
   })
@@ -120,7 +121,7 @@ test "an estimated transfer isn't reported as a leak" {
     add_meter("farm", "customer", from: "hill")
     add_readings("tee", [(1, 0), (5, 800)])
     add_readings("farm", [(1, 0), (5, 2000)])
-    expect post_move("mill", "south", feb(3)).status() == 201
+    expect post_move("mill", "south", on_day(3)).status() == 201
 
     south = balance_of("south", 1, 5)
     expect south.json_at("transferred_in")
@@ -144,7 +145,7 @@ test "water that went to a moved customer isn't reported as a leak" {
     add_readings("works", [(1, 0), (5, 800)])
     add_readings("tee", [(1, 0), (4, 200), (5, 800)])
     add_readings("house", [(1, 0), (5, 800)])
-    expect post_move("mill", "south", feb(4)).status() == 201
+    expect post_move("mill", "south", on_day(4)).status() == 201
 
     from = each(1, 4)  // A period that begins with the move has that move in it.
     south = balance_of("south", from, 5)
@@ -166,7 +167,7 @@ test "the example in README.md loses 200 liters, and passes 200 more to south" {
     add_readings("works", [(1, 0), (5, 1000)])
     add_readings("tee", [(1, 0), (5, 800)])
     add_readings("house", [(1, 0), (5, 800)])
-    expect post_move("mill", "south", feb(4)).status() == 201
+    expect post_move("mill", "south", on_day(4)).status() == 201
     expect balance_of("north", 1, 5).json_at("incomplete")
       == `{"reason":"uncertain_transfer","meters":["house","tee"]}`
 
@@ -186,10 +187,10 @@ test "the example in README.md loses 200 liters, and passes 200 more to south" {
 
 test "a meter and its replacement each count for their own time" {
   with_town(() => {
-    expect post_meter("old", meter_body("customer", from: "mill").put("removed_at", feb(3)))
+    expect post_meter("old", meter_body("customer", from: "mill").put("removed_at", on_day(3)))
         .status()
       == 201
-    expect post_meter("new", meter_body("customer", from: "mill").put("installed_at", feb(3)))
+    expect post_meter("new", meter_body("customer", from: "mill").put("installed_at", on_day(3)))
         .status()
       == 201
     add_readings("old", [(1, 99_000), (3, 99_400)])
@@ -212,7 +213,7 @@ test "mending a meter that was entered on the wrong section mends past balances 
 
 test "a balance is for a supervisor, a known zone and a period that runs forward" {
   with_town(() => {
-    expect technician().get("/zones/north/balance?from={feb(1)}&to={feb(5)}").status() == 403
+    expect technician().get("/zones/north/balance?from={on_day(1)}&to={on_day(5)}").status() == 403
     expect balance_of("west", 1, 5).status() == 404
     expect balance_of("north", 5, 5).status() == 400 and balance_of("north", 5, 1).status() == 400
 
@@ -227,13 +228,11 @@ fn full_meters(role: Role, count: Int, rest: Int) -> List<Line> {
   (List.filled(count, 999_999_999_999_999) + [rest]).map(liters => Line {
     meter: "m",
     role,
-    extent: first_hour(),
+    extent: hours(0, 1),
     volume: Volume { liters, least: liters, most: liters, is_estimate: false },
     straddles_move: false,
   })
 }
-
-fn first_hour() -> Period { Period { from: Moment.epoch(), to: Moment.epoch() + 1h } }
 
 test "projected liters too large for 64 bits get 422, even if no total is shown" {
   lines = full_meters(:consumed, 9224, 0).map(line => Line {
@@ -242,7 +241,7 @@ test "projected liters too large for 64 bits get 422, even if no total is shown"
   })
 
   unread = Line { ..lines[0], volume: none, projection: none }
-  expect balance_json("north", first_hour(), [unread] + lines, 0) fails error.Error {
+  expect balance_json("north", hours(0, 1), [unread] + lines, 0) fails error.Error {
     status: 422,
     ..,
   }
@@ -252,11 +251,11 @@ test "projected liters too large for 64 bits get 422, even if no total is shown"
 test "a total too large for 64 bits gets 422" {
   role = each(Role.all)
   rest = Int.max_value() - 9223 * 999_999_999_999_999
-  largest = balance_json("north", first_hour(), full_meters(role, 9223, rest), 0)
+  largest = balance_json("north", hours(0, 1), full_meters(role, 9223, rest), 0)
   expect largest.loss?.liters == if role.enters { Int.max_value() } else { -Int.max_value() }
   expect balance_json(
     "north",
-    first_hour(),
+    hours(0, 1),
     full_meters(role, 9223, rest + 1),
     0,
   ) fails error.Error { status: 422, .. }
@@ -303,8 +302,8 @@ test "the rate is the loss for each customer and day, rounded down" {
 
 test "an estimated loss and its bounds are divided by the period's exact days" {
   with_houses([(10, 10_000)], [(10, 1000)], () => {
-    end = on_day(0) + 36h
-    expect scenes.post_reading("works", "{end}", 1500).status() == 201
+    end = hour(36)
+    expect scenes.post_reading("works", end, 1500).status() == 201
 
     reply = supervisor().get("/zones/north/balance?from={on_day(0)}&to={end}")
     expect reply.json_at("loss") == `{"liters":1050,"is_estimate":true,"least":-1500,"most":1500}`
@@ -315,8 +314,8 @@ test "an estimated loss and its bounds are divided by the period's exact days" {
 test "a rate too large for 64 bits is null, and the rest of the balance is given" {
   with_houses([], [], () => {
     (end, largest) = (on_day(0) + 1s, 999_999_999_999_999)
-    expect scenes.post_reading("works", "{end}", largest).status() == 201
-    for id in houses { expect scenes.post_reading(id, "{end}", 0).status() == 201 }
+    expect scenes.post_reading("works", end, largest).status() == 201
+    for id in houses { expect scenes.post_reading(id, end, 0).status() == 201 }
 
     reply = supervisor().get("/zones/north/balance?from={on_day(0)}&to={end}")
     expect reply.status() == 200 and reply.text_at("status") == "measured"
@@ -326,7 +325,7 @@ test "a rate too large for 64 bits is null, and the rest of the balance is given
 }
 
 test "each of a rate's three numbers has to fit in 64 bits" {
-  half_day = Period { from: on_day(0), to: on_day(0) + 12h }
+  half_day = hours(0, 12)
   (low, high) = (Int.min_value() / 2, Int.max_value() / 2)
   widest = Figure { liters: 0, is_estimate: true, least: low, most: high }
   expect per_customer_day(widest, 1, half_day)
@@ -343,7 +342,7 @@ test "each of a rate's three numbers has to fit in 64 bits" {
 
 test "customers are those in service at the period's end, so a replacement counts once" {
   with_houses([(10, 10_000)], [], () => {
-    for (id, day) in [("a", 10), ("b", 10), ("c", 4)] { days.add_readings(id, [(day, 1000)]) }
+    for (id, day) in [("a", 10), ("b", 10), ("c", 4)] { add_readings(id, [(day, 1000)]) }
     remove_house("c", on_day(4))
     remove_house("b", on_day(10))
     install_house("b2", on_day(10))
@@ -368,7 +367,7 @@ test "customers count without their readings, in an incomplete balance or a prov
 test "an export isn't a customer, and a zone with no customers has no rate" {
   days.with_works([(0, 0), (10, 10_000)], () => {
     add_meter("border", "export", from: "mill")
-    days.add_readings("border", [(0, 0), (10, 1000)])
+    add_readings("border", [(0, 0), (10, 1000)])
 
     reply = ten_days()
     expect reply.text_at("status") == "measured" and reply.int_at("loss.liters") == 9000
@@ -381,13 +380,13 @@ test "customers who moved in the period count for the zone that they ended it in
     add_section("trunk", "north")
     add_meter("works", "supply", into: "trunk")
     add_meter("tee", "link", from: "trunk", into: "mill")
-    days.add_readings("works", [(0, 0), (5, 2000), (10, 4000)])
-    days.add_readings("tee", [(0, 0), (5, 1200), (10, 2400)])
+    add_readings("works", [(0, 0), (5, 2000), (10, 4000)])
+    add_readings("tee", [(0, 0), (5, 1200), (10, 2400)])
     for (id, section) in [("a", "trunk"), ("b", "mill"), ("c", "mill")] {
       days.add_house(id, [(0, 0), (5, 500), (10, 1000)], section)
     }
 
-    expect post_move("mill", "south", "{on_day(5)}").status() == 201
+    expect post_move("mill", "south", on_day(5)).status() == 201
     (north, south) = (ten_days(), ten_days("south"))
     expect north.int_at("loss.liters") == 800 and north.int_at("customers") == 1
     expect south.int_at("loss.liters") == 200 and south.int_at("customers") == 2
@@ -403,10 +402,10 @@ test "a move at the period's very end takes no customers out of its balance" {
     (north, south) = (ten_days(), ten_days("south"))
     expect north.int_at("customers") == 4 and south.int_at("customers") == 0
 
-    expect post_move("mill", "south", "{on_day(10)}").status() == 201
+    expect post_move("mill", "south", on_day(10)).status() == 201
     expect ten_days().body == north.body and ten_days("south").body == south.body
 
-    expect post_move("mill", "south", "2024-01-10T23:59:59.999999Z").status() == 201
+    expect post_move("mill", "south", on_day(10) - 1us).status() == 201
     expect ten_days().int_at("customers") == 0 and ten_days("south").int_at("customers") == 4
   })
 }
@@ -418,18 +417,18 @@ fn with_trunk(supplied: Int, scene: fn()) {
   with_mill_lane(() => {
     add_section("trunk", "north")
     add_meter("works", "supply", into: "trunk")
-    days.add_readings("works", [(0, 0), (10, supplied)])
+    add_readings("works", [(0, 0), (10, supplied)])
     scene()
   })
 }
 
 fn move_mill_south(day: Int) {
-  expect post_move("mill", "south", "{on_day(day)}").status() == 201
+  expect post_move("mill", "south", on_day(day)).status() == 201
 }
 
 fn add_tee(readings: [(Int, Int)]) {
   add_meter("tee", "link", from: "trunk", into: "mill")
-  days.add_readings("tee", readings)
+  add_readings("tee", readings)
 }
 
 fn expect_uncertain(reply: scenarios.Reply, meter: Str) {
@@ -448,7 +447,7 @@ test "a loss is withheld if more than half of it could be transfer, until the li
     expect ten_days().json_at("transferred_out")
       == `{"liters":1000,"is_estimate":true,"least":0,"most":10000}`
 
-    days.add_readings("tee", [(9, 0)])
+    add_readings("tee", [(9, 0)])
     expect ten_days().text_at("status") == "measured"
     expect ten_days().int_at("loss.liters") == supplied - 10_000
   })
@@ -470,7 +469,7 @@ test "a loss of zero is withheld if the link's estimate could hide a leak, until
     add_tee([(0, 0), (20, 10_000)])
     expect_uncertain(ten_days(), "tee")
 
-    days.add_readings("tee", [(10, 0)])
+    add_readings("tee", [(10, 0)])
     expect ten_days().text_at("status") == "measured" and ten_days().int_at("loss.liters") == 5000
   })
 }

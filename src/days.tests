@@ -1,15 +1,7 @@
-// Helpers for the scenes that count in days. Day 0 is the first day of 2024.
+// Helpers for the scenes about balances.
 import server/scenarios { Reply }
-import ./scenes { add_meter, post_reading, supervisor }
-
-pub fn on_day(n: Int) -> Moment { Moment.from_seconds(1_704_067_200) + 24h * n }
-
-// Each reading is a day and the liters on the dial.
-pub fn add_readings(meter: Str, readings: [(Int, Int)]) {
-  for (n, liters) in readings {
-    expect post_reading(meter, "{on_day(n)}", liters).status() == 201
-  }
-}
+import ./calendar { on_day }
+import ./scenes { add_meter, add_readings, supervisor }
 
 pub fn add_house(id: Str, readings: [(Int, Int)], section: Str = "mill") {
   add_meter(id, "customer", from: section)

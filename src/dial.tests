@@ -1,4 +1,4 @@
-fn hour(n: Int) -> Moment { Moment.epoch() + 1h * n }
+import ./calendar { hour }
 
 test "usage between two readings is divided by time" {
   (before, after) = (Reading { at: hour(0), liters: 100 }, Reading { at: hour(3), liters: 200 })

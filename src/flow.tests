@@ -1,7 +1,5 @@
+import ./calendar { hour, hours }
 import ./history { Move }
-
-fn hour(n: Int) -> Moment { Moment.epoch() + 1h * n }
-fn hours(from: Int, to: Int) -> Period { Period { from: hour(from), to: hour(to) } }
 
 fn section(first_zone: ZoneId, moves: [(Int, ZoneId)] = []) -> Frozen<History> {
   var history = History(first_zone)

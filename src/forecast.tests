@@ -1,8 +1,10 @@
-// Provisional balances, through the routes. Day 0 is the first day of 2024.
+// Provisional balances, through the routes.
 import server/scenarios
-import ./days { add_house, add_readings, on_day, path, provisional, with_works }
+import ./calendar { on_day }
+import ./days { add_house, path, provisional, with_works }
 import ./scenes {
-  add_meter, add_section, meter_body, post_meter, post_move, post_reading, supervisor, technician,
+  add_meter, add_readings, add_section, meter_body, post_meter, post_move, post_reading, supervisor,
+  technician,
 }
 
 with scenarios
@@ -131,7 +133,7 @@ test "a basis needs its whole span of readings, to the microsecond" {
 
   with_works([], () => {
     add_house("h", [(400, 36_400)])
-    expect post_reading("h", "{on_day(400) - span}", 0).status() == 201
+    expect post_reading("h", on_day(400) - span, 0).status() == 201
     expect provisional(400, 410).json_at("meters.0.projection") == projection
   })
 }
@@ -176,7 +178,7 @@ test "a meter that was removed unread is projected up to its removal" {
     expect reply.int_at("meters.0.projection.liters") == 500
 
     // A move at that moment takes none of its water, so it adds no doubt.
-    expect post_move("mill", "south", "{on_day(95)}").status() == 201
+    expect post_move("mill", "south", on_day(95)).status() == 201
     add_readings("works", [(95, 700)])
     expect provisional(90, 100).int_at("loss.liters") == 200
   })
@@ -201,7 +203,7 @@ test "projected use follows a move, and withholds the loss until it's read at th
   with_tee(() => {
     before = provisional(90, 95)
     expect before.text_at("status") == "provisional" and before.int_at("loss.liters") == 200
-    expect post_move("mill", "south", "{on_day(95)}").status() == 201
+    expect post_move("mill", "south", on_day(95)).status() == 201
     expect provisional(90, 95).body == before.body
     for zone in ["north", "south"] {
       reply = provisional(90, 100, zone)
@@ -225,7 +227,7 @@ test "projected use follows a move, and withholds the loss until it's read at th
 test "a projected entry has just the liters of its stays in the zone" {
   with_tee(() => {
     for (n, zone) in [(92, "south"), (95, "north")] {
-      expect post_move("mill", zone, "{on_day(n)}").status() == 201
+      expect post_move("mill", zone, on_day(n)).status() == 201
     }
 
     north = provisional(85, 100)

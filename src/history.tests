@@ -1,4 +1,4 @@
-fn hour(n: Int) -> Moment { Moment.epoch() + 1h * n }
+import ./calendar { hour }
 
 fn move_to(zone: ZoneId, at: Int) -> Move { Move { at: hour(at), zone } }
 

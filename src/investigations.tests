@@ -1,5 +1,6 @@
 import tasks
 import server/scenarios { TestClient }
+import ./calendar { on_day }
 import ./scenes { open_investigation, supervisor, technician, with_mill_lane }
 
 with scenarios
@@ -28,7 +29,7 @@ test "an investigation keeps its zone, its period and both of its notes" {
 
     kept = supervisor().get("/investigations/{id}")
     expect kept.text_at("zone") == "south"
-    expect kept.text_at("from") == scenes.feb(1) and kept.text_at("to") == scenes.feb(5)
+    expect kept.text_at("from") == "{on_day(1)}" and kept.text_at("to") == "{on_day(5)}"
     expect kept.text_at("opened.note") == "High night flow" and kept.text_at("opened.by") == "sam"
     expect kept.text_at("closed.note") == "Mended a joint"
   })

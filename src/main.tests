@@ -3,7 +3,8 @@ import tasks
 import server/access_test { Customer }
 import server/request_search
 import server/scenarios { anonymous, kill, start }
-import ./scenes { feb, add_zone, expect_conflict, signed_in, supervisor, technician, with_server }
+import ./calendar { on_day }
+import ./scenes { add_zone, expect_conflict, signed_in, supervisor, technician, with_server }
 
 with scenarios
 
@@ -55,11 +56,11 @@ fn set_up_district(name: Str) -> Customer {
   link = scenes.meter_body("link", from: section, into: "{name}-branch")
   expect scenes.post_meter(
     "{name}-link",
-    link.put("installed_at", feb(1)).put("removed_at", feb(4)),
+    link.put("installed_at", on_day(1)).put("removed_at", on_day(4)),
   ).status() == 201
   scenes.add_readings(meter, [(1, 0), (3, 2), (5, 4)])
-  expect scenes.post_move(section, zone, feb(2)).status() == 201
-  expect supervisor().get("/zones/{zone}/balance?from={feb(1)}&to={feb(5)}").status() == 200
+  expect scenes.post_move(section, zone, on_day(2)).status() == 201
+  expect supervisor().get("/zones/{zone}/balance?from={on_day(1)}&to={on_day(5)}").status() == 200
   expect scenes.open_investigation(supervisor(), zone).status() == 201
 
   supervisors_routes = [
@@ -110,9 +111,9 @@ fn Report.path(self) -> Text {
 
 fn Report.body(self) -> Text {
   match self {
-    :reading(day, liters) => json.object().put("at", feb(day)).put("liters", liters).finish()
+    :reading(day, liters) => json.object().put("at", on_day(day)).put("liters", liters).finish()
     :move(day, zone, valve) =>
-      json.object().put("at", feb(day)).put("zone", zone).put("valve", valve).finish()
+      json.object().put("at", on_day(day)).put("zone", zone).put("valve", valve).finish()
   }
 }
 
@@ -122,9 +123,9 @@ data Listing is json.Json { items: List<Listed> }
 // Whether one stored row has every value that the report gave.
 fn Report.is_stored(self) -> Bool {
   json.decode<Listing>(technician().get(@path()).body).items.any(row => match self {
-    :reading(day, liters) => row.at == feb(day) and row.liters == liters
+    :reading(day, liters) => row.at == "{on_day(day)}" and row.liters == liters
     :move(day, zone, valve) =>
-      row.at == feb(day) and row.zone == zone and (valve is none or row.valve == valve)
+      row.at == "{on_day(day)}" and row.zone == zone and (valve is none or row.valve == valve)
   })
 }
 
@@ -162,7 +163,7 @@ test "withdrawing a reading or a move leaves all the others as they were" {
       scenes.add_meter(meter, "customer", from: section)
       scenes.add_readings(meter, [(1, 0), (2, 1), (3, 2)])
       for moved in 1..=3 {
-        expect scenes.post_move(section, "south", feb(moved)).status() == 201
+        expect scenes.post_move(section, "south", on_day(moved)).status() == 201
       }
     }
 
@@ -173,8 +174,8 @@ test "withdrawing a reading or a move leaves all the others as they were" {
       "/sections/hill/moves",
     ]
 
-    kept = lists.map(list => rows_at(list).filter(row => list != path or row.at != feb(day)))
-    expect supervisor().delete("{path}/{feb(day)}").status() == 204
+    kept = lists.map(list => rows_at(list).filter(row => list != path or row.at != "{on_day(day)}"))
+    expect supervisor().delete("{path}/{on_day(day)}").status() == 204
     expect lists.map(list => rows_at(list)) == kept
   })
 }
@@ -188,7 +189,7 @@ fn Report.day(self) -> Day {
   }
 }
 
-fn Report.address(self) -> Text { "{@path()}/{feb(@day())}" }
+fn Report.address(self) -> Text { "{@path()}/{on_day(@day())}" }
 
 fn Report.repeats(self, first: Report) -> Bool {
   self == first or (first is :move(day, zone, _) and self == :move(day, zone, none))

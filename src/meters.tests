@@ -1,9 +1,10 @@
 import tasks
 import server/scenarios
+import ./calendar { on_day }
 import ./scenes {
-  add_meter, add_section, feb, meter_body, post_meter, supervisor, technician, with_mill_lane,
+  add_meter, add_readings, add_section, meter_body, post_meter, supervisor, technician,
+  with_mill_lane,
 }
-import ./days
 
 with scenarios
 
@@ -29,8 +30,9 @@ test "a meter that makes no sense is refused" {
     expect post_meter("m", meter_body("link", from: "mill", into: "mill")).status() == 400
     expect post_meter("m", meter_body("supply", from: "mill")).status() == 400
 
-    backward =
-      meter_body("customer", from: "mill").put("installed_at", feb(2)).put("removed_at", feb(1))
+    backward = meter_body("customer", from: "mill")
+      .put("installed_at", on_day(2))
+      .put("removed_at", on_day(1))
     expect post_meter("m", backward).status() == 400
   })
 }
@@ -50,7 +52,7 @@ test "only a supervisor adds or changes any kind of meter" {
     expect technician().post("/meters", new).status() == 403
     expect supervisor().post("/meters", new).status() == 201
 
-    changed = meter_body(kind, from, into).put("removed_at", feb(9)).finish()
+    changed = meter_body(kind, from, into).put("removed_at", on_day(9)).finish()
     expect technician().put("/meters/m", changed).status() == 403
     expect supervisor().put("/meters/m", changed).status() == 200
   })
@@ -59,17 +61,17 @@ test "only a supervisor adds or changes any kind of meter" {
 test "only a supervisor records that a meter was removed" {
   with_mill_lane(() => {
     add_meter("house", "customer", from: "mill")
-    removed = meter_body("customer", from: "mill").put("removed_at", feb(9)).finish()
+    removed = meter_body("customer", from: "mill").put("removed_at", on_day(9)).finish()
     expect technician().put("/meters/house", removed).status() == 403
     expect supervisor().put("/meters/shed", removed).status() == 404
     expect supervisor().put("/meters/house", removed).status() == 200
-    expect technician().get("/meters/house").text_at("removed_at") == feb(9)
+    expect technician().get("/meters/house").text_at("removed_at") == "{on_day(9)}"
   })
 }
 
 test "a time keeps its microseconds through a restart" {
   with_mill_lane(() => {
-    at = "2027-02-01T00:00:00.123456Z"
+    at = "2024-01-01T00:00:00.123456Z"
     expect post_meter("house", meter_body("customer", from: "mill").put("installed_at", at))
         .status()
       == 201
@@ -119,7 +121,7 @@ test "an edit whose If-Match matches nothing doesn't undo a removal" {
 test "a meter's tag outlasts readings and restarts, but not an edit" {
   with_house(() => {
     tag = house().header("etag")
-    days.add_readings("h", [(0, 0)])
+    add_readings("h", [(0, 0)])
     scenarios.kill()
     scenarios.start([])
     expect house().header("etag") == tag
@@ -127,7 +129,7 @@ test "a meter's tag outlasts readings and restarts, but not an edit" {
 
     expect put_house(tag, on_trunk).status() == 412
     expect house().text_at("measures.from") == "mill"
-    expect house().text_at("removed_at") == "{days.on_day(5)}"
+    expect house().text_at("removed_at") == "{on_day(5)}"
 
     current = house().header("etag")
     if_match: Text? = each(some(current), some("{tag}, {current}"), some("*"), none)
@@ -166,8 +168,8 @@ fn Edit.body(self) -> Text {
   }
 
   pipe
-    .put("installed_at", @installed.map(n => days.on_day(0) + 1us * n))
-    .put("removed_at", @removed.map(n => days.on_day(5) + 1us * n))
+    .put("installed_at", @installed.map(n => on_day(0) + 1us * n))
+    .put("removed_at", @removed.map(n => on_day(5) + 1us * n))
     .finish()
 }
 

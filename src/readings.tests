@@ -1,10 +1,11 @@
 import tasks
 import server/scenarios
+import ./calendar { on_day }
+import ./days
 import ./scenes {
-  add_meter, add_readings, expect_conflict, feb, meter_body, post_reading, supervisor, technician,
+  add_meter, add_readings, expect_conflict, meter_body, post_reading, supervisor, technician,
   with_mill_lane,
 }
-import ./days
 
 with scenarios
 
@@ -20,10 +21,10 @@ fn stored() -> scenarios.Reply { technician().get("/meters/house/readings") }
 test "readings may arrive in any order, but a meter can't run backward" {
   with_house(() => {
     add_readings("house", [(20, 900), (10, 500)])
-    expect post_reading("house", feb(15), 499).text_at("error") == "runs_backward"
-    expect post_reading("house", feb(15), 901).text_at("error") == "runs_backward"
+    expect post_reading("house", on_day(15), 499).text_at("error") == "runs_backward"
+    expect post_reading("house", on_day(15), 901).text_at("error") == "runs_backward"
     add_readings("house", [(15, 500), (16, 900)])
-    expect stored().int_at("items.size") == 4 and stored().text_at("items.0.at") == feb(20)
+    expect stored().int_at("items.size") == 4 and stored().text_at("items.0.at") == "{on_day(20)}"
   })
 }
 
@@ -39,8 +40,8 @@ test "one meter's readings don't limit another's" {
 test "a reading that's sent twice counts once" {
   with_house(() => {
     add_readings("house", [(10, 500)])
-    expect post_reading("house", feb(10), 500).status() == 200
-    expect post_reading("house", feb(10), 501).text_at("error") == "reading_differs"
+    expect post_reading("house", on_day(10), 500).status() == 200
+    expect post_reading("house", on_day(10), 501).text_at("error") == "reading_differs"
     expect stored().int_at("items.size") == 1
   })
 }
@@ -49,7 +50,7 @@ test "of two readings that contradict each other and arrive together, only one i
   with_house(() => {
     statuses = simulate(
       only: [],
-      () => tasks.map_index(2, i => post_reading("house", feb(10 + i), 500 - i).status()),
+      () => tasks.map_index(2, i => post_reading("house", on_day(10 + i), 500 - i).status()),
     )
     expect statuses.sorted() == [201, 409]
   })
@@ -57,23 +58,24 @@ test "of two readings that contradict each other and arrive together, only one i
 
 test "a reading has to be in range, in the past and of a known meter" {
   with_house(() => {
-    expect post_reading("house", feb(10), -1).status() == 400
-    expect post_reading("house", feb(10), 1_000_000_000_000_000).status() == 400
+    expect post_reading("house", on_day(10), -1).status() == 400
+    expect post_reading("house", on_day(10), 1_000_000_000_000_000).status() == 400
     expect post_reading("house", "2027-03-02T00:00:00Z", 5).text_at("error") == "in_future"
-    expect post_reading("shed", feb(10), 5).status() == 404
+    expect post_reading("shed", on_day(10), 5).status() == 404
   })
 }
 
 test "a meter only has readings from its time in service" {
   with_house(() => {
-    service =
-      meter_body("customer", from: "mill").put("installed_at", feb(5)).put("removed_at", feb(9))
+    service = meter_body("customer", from: "mill")
+      .put("installed_at", on_day(5))
+      .put("removed_at", on_day(9))
     expect supervisor().put("/meters/house", service.finish()).status() == 200
     add_readings("house", [(5, 0), (9, 40)])
-    expect post_reading("house", feb(4), 0).text_at("error") == "out_of_service"
-    expect post_reading("house", feb(10), 50).text_at("error") == "out_of_service"
+    expect post_reading("house", on_day(4), 0).text_at("error") == "out_of_service"
+    expect post_reading("house", on_day(10), 50).text_at("error") == "out_of_service"
     for field in ["installed_at", "removed_at"] {
-      shorter = meter_body("customer", from: "mill").put(field, feb(7)).finish()
+      shorter = meter_body("customer", from: "mill").put(field, on_day(7)).finish()
       expect supervisor().put("/meters/house", shorter).text_at("error") == "out_of_service"
     }
   })
@@ -82,9 +84,9 @@ test "a meter only has readings from its time in service" {
 test "a supervisor withdraws a mistyped reading, which unblocks the later ones" {
   with_house(() => {
     add_readings("house", [(10, 50_000)])
-    expect technician().delete("/meters/house/readings/{feb(10)}").status() == 403
-    expect supervisor().delete("/meters/house/readings/{feb(10)}").status() == 204
-    expect supervisor().delete("/meters/house/readings/{feb(10)}").status() == 404
+    expect technician().delete("/meters/house/readings/{on_day(10)}").status() == 403
+    expect supervisor().delete("/meters/house/readings/{on_day(10)}").status() == 204
+    expect supervisor().delete("/meters/house/readings/{on_day(10)}").status() == 404
     add_readings("house", [(10, 500), (11, 600)])
   })
 }
@@ -106,16 +108,16 @@ test "whatever fails, what was acknowledged is kept, and a retry counts once" {
 
 fn report(which: Int) -> scenarios.Reply {
   if which == 0 {
-    post_reading("house", feb(10), 500)
+    post_reading("house", on_day(10), 500)
   } else {
-    scenes.post_move("mill", "south", feb(10))
+    scenes.post_move("mill", "south", on_day(10))
   }
 }
 
 test "a withdrawn reading only comes back if a supervisor sends it" {
   days.with_works([(0, 0), (10, 1000)], () => {
     days.add_house("h", [(0, 0)])
-    at = "{days.on_day(10)}"
+    at = on_day(10)
     for liters in [100, 200] {
       expect post_reading("h", at, liters).status() == 201
       expect supervisor().delete("/meters/h/readings/{at}").status() == 204

@@ -4,6 +4,7 @@ import time
 import server/rules
 import server/saved_state
 import server/scenarios { Reply }
+import ./calendar { on_day }
 import ./main
 import ./meter { Meter, Outlet }
 import ./scenes { add_meter, meter_body, post_meter, supervisor, technician, with_mill_lane }
@@ -45,8 +46,8 @@ test "a meter can't be removed after the year 9999" {
 test "no report, list or period is from before the year 0000" {
   with_mill_lane(() => {
     add_meter("h", "customer", from: "mill")
-    expect_refused(balance(too_early, scenes.feb(1)), "from")
-    expect_refused(investigate(too_early, scenes.feb(1)), "from")
+    expect_refused(balance(too_early, "{on_day(1)}"), "from")
+    expect_refused(investigate(too_early, "{on_day(1)}"), "from")
     expect_refused(scenes.post_reading("h", too_early, 0), "at")
     expect_refused(scenes.post_move("mill", "south", too_early), "at")
     expect_refused(sections_at(too_early), "at")

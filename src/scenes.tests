@@ -1,7 +1,8 @@
 // Helpers for the tests that run the real server on a simulated network, disk and clock. That clock
-// starts on 2027-03-01, just after 09:00 UTC.
+// starts on 2027-03-01, just after 09:00 UTC, which is day 1,155 of calendar.tests.
 import json
 import server/scenarios { Reply, TestClient, as_user }
+import ./calendar { on_day }
 import ./main
 
 pub const tokens: List<Text> = [
@@ -23,15 +24,13 @@ pub fn add_zone(id: Str) {
   expect supervisor().post("/zones", body).status() == 201
 }
 
-// Midnight at the start of this day of February 2027.
-pub fn feb(day: Int) -> Text { "2027-02-{day.zero_pad(2)}T00:00:00.000Z" }
-
 pub fn add_section(id: Str, zone: Str) {
   body = json.object().put("id", id).put("name", "Section {id}").put("zone", zone).finish()
   expect supervisor().post("/sections", body).status() == 201
 }
 
-pub fn post_move(section: Str, zone: Str, at: Str) -> Reply {
+// `at` is a Moment, or a text for a test of how times are written.
+pub fn post_move<At: json.Json>(section: Str, zone: Str, at: At) -> Reply {
   technician()
     .post("/sections/{section}/moves", json.object().put("zone", zone).put("at", at).finish())
 }
@@ -61,18 +60,20 @@ pub fn with_mill_lane(scene: fn()) {
   })
 }
 
-pub fn post_reading(meter: Str, at: Str, liters: Int) -> Reply {
+pub fn post_reading<At: json.Json>(meter: Str, at: At, liters: Int) -> Reply {
   technician()
     .post("/meters/{meter}/readings", json.object().put("at", at).put("liters", liters).finish())
 }
 
-// Each reading is a day of February and the liters on the dial.
+// Each reading is a day and the liters on the dial.
 pub fn add_readings(meter: Str, readings: [(Int, Int)]) {
-  for (day, liters) in readings { expect post_reading(meter, feb(day), liters).status() == 201 }
+  for (day, liters) in readings {
+    expect post_reading(meter, on_day(day), liters).status() == 201
+  }
 }
 
 pub fn open_investigation(client: TestClient, zone: Str) -> Reply {
-  body = json.object().put("zone", zone).put("from", feb(1)).put("to", feb(5))
+  body = json.object().put("zone", zone).put("from", on_day(1)).put("to", on_day(5))
   client.post("/investigations", body.put("note", "High night flow").finish())
 }
 

@@ -1,9 +1,8 @@
 // These tests break each rule in `State.rules` on purpose. The routes never do, so nothing else
 // would notice if a rule were weakened or removed.
 import ./access { technician_role }
+import ./calendar { hour, hours }
 import ./meter { Outlet }
-
-fn hour(n: Int) -> Moment { Moment.epoch() + 1h * n }
 
 fn reading(liters: Liters) -> ReadingRow {
   ReadingRow { liters, reported_by: "tess", reported_at: hour(9) }
@@ -20,12 +19,7 @@ fn meter_on(section: SectionId) -> Meter {
 }
 
 fn investigation(closed: Signed?) -> Investigation {
-  Investigation {
-    zone: "north",
-    period: Period { from: hour(0), to: hour(1) },
-    opened: signed(),
-    closed,
-  }
+  Investigation { zone: "north", period: hours(0, 1), opened: signed(), closed }
 }
 
 fn sample() -> State {

@@ -2,6 +2,7 @@
 // balances with a plain model that goes through the terms one by one.
 import json
 import server/scenarios
+import ./calendar { hour }
 import ./meter { Inlet, Link, Meter, Outlet }
 import ./scenes
 import ./state { MoveRow, ReadingRow, Section }
@@ -180,7 +181,7 @@ fn Town.expected(self, zone: Int, role: Role, from: Int, to: Int) -> Expected? {
 
 // The same town, in the store.
 
-fn moment(term: Int) -> Moment { Moment.epoch() + 1h * (hours_in_term * term) }
+fn moment(term: Int) -> Moment { hour(hours_in_term * term) }
 fn zone_id(zone: Int) -> ZoneId { ZoneId("zone-{zone}") }
 fn section_id(section: Int) -> SectionId { SectionId("section-{section}") }
 
@@ -524,15 +525,14 @@ fn Town.post(self) {
     expect scenes.post_meter(id, body).status() == 201
     for term in reverse 0..last_term + 1 {
       if not meter.was_read(term) { continue }
-      expect scenes.post_reading(id, "{moment(term)}", meter.true_dial(term)).status() == 201
+      expect scenes.post_reading(id, moment(term), meter.true_dial(term)).status() == 201
     }
   }
 
   for i, move in @moves {
     first = @moves[..i].first_where(other => other.section == move.section and other.at == move.at)
     status = if first is none { 201 } else if first?.zone == move.zone { 200 } else { 409 }
-    expect scenes.post_move("section-{move.section}", "zone-{move.zone}", "{moment(move.at)}")
-        .status()
+    expect scenes.post_move("section-{move.section}", "zone-{move.zone}", moment(move.at)).status()
       == status
   }
 }

@@ -29,7 +29,8 @@ fn start() -> exec.Child {
   server
 }
 
-fn day(n: Int) -> Text { "{Moment.epoch() + 24h * n}" }
+// Day 0 is 2024-01-01, as in the other tests.
+fn day(n: Int) -> Text { "{Moment.from_seconds(1_704_067_200) + 24h * n}" }
 
 fn post(api: web.Client, path: Url, take body: json.Writer) {
   _ = api.post_json<json.RawJson>(path, body.finish())
