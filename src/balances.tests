@@ -1,22 +1,19 @@
 import server/scenarios
 import ./calendar { hour, hours, on_day }
-import ./days
 import ./scenes {
-  add_meter, add_readings, add_section, meter_body, post_meter, post_move, supervisor, technician,
-  with_mill_lane,
+  add_meter, add_move, add_readings, add_section, meter_body, post_move, post_reading, supervisor,
+  technician,
 }
+import ./town { add_house, add_tee, house_body, path, provisional, with_town }
 
 with scenarios
 
-// North has the sections main and mill, and south has hill. Each zone has its own supply, of 1,000
-// liters a day for north and 500 for south, read on days 1, 3 and 5.
-fn with_town(scene: fn()) {
-  with_mill_lane(() => {
-    add_section("main", "north")
+// South has the section hill, which `well` supplies. `works` gives 1,000 liters a day and `well`
+// 500, and both are read on days 1, 3 and 5.
+fn with_two_supplies(scene: fn()) {
+  with_town(works: [(1, 0), (3, 2000), (5, 4000)], () => {
     add_section("hill", "south")
-    add_meter("works", "supply", into: "main")
     add_meter("well", "supply", into: "hill")
-    add_readings("works", [(1, 0), (3, 2000), (5, 4000)])
     add_readings("well", [(1, 0), (3, 1000), (5, 2000)])
     scene()
   })
@@ -27,13 +24,12 @@ fn balance_of(zone: Str, from: Int, to: Int) -> scenarios.Reply {
 }
 
 test "water passed between zones leaves one and enters the other, and isn't loss" {
-  with_town(() => {
-    add_meter("bridge", "link", from: "main", into: "hill")
+  with_two_supplies(() => {
+    add_meter("bridge", "link", from: "trunk", into: "hill")
     add_meter("border", "export", from: "hill")
-    add_meter("house", "customer", from: "mill")
     add_readings("bridge", [(1, 7000), (5, 8500)])
     add_readings("border", [(1, 0), (5, 3500)])
-    add_readings("house", [(1, 0), (5, 2400)])
+    add_house("h", [(1, 0), (5, 2400)])
 
     (north, south) = (balance_of("north", 1, 5), balance_of("south", 1, 5))
     expect north.text_at("status") == "measured" and north.json_at("incomplete") == "null"
@@ -45,12 +41,11 @@ test "water passed between zones leaves one and enters the other, and isn't loss
 }
 
 test "a late move shifts customers from its moment on, and leaves earlier balances alone" {
-  with_town(() => {
-    add_meter("house", "customer", from: "mill")
-    add_readings("house", [(1, 0), (3, 300), (5, 1000)])
+  with_two_supplies(() => {
+    add_house("h", [(1, 0), (3, 300), (5, 1000)])
     earlier = ["north", "south"].map(zone => balance_of(zone, 1, 3).body)
 
-    expect post_move("mill", "south", on_day(3)).status() == 201
+    add_move("mill", "south", 3)
     expect ["north", "south"].map(zone => balance_of(zone, 1, 3).body) == earlier
     expect balance_of("north", 1, 5).int_at("consumed.liters") == 300
     expect balance_of("south", 1, 5).int_at("consumed.liters") == 700
@@ -59,10 +54,9 @@ test "a late move shifts customers from its moment on, and leaves earlier balanc
 }
 
 test "usage that straddles a move is divided by time, and labeled an estimate" {
-  with_town(() => {
-    add_meter("house", "customer", from: "mill")
-    add_readings("house", [(1, 0), (5, 1001)])
-    expect post_move("mill", "south", on_day(2)).status() == 201
+  with_two_supplies(() => {
+    add_house("h", [(1, 0), (5, 1001)])
+    add_move("mill", "south", 2)
 
     (north, south) = (balance_of("north", 1, 5), balance_of("south", 1, 5))
     expect north.json_at("consumed") == `{"liters":250,"is_estimate":true,"least":0,"most":1001}`
@@ -71,26 +65,25 @@ test "usage that straddles a move is divided by time, and labeled an estimate" {
     expect south.json_at("supplied.is_estimate") == "false"
 
     // Two stays between the same readings can't have used more than the meter counted.
-    expect post_move("mill", "north", on_day(4)).status() == 201
+    add_move("mill", "north", 4)
     expect balance_of("north", 1, 5).json_at("consumed")
       == `{"liters":501,"is_estimate":true,"least":0,"most":1001}`
   })
 }
 
 test "a period that lies between two readings may have had none of their usage, or all" {
-  with_town(() => {
-    add_meter("house", "customer", from: "mill")
-    add_readings("house", [(1, 0), (9, 800)])
-    expect post_move("mill", "south", on_day(3)).status() == 201
-    expect post_move("mill", "north", on_day(4)).status() == 201
+  with_two_supplies(() => {
+    add_house("h", [(1, 0), (9, 800)])
+    add_move("mill", "south", 3)
+    add_move("mill", "north", 4)
     expect balance_of("north", 2, 5).json_at("consumed")
       == `{"liters":200,"is_estimate":true,"least":0,"most":800}`
   })
 }
 
 test "an unread boundary meter makes both zones incomplete, until its reading comes" {
-  with_town(() => {
-    add_meter("bridge", "link", from: "main", into: "hill")
+  with_two_supplies(() => {
+    add_meter("bridge", "link", from: "trunk", into: "hill")
     add_readings("bridge", [(1, 0), (3, 900)])
     for zone in ["north", "south"] {
       reply = balance_of(zone, 1, 5)
@@ -104,10 +97,10 @@ test "an unread boundary meter makes both zones incomplete, until its reading co
 }
 
 test "a meter inside a zone needs no readings, until a move puts it on the boundary" {
-  with_town(() => {
-    add_meter("tee", "link", from: "main", into: "mill")
+  with_two_supplies(() => {
+    add_tee()
     expect balance_of("north", 1, 5).text_at("status") == "measured"
-    expect post_move("mill", "south", on_day(3)).status() == 201
+    add_move("mill", "south", 3)
     expect balance_of("north", 1, 3).text_at("status") == "measured"
     expect balance_of("north", 1, 5).text_at("status") == "incomplete"
   })
@@ -116,12 +109,10 @@ test "a meter inside a zone needs no readings, until a move puts it on the bound
 // All of the tee's water passed before its valve was shut, but dividing by time gives half of it to
 // the days after. South would seem to have received that half, and lost it.
 test "an estimated transfer isn't reported as a leak" {
-  with_town(() => {
-    add_meter("tee", "link", from: "main", into: "mill")
-    add_meter("farm", "customer", from: "hill")
-    add_readings("tee", [(1, 0), (5, 800)])
-    add_readings("farm", [(1, 0), (5, 2000)])
-    expect post_move("mill", "south", on_day(3)).status() == 201
+  with_two_supplies(() => {
+    add_tee([(1, 0), (5, 800)])
+    add_house("farm", [(1, 0), (5, 2000)], section: "hill")
+    add_move("mill", "south", 3)
 
     south = balance_of("south", 1, 5)
     expect south.json_at("transferred_in")
@@ -137,37 +128,27 @@ test "an estimated transfer isn't reported as a leak" {
 // The house used 200 liters before the move and 600 after it, but dividing by time has it the other
 // way around. South would seem to have lost 400 of the 600 that the tee passed to it.
 test "water that went to a moved customer isn't reported as a leak" {
-  with_mill_lane(() => {
-    add_section("trunk", "north")
-    add_meter("works", "supply", into: "trunk")
-    add_meter("tee", "link", from: "trunk", into: "mill")
-    add_meter("house", "customer", from: "mill")
-    add_readings("works", [(1, 0), (5, 800)])
-    add_readings("tee", [(1, 0), (4, 200), (5, 800)])
-    add_readings("house", [(1, 0), (5, 800)])
-    expect post_move("mill", "south", on_day(4)).status() == 201
+  with_town(works: [(1, 0), (5, 800)], () => {
+    add_tee([(1, 0), (4, 200), (5, 800)])
+    add_house("h", [(1, 0), (5, 800)])
+    add_move("mill", "south", 4)
 
     from = each(1, 4)  // A period that begins with the move has that move in it.
     south = balance_of("south", from, 5)
     expect south.json_at("loss") == "null"
-    expect south.json_at("incomplete") == `{"reason":"uncertain_transfer","meters":["house"]}`
+    expect south.json_at("incomplete") == `{"reason":"uncertain_transfer","meters":["h"]}`
     expect south.json_at("consumed") == `{"liters":200,"is_estimate":true,"least":0,"most":800}`
 
-    add_readings("house", [(4, 200)])
+    add_readings("h", [(4, 200)])
     expect balance_of("south", from, 5).int_at("loss.liters") == 0
   })
 }
 
 test "the example in README.md loses 200 liters, and passes 200 more to south" {
-  with_mill_lane(() => {
-    add_section("trunk", "north")
-    add_meter("works", "supply", into: "trunk")
-    add_meter("tee", "link", from: "trunk", into: "mill")
-    add_meter("house", "customer", from: "mill")
-    add_readings("works", [(1, 0), (5, 1000)])
-    add_readings("tee", [(1, 0), (5, 800)])
-    add_readings("house", [(1, 0), (5, 800)])
-    expect post_move("mill", "south", on_day(4)).status() == 201
+  with_town(works: [(1, 0), (5, 1000)], () => {
+    add_tee([(1, 0), (5, 800)])
+    add_house("house", [(1, 0), (5, 800)])
+    add_move("mill", "south", 4)
     expect balance_of("north", 1, 5).json_at("incomplete")
       == `{"reason":"uncertain_transfer","meters":["house","tee"]}`
 
@@ -186,25 +167,18 @@ test "the example in README.md loses 200 liters, and passes 200 more to south" {
 }
 
 test "a meter and its replacement each count for their own time" {
-  with_town(() => {
-    expect post_meter("old", meter_body("customer", from: "mill").put("removed_at", on_day(3)))
-        .status()
-      == 201
-    expect post_meter("new", meter_body("customer", from: "mill").put("installed_at", on_day(3)))
-        .status()
-      == 201
-    add_readings("old", [(1, 99_000), (3, 99_400)])
-    add_readings("new", [(3, 0), (5, 500)])
+  with_two_supplies(() => {
+    add_house("old", [(1, 99_000), (3, 99_400)], removed: 3)
+    add_house("new", [(3, 0), (5, 500)], installed: 3)
     expect balance_of("north", 1, 5).int_at("consumed.liters") == 900
     expect balance_of("north", 1, 3).text_at("status") == "measured"
   })
 }
 
 test "mending a meter that was entered on the wrong section mends past balances too" {
-  with_town(() => {
-    add_meter("house", "customer", from: "mill")
-    add_readings("house", [(1, 0), (5, 700)])
-    expect supervisor().put("/meters/house", meter_body("export", from: "hill").finish()).status()
+  with_two_supplies(() => {
+    add_house("h", [(1, 0), (5, 700)])
+    expect supervisor().put("/meters/h", meter_body("export", from: "hill").finish()).status()
       == 200
     expect balance_of("north", 1, 5).int_at("consumed.liters") == 0
     expect balance_of("south", 1, 5).int_at("exported.liters") == 700
@@ -212,7 +186,7 @@ test "mending a meter that was entered on the wrong section mends past balances 
 }
 
 test "a balance is for a supervisor, a known zone and a period that runs forward" {
-  with_town(() => {
+  with_two_supplies(() => {
     expect technician().get("/zones/north/balance?from={on_day(1)}&to={on_day(5)}").status() == 403
     expect balance_of("west", 1, 5).status() == 404
     expect balance_of("north", 5, 5).status() == 400 and balance_of("north", 5, 1).status() == 400
@@ -265,26 +239,20 @@ test "a total too large for 64 bits gets 422" {
 
 const houses: List<Text> = ["a", "b", "c"]
 
-// Mill has `works` and three houses. Each reads 0 on day 0, and then has these readings.
+// Mill has three houses. They and `works` read 0 on day 0, and then have these readings.
 fn with_houses(works: [(Int, Int)], each_house: [(Int, Int)], scene: fn()) {
-  days.with_works([(0, 0)] + works, () => {
-    for id in houses { days.add_house(id, [(0, 0)] + each_house) }
+  with_town(works: [(0, 0)] + works, () => {
+    for id in houses { add_house(id, [(0, 0)] + each_house) }
     scene()
   })
 }
 
-fn ten_days(zone: Str = "north") -> scenarios.Reply { supervisor().get(days.path(0, 10, zone)) }
+fn ten_days(zone: Str = "north") -> scenarios.Reply { supervisor().get(path(0, 10, zone)) }
 
 fn rate_in(reply: scenarios.Reply) -> Text { reply.json_at("loss_per_customer_day") }
 
-fn install_house(id: Str, at: Moment) {
-  expect post_meter(id, meter_body("customer", from: "mill").put("installed_at", at)).status()
-    == 201
-}
-
-fn remove_house(id: Str, at: Moment) {
-  body = meter_body("customer", from: "mill").put("removed_at", at)
-  expect supervisor().put("/meters/{id}", body.finish()).status() == 200
+fn remove_house(id: Str, day: Int) {
+  expect supervisor().put("/meters/{id}", house_body(removed: day).finish()).status() == 200
 }
 
 test "the rate is the loss for each customer and day, rounded down" {
@@ -303,7 +271,7 @@ test "the rate is the loss for each customer and day, rounded down" {
 test "an estimated loss and its bounds are divided by the period's exact days" {
   with_houses([(10, 10_000)], [(10, 1000)], () => {
     end = hour(36)
-    expect scenes.post_reading("works", end, 1500).status() == 201
+    expect post_reading("works", end, 1500).status() == 201
 
     reply = supervisor().get("/zones/north/balance?from={on_day(0)}&to={end}")
     expect reply.json_at("loss") == `{"liters":1050,"is_estimate":true,"least":-1500,"most":1500}`
@@ -314,8 +282,8 @@ test "an estimated loss and its bounds are divided by the period's exact days" {
 test "a rate too large for 64 bits is null, and the rest of the balance is given" {
   with_houses([], [], () => {
     (end, largest) = (on_day(0) + 1s, 999_999_999_999_999)
-    expect scenes.post_reading("works", end, largest).status() == 201
-    for id in houses { expect scenes.post_reading(id, end, 0).status() == 201 }
+    expect post_reading("works", end, largest).status() == 201
+    for id in houses { expect post_reading(id, end, 0).status() == 201 }
 
     reply = supervisor().get("/zones/north/balance?from={on_day(0)}&to={end}")
     expect reply.status() == 200 and reply.text_at("status") == "measured"
@@ -343,10 +311,10 @@ test "each of a rate's three numbers has to fit in 64 bits" {
 test "customers are those in service at the period's end, so a replacement counts once" {
   with_houses([(10, 10_000)], [], () => {
     for (id, day) in [("a", 10), ("b", 10), ("c", 4)] { add_readings(id, [(day, 1000)]) }
-    remove_house("c", on_day(4))
-    remove_house("b", on_day(10))
-    install_house("b2", on_day(10))
-    install_house("d", on_day(11))
+    remove_house("c", 4)
+    remove_house("b", 10)
+    add_house("b2", installed: 10)
+    add_house("d", installed: 11)
 
     reply = ten_days()
     expect reply.text_at("status") == "measured" and reply.int_at("loss.liters") == 7000
@@ -356,7 +324,7 @@ test "customers are those in service at the period's end, so a replacement count
 
 test "customers count without their readings, in an incomplete balance or a provisional one" {
   with_houses([(30, 10_000), (40, 15_000)], [(30, 3000)], () => {
-    (ordinary, provisional) = (supervisor().get(days.path(30, 40)), days.provisional(30, 40))
+    (ordinary, provisional) = (supervisor().get(path(30, 40)), provisional(30, 40))
     expect ordinary.text_at("status") == "incomplete" and ordinary.int_at("customers") == 3
     expect rate_in(ordinary) == "null"
     expect provisional.int_at("customers") == 3
@@ -365,7 +333,7 @@ test "customers count without their readings, in an incomplete balance or a prov
 }
 
 test "an export isn't a customer, and a zone with no customers has no rate" {
-  days.with_works([(0, 0), (10, 10_000)], () => {
+  with_town(works: [(0, 0), (10, 10_000)], () => {
     add_meter("border", "export", from: "mill")
     add_readings("border", [(0, 0), (10, 1000)])
 
@@ -376,17 +344,13 @@ test "an export isn't a customer, and a zone with no customers has no rate" {
 }
 
 test "customers who moved in the period count for the zone that they ended it in" {
-  with_mill_lane(() => {
-    add_section("trunk", "north")
-    add_meter("works", "supply", into: "trunk")
-    add_meter("tee", "link", from: "trunk", into: "mill")
-    add_readings("works", [(0, 0), (5, 2000), (10, 4000)])
-    add_readings("tee", [(0, 0), (5, 1200), (10, 2400)])
+  with_town(works: [(0, 0), (5, 2000), (10, 4000)], () => {
+    add_tee([(0, 0), (5, 1200), (10, 2400)])
     for (id, section) in [("a", "trunk"), ("b", "mill"), ("c", "mill")] {
-      days.add_house(id, [(0, 0), (5, 500), (10, 1000)], section)
+      add_house(id, [(0, 0), (5, 500), (10, 1000)], section)
     }
 
-    expect post_move("mill", "south", on_day(5)).status() == 201
+    add_move("mill", "south", 5)
     (north, south) = (ten_days(), ten_days("south"))
     expect north.int_at("loss.liters") == 800 and north.int_at("customers") == 1
     expect south.int_at("loss.liters") == 200 and south.int_at("customers") == 2
@@ -398,11 +362,11 @@ test "customers who moved in the period count for the zone that they ended it in
 // Rule 3 of NOTES.md.
 test "a move at the period's very end takes no customers out of its balance" {
   with_houses([(10, 10_000)], [(10, 1000)], () => {
-    install_house("d", on_day(10))
+    add_house("d", installed: 10)
     (north, south) = (ten_days(), ten_days("south"))
     expect north.int_at("customers") == 4 and south.int_at("customers") == 0
 
-    expect post_move("mill", "south", on_day(10)).status() == 201
+    for section in ["trunk", "mill"] { add_move(section, "south", 10) }
     expect ten_days().body == north.body and ten_days("south").body == south.body
 
     expect post_move("mill", "south", on_day(10) - 1us).status() == 201
@@ -411,25 +375,6 @@ test "a move at the period's very end takes no customers out of its balance" {
 }
 
 // How far a loss may rest on boundary estimates.
-
-// The section trunk is in north with mill, and `works` supplies it with this much in days 0 to 10.
-fn with_trunk(supplied: Int, scene: fn()) {
-  with_mill_lane(() => {
-    add_section("trunk", "north")
-    add_meter("works", "supply", into: "trunk")
-    add_readings("works", [(0, 0), (10, supplied)])
-    scene()
-  })
-}
-
-fn move_mill_south(day: Int) {
-  expect post_move("mill", "south", on_day(day)).status() == 201
-}
-
-fn add_tee(readings: [(Int, Int)]) {
-  add_meter("tee", "link", from: "trunk", into: "mill")
-  add_readings("tee", readings)
-}
 
 fn expect_uncertain(reply: scenarios.Reply, meter: Str) {
   expect reply.text_at("status") == "incomplete"
@@ -440,8 +385,8 @@ fn expect_uncertain(reply: scenarios.Reply, meter: Str) {
 
 test "a loss is withheld if more than half of it could be transfer, until the link is read" {
   supplied = each(10_001, 18_999)
-  with_trunk(supplied, () => {
-    move_mill_south(9)
+  with_town(works: [(0, 0), (10, supplied)], () => {
+    add_move("mill", "south", 9)
     add_tee([(0, 0), (10, 10_000)])
     expect_uncertain(ten_days(), "tee")
     expect ten_days().json_at("transferred_out")
@@ -454,8 +399,8 @@ test "a loss is withheld if more than half of it could be transfer, until the li
 }
 
 test "a loss is shown if exactly half of it is certain" {
-  with_trunk(19_000, () => {
-    move_mill_south(9)
+  with_town(works: [(0, 0), (10, 19_000)], () => {
+    add_move("mill", "south", 9)
     add_tee([(0, 0), (10, 10_000)])
     expect ten_days().text_at("status") == "estimated"
     expect ten_days().json_at("loss")
@@ -464,8 +409,8 @@ test "a loss is shown if exactly half of it is certain" {
 }
 
 test "a loss of zero is withheld if the link's estimate could hide a leak, until it's read" {
-  with_trunk(5000, () => {
-    move_mill_south(-1)
+  with_town(works: [(0, 0), (10, 5000)], () => {
+    add_move("mill", "south", -1)
     add_tee([(0, 0), (20, 10_000)])
     expect_uncertain(ten_days(), "tee")
 
@@ -476,8 +421,8 @@ test "a loss of zero is withheld if the link's estimate could hide a leak, until
 
 test "a loss below zero is only shown if no error in the link's estimate could hide a leak" {
   supplied = each(4000, 4001)
-  with_trunk(supplied, () => {
-    move_mill_south(-1)
+  with_town(works: [(0, 0), (10, supplied)], () => {
+    add_move("mill", "south", -1)
     add_tee([(0, 0), (8, 4000), (12, 6000)])
     if supplied == 4001 { return expect_uncertain(ten_days(), "tee") }
 
@@ -489,10 +434,10 @@ test "a loss below zero is only shown if no error in the link's estimate could h
 
 test "a moved customer's projection can't hide a leak either" {
   supplied = each(0, 400)
-  with_trunk(supplied, () => {
-    days.add_house("h", [(-30, 0), (0, 3000)])
-    move_mill_south(5)
-    reply = days.provisional(0, 10)
+  with_town(works: [(0, 0), (10, supplied)], () => {
+    add_house("h", [(-30, 0), (0, 3000)])
+    add_move("mill", "south", 5)
+    reply = provisional(0, 10)
     expect reply.int_at("projected_liters") == 500
     if supplied == 400 { return expect_uncertain(reply, "h") }
 
@@ -507,8 +452,8 @@ test "an estimate that's at no boundary withholds nothing" {
     (1001, `{"liters":1,"is_estimate":true,"least":-999,"most":1001}`),
   )
 
-  with_trunk(supplied, () => {
-    days.add_house("h", [(0, 0), (20, 2000)])
+  with_town(works: [(0, 0), (10, supplied)], () => {
+    add_house("h", [(0, 0), (20, 2000)])
     expect ten_days().text_at("status") == "estimated" and ten_days().json_at("loss") == lost
   })
 }

@@ -1,18 +1,17 @@
 // Provisional balances, through the routes.
 import server/scenarios
 import ./calendar { on_day }
-import ./days { add_house, path, provisional, with_works }
 import ./scenes {
-  add_meter, add_readings, add_section, meter_body, post_meter, post_move, post_reading, supervisor,
-  technician,
+  add_meter, add_move, add_readings, add_section, post_reading, supervisor, technician,
 }
+import ./town { add_house, add_tee, path, provisional, with_town }
 
 with scenarios
 
 const h_is_missing = `{"reason":"missing_readings","meters":["h"]}`
 
 test "an unread house is projected at its own average, until its reading comes" {
-  with_works([(80, 0), (100, 5000)], () => {
+  with_town(works: [(80, 0), (100, 5000)], () => {
     add_house("h", [(0, 0), (30, 6000), (90, 9010)])
     early = provisional(80, 100)
     used = `{"liters":1502,"is_estimate":true,"least":0,"most":null}`
@@ -40,7 +39,7 @@ test "an unread house is projected at its own average, until its reading comes" 
 }
 
 test "the option is true or false, and gives a technician nothing" {
-  with_works([], () => {
+  with_town(() => {
     for value in ["yes", "no", "on", "off", "1", "0", "True", "TRUE", "null", "", "true%20"] {
       expect (value, supervisor().get("{path(80, 100)}&provisional={value}").status())
         == (value, 400)
@@ -51,7 +50,7 @@ test "the option is true or false, and gives a technician nothing" {
 }
 
 test "a projected entry's least is what its readings prove" {
-  with_works([(10, 0), (100, 9000)], () => {
+  with_town(works: [(10, 0), (100, 9000)], () => {
     add_house("h", [(0, 0), (30, 6000), (90, 9000)])
     reply = provisional(10, 100)
     expect reply.json_at("consumed")
@@ -61,7 +60,7 @@ test "a projected entry's least is what its readings prove" {
 }
 
 test "a projection of no water still makes a balance provisional" {
-  with_works([(90, 0), (100, 800)], () => {
+  with_town(works: [(90, 0), (100, 800)], () => {
     add_house("h", [(0, 0), (90, 89)])
     reply = provisional(90, 100)
     expect reply.text_at("status") == "provisional" and reply.int_at("projected_liters") == 0
@@ -70,7 +69,7 @@ test "a projection of no water still makes a balance provisional" {
 }
 
 test "a house with a year of readings repeats that year, and no more" {
-  with_works([(364, 0), (384, 1000), (404, 5500), (728, 60_000), (729, 60_000)], () => {
+  with_town(works: [(364, 0), (384, 1000), (404, 5500), (728, 60_000), (729, 60_000)], () => {
     add_house("h", [(0, 0), (30, 3000), (60, 12_000), (364, 50_000)])
     reply = provisional(384, 404)
     expect reply.json_at("meters.0.projection") == `{"basis":"last_year","liters":4000}`
@@ -86,11 +85,8 @@ test "a house with a year of readings repeats that year, and no more" {
 }
 
 test "a new house takes the lower median rate of its own section" {
-  with_works([(90, 0), (100, 20_000)], () => {
-    expect post_meter("h", meter_body("customer", from: "mill").put("installed_at", on_day(63)))
-        .status()
-      == 201
-    add_readings("h", [(63, 0), (90, 27)])
+  with_town(works: [(90, 0), (100, 20_000)], () => {
+    add_house("h", [(63, 0), (90, 27)], installed: 63)
     add_section("hill", "north")
     add_house("other", [(0, 0), (100, 0)], section: "hill")
     expect provisional(90, 100).json_at("incomplete") == h_is_missing
@@ -103,15 +99,13 @@ test "a new house takes the lower median rate of its own section" {
 }
 
 test "a median counts removed customers, but no other kind of meter and no new one" {
-  with_works([(0, 0), (100, 0)], () => {
+  with_town(works: [(0, 0), (100, 0)], () => {
     add_section("hill", "north")
+    add_meter("well", "supply", into: "mill")
     add_meter("border", "export", from: "mill")
     add_meter("bridge", "link", from: "mill", into: "hill")
-    for id in ["border", "bridge"] { add_readings(id, [(0, 0), (100, 0)]) }
-    expect post_meter("old", meter_body("customer", from: "mill").put("removed_at", on_day(28)))
-        .status()
-      == 201
-    add_readings("old", [(0, 0), (28, 2827)])
+    for id in ["well", "border", "bridge"] { add_readings(id, [(0, 0), (100, 0)]) }
+    add_house("old", [(0, 0), (28, 2827)], removed: 28)
     add_house("h", [(90, 0)])
     add_house("h2", [(70, 0), (90, 0)])
 
@@ -131,7 +125,7 @@ test "a basis needs its whole span of readings, to the microsecond" {
     (24h * 28 - 1us, "null"),
   )
 
-  with_works([], () => {
+  with_town(() => {
     add_house("h", [(400, 36_400)])
     expect post_reading("h", on_day(400) - span, 0).status() == 201
     expect provisional(400, 410).json_at("meters.0.projection") == projection
@@ -141,7 +135,7 @@ test "a basis needs its whole span of readings, to the microsecond" {
 test "the fastest dial can be projected for a year, past the largest reading" {
   largest = 999_999_999_999_999
   (first_day, liters) = each((36, largest), (372, largest / 28 * 364))
-  with_works([], () => {
+  with_town(() => {
     add_house("h", [(first_day, 0), (400, largest)])
     expect provisional(400, 764).int_at("consumed.liters") == liters
     expect provisional(400, 765).json_at("consumed") == "null"
@@ -149,14 +143,14 @@ test "the fastest dial can be projected for a year, past the largest reading" {
 }
 
 test "only a customer's use after their last reading is projected" {
-  with_works([(0, 0), (90, 9000)], () => {
+  with_town(works: [(0, 0), (90, 9000)], () => {
     add_section("hill", "south")
     add_meter("border", "export", from: "mill")
     add_meter("bridge", "link", from: "mill", into: "hill")
     for id in ["border", "bridge"] { add_readings(id, [(0, 0), (90, 9000)]) }
     add_house("h", [(0, 0), (90, 9000)])
     add_house("late", [(95, 0), (100, 500)])
-    add_house("unread", [])
+    add_house("unread")
 
     reply = provisional(90, 100)
     expect reply.text_at("status") == "incomplete" and reply.json_at("loss") == "null"
@@ -168,30 +162,23 @@ test "only a customer's use after their last reading is projected" {
 }
 
 test "a meter that was removed unread is projected up to its removal" {
-  with_works([(90, 0), (100, 800)], () => {
-    expect post_meter("h", meter_body("customer", from: "mill").put("removed_at", on_day(95)))
-        .status()
-      == 201
-    add_readings("h", [(0, 0), (90, 9000)])
+  with_town(works: [(90, 0), (100, 800)], () => {
+    add_house("h", [(0, 0), (90, 9000)], removed: 95)
     reply = provisional(90, 100)
     expect reply.text_at("status") == "provisional" and reply.int_at("loss.liters") == 300
     expect reply.int_at("meters.0.projection.liters") == 500
 
     // A move at that moment takes none of its water, so it adds no doubt.
-    expect post_move("mill", "south", on_day(95)).status() == 201
+    for section in ["trunk", "mill"] { add_move(section, "south", 95) }
     add_readings("works", [(95, 700)])
     expect provisional(90, 100).int_at("loss.liters") == 200
   })
 }
 
-// Runs a scene in which mill is fed from north's trunk, through the link `tee`.
-fn with_tee(scene: fn()) {
-  scenes.with_mill_lane(() => {
-    add_section("trunk", "north")
-    add_meter("works", "supply", into: "trunk")
-    add_meter("tee", "link", from: "trunk", into: "mill")
-    add_readings("works", [(90, 0), (95, 700), (100, 1500)])
-    add_readings("tee", [(90, 0), (95, 500), (100, 1200)])
+// `works` and `tee` are read on days 90, 95 and 100, and `h` hasn't been since day 90.
+fn with_h_overdue(scene: fn()) {
+  with_town(works: [(90, 0), (95, 700), (100, 1500)], () => {
+    add_tee([(90, 0), (95, 500), (100, 1200)])
     add_house("h", [(0, 0), (90, 9000)])
     scene()
   })
@@ -200,10 +187,10 @@ fn with_tee(scene: fn()) {
 const h_is_uncertain = `{"reason":"uncertain_transfer","meters":["h"]}`
 
 test "projected use follows a move, and withholds the loss until it's read at that move" {
-  with_tee(() => {
+  with_h_overdue(() => {
     before = provisional(90, 95)
     expect before.text_at("status") == "provisional" and before.int_at("loss.liters") == 200
-    expect post_move("mill", "south", on_day(95)).status() == 201
+    add_move("mill", "south", 95)
     expect provisional(90, 95).body == before.body
     for zone in ["north", "south"] {
       reply = provisional(90, 100, zone)
@@ -225,10 +212,9 @@ test "projected use follows a move, and withholds the loss until it's read at th
 }
 
 test "a projected entry has just the liters of its stays in the zone" {
-  with_tee(() => {
-    for (n, zone) in [(92, "south"), (95, "north")] {
-      expect post_move("mill", zone, on_day(n)).status() == 201
-    }
+  with_h_overdue(() => {
+    add_move("mill", "south", 92)
+    add_move("mill", "north", 95)
 
     north = provisional(85, 100)
     expect north.json_at("consumed") == `{"liters":1200,"is_estimate":true,"least":0,"most":null}`

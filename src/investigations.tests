@@ -1,7 +1,8 @@
 import tasks
 import server/scenarios { TestClient }
 import ./calendar { on_day }
-import ./scenes { open_investigation, supervisor, technician, with_mill_lane }
+import ./scenes { open_investigation, supervisor, technician }
+import ./town { with_town }
 
 with scenarios
 
@@ -10,7 +11,7 @@ fn close_as(client: TestClient, id: Str, note: Str = "Mended") -> Int {
 }
 
 test "only a supervisor opens or closes an investigation" {
-  with_mill_lane(() => {
+  with_town(() => {
     expect open_investigation(technician(), "north").status() == 403
     id = open_investigation(supervisor(), "north").text_at("id")
     expect close_as(technician(), id) == 403
@@ -23,7 +24,7 @@ test "only a supervisor opens or closes an investigation" {
 }
 
 test "an investigation keeps its zone, its period and both of its notes" {
-  with_mill_lane(() => {
+  with_town(() => {
     id = open_investigation(supervisor(), "south").text_at("id")
     expect close_as(supervisor(), id, "Mended a joint") == 200
 
@@ -42,7 +43,7 @@ fn open_with_key(key: Str) -> scenarios.Reply {
 fn investigation_count() -> Int { supervisor().get("/investigations").int_at("items.size") }
 
 test "opening an investigation again with the same idempotency-key opens only one" {
-  with_mill_lane(() => {
+  with_town(() => {
     replies = simulate(only: [], () => tasks.map_index(2, _ => open_with_key("first")))
     expect replies.all(reply => reply.status() == 201 and reply.body == replies[0].body)
 
@@ -57,7 +58,7 @@ test "opening an investigation again with the same idempotency-key opens only on
 }
 
 test "an idempotency-key is remembered for a day" {
-  with_mill_lane(() => {
+  with_town(() => {
     id = open_with_key("first").text_at("id")
     scenarios.wait(23h)
     expect open_with_key("first").text_at("id") == id
@@ -68,7 +69,7 @@ test "an idempotency-key is remembered for a day" {
 
 test "whatever fails, a retry with the same idempotency-key leaves one investigation" {
   set_time_limit(120s)
-  with_mill_lane(() => {
+  with_town(() => {
     first = simulate(() => open_with_key("first"))
     retry = open_with_key("first")
     expect retry.status() == 201 and investigation_count() == 1
@@ -77,7 +78,7 @@ test "whatever fails, a retry with the same idempotency-key leaves one investiga
 }
 
 test "when two requests close an investigation, the first one's note stands" {
-  with_mill_lane(() => {
+  with_town(() => {
     id = open_investigation(supervisor(), "north").text_at("id")
     statuses = simulate(only: [], () => tasks.map_index(2, i => close_as(supervisor(), id, "{i}")))
     expect statuses.sorted() == [200, 409]
@@ -87,7 +88,7 @@ test "when two requests close an investigation, the first one's note stands" {
 }
 
 test "investigations are listed newest first, by zone and by status" {
-  with_mill_lane(() => {
+  with_town(() => {
     ids = ["north", "south", "north"].map(
       zone => open_investigation(supervisor(), zone).text_at("id")
     )
@@ -100,7 +101,7 @@ test "investigations are listed newest first, by zone and by status" {
 }
 
 test "an unknown zone or investigation is refused" {
-  with_mill_lane(() => {
+  with_town(() => {
     expect open_investigation(supervisor(), "west").text_at("error") == "unknown_id"
     expect close_as(supervisor(), "none") == 404
   })

@@ -4,7 +4,11 @@ import server/access_test { Customer }
 import server/request_search
 import server/scenarios { anonymous, kill, start }
 import ./calendar { on_day }
-import ./scenes { add_zone, expect_conflict, signed_in, supervisor, technician, with_server }
+import ./scenes {
+  add_meter, add_move, add_readings, add_section, add_zone, expect_conflict, meter_body,
+  open_investigation, post_meter, signed_in, supervisor, technician, with_server,
+}
+import ./town { add_house, with_house, with_town }
 
 with scenarios
 
@@ -48,20 +52,19 @@ test "the server won't start if one token has both roles" {
 fn set_up_district(name: Str) -> Customer {
   (zone, section, meter) = ("{name}-zone", "{name}-section", "{name}-meter")
   add_zone(zone)
-  scenes.add_section(section, zone)
-  scenes.add_meter(meter, "customer", from: section)
-  scenes.add_section("{name}-branch", zone)
-  scenes.add_meter("{name}-supply", "supply", into: section)
-  scenes.add_meter("{name}-export", "export", from: section)
-  link = scenes.meter_body("link", from: section, into: "{name}-branch")
-  expect scenes.post_meter(
-    "{name}-link",
-    link.put("installed_at", on_day(1)).put("removed_at", on_day(4)),
-  ).status() == 201
-  scenes.add_readings(meter, [(1, 0), (3, 2), (5, 4)])
-  expect scenes.post_move(section, zone, on_day(2)).status() == 201
+  add_section(section, zone)
+  add_meter(meter, "customer", from: section)
+  add_section("{name}-branch", zone)
+  add_meter("{name}-supply", "supply", into: section)
+  add_meter("{name}-export", "export", from: section)
+  link = meter_body("link", from: section, into: "{name}-branch")
+  expect post_meter("{name}-link", link.put("installed_at", on_day(1)).put("removed_at", on_day(4)))
+      .status()
+    == 201
+  add_readings(meter, [(1, 0), (3, 2), (5, 4)])
+  add_move(section, zone, 2)
   expect supervisor().get("/zones/{zone}/balance?from={on_day(1)}&to={on_day(5)}").status() == 200
-  expect scenes.open_investigation(supervisor(), zone).status() == 201
+  expect open_investigation(supervisor(), zone).status() == 201
 
   supervisors_routes = [
     "/investigations/*",
@@ -87,7 +90,7 @@ test "no sequence of requests breaks a rule or causes a panic" (seed: request_se
 }
 
 test "a list comes in pages" {
-  scenes.with_mill_lane(() => {
+  with_town(() => {
     first = technician().get("/zones?limit=1")
     second = technician().get("/zones?limit=1&cursor={first.text_at("next")}")
     expect first.text_at("items.0.id") == "north" and second.text_at("items.0.id") == "south"
@@ -106,7 +109,7 @@ Zone is json.Json
 Valve is json.Json
 
 fn Report.path(self) -> Text {
-  if self is :reading(_, _) { "/meters/house/readings" } else { "/sections/mill/moves" }
+  if self is :reading(_, _) { "/meters/h/readings" } else { "/sections/mill/moves" }
 }
 
 fn Report.body(self) -> Text {
@@ -132,8 +135,7 @@ fn Report.is_stored(self) -> Bool {
 test "a reading or a move is acknowledged exactly when all that it says is kept" (
   reports: [Report; 6],
 ) {
-  scenes.with_mill_lane(() => {
-    scenes.add_meter("house", "customer", from: "mill")
+  with_house(() => {
     statuses = reports[..].map(report => technician().post(report.path(), report.body()).status())
     for i, report in reports {
       if report.is_stored() { expect statuses[i] is 200 | 201 } else { expect statuses[i] == 409 }
@@ -144,8 +146,7 @@ test "a reading or a move is acknowledged exactly when all that it says is kept"
 test "a reading or a move stays in the name of whoever reported it first" {
   report = each(Report.reading(1, 0), Report.move(1, :south, none))
   (first, second) = each(("sam", "tess"), ("tess", "sam"))
-  scenes.with_mill_lane(() => {
-    scenes.add_meter("house", "customer", from: "mill")
+  with_house(() => {
     expect signed_in(first).post(report.path(), report.body()).status() == 201
     expect signed_in(second).post(report.path(), report.body()).status() == 200
     expect technician().get(report.path()).text_at("items.0.reported_by") == first
@@ -156,19 +157,16 @@ fn rows_at(path: Str) -> List<Listed> { json.decode<Listing>(technician().get(pa
 
 test "withdrawing a reading or a move leaves all the others as they were" {
   day = each(1..=3)
-  path = each("/meters/house/readings", "/sections/mill/moves")
-  scenes.with_mill_lane(() => {
-    scenes.add_section("hill", "south")
-    for (meter, section) in [("house", "mill"), ("farm", "hill")] {
-      scenes.add_meter(meter, "customer", from: section)
-      scenes.add_readings(meter, [(1, 0), (2, 1), (3, 2)])
-      for moved in 1..=3 {
-        expect scenes.post_move(section, "south", on_day(moved)).status() == 201
-      }
+  path = each("/meters/h/readings", "/sections/mill/moves")
+  with_town(() => {
+    add_section("hill", "south")
+    for (meter, section) in [("h", "mill"), ("farm", "hill")] {
+      add_house(meter, [(1, 0), (2, 1), (3, 2)], section)
+      for moved in 1..=3 { add_move(section, "south", moved) }
     }
 
     lists: List<Text> = [
-      "/meters/house/readings",
+      "/meters/h/readings",
       "/meters/farm/readings",
       "/sections/mill/moves",
       "/sections/hill/moves",
@@ -236,8 +234,7 @@ test "any reports and withdrawals get the model's answers, and so does their rep
   steps: [Step; 8],
 ) {
   set_time_limit(120s)
-  scenes.with_mill_lane(() => {
-    scenes.add_meter("house", "customer", from: "mill")
+  with_house(() => {
     var ledger = Ledger {}
     for step in steps {
       ledger.send(step.report, step.by_supervisor)
@@ -248,15 +245,14 @@ test "any reports and withdrawals get the model's answers, and so does their rep
     start([])
     for step in steps { ledger.send(step.report, false) }
     expect ledger.stored.all(report => report.is_stored())
-    expect rows_at("/meters/house/readings").size + rows_at("/sections/mill/moves").size
+    expect rows_at("/meters/h/readings").size + rows_at("/sections/mill/moves").size
       == ledger.stored.size
   })
 }
 
 test "a report that races its own withdrawal doesn't bring it back" {
   report = each(Report.reading(1, 0), Report.move(1, :south, none))
-  scenes.with_mill_lane(() => {
-    scenes.add_meter("house", "customer", from: "mill")
+  with_house(() => {
     expect technician().post(report.path(), report.body()).status() == 201
     statuses = simulate(only: [], () => tasks.map_index(3, i => {
       if i == 1 { return supervisor().delete(report.address()).status() }
@@ -270,8 +266,7 @@ test "a report that races its own withdrawal doesn't bring it back" {
 
 test "a retry under the first idempotency key gets the first reply, and brings nothing back" {
   report = each(Report.reading(1, 0), Report.move(1, :south, none))
-  scenes.with_mill_lane(() => {
-    scenes.add_meter("house", "customer", from: "mill")
+  with_house(() => {
     client = technician().with_header("idempotency-key", "round-1")
     expect client.post(report.path(), report.body()).status() == 201
     expect supervisor().delete(report.address()).status() == 204

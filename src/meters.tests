@@ -2,17 +2,17 @@ import tasks
 import server/scenarios
 import ./calendar { on_day }
 import ./scenes {
-  add_meter, add_readings, add_section, meter_body, post_meter, supervisor, technician,
-  with_mill_lane,
+  add_meter, add_readings, add_section, meter_body, post_meter, post_reading, supervisor,
+  technician,
 }
+import ./town { add_house, house_body, with_house, with_town }
 
 with scenarios
 
 test "each kind of meter is stored as it was sent" {
-  with_mill_lane(() => {
+  with_town(() => {
     add_section("hill", "south")
-    add_meter("works", "supply", into: "mill")
-    add_meter("house", "customer", from: "mill")
+    add_house("h")
     add_meter("border", "export", from: "hill")
     add_meter("bridge", "link", from: "mill", into: "hill")
     expect technician().get("/meters").int_at("items.size") == 4
@@ -22,17 +22,14 @@ test "each kind of meter is stored as it was sent" {
 }
 
 test "a meter that makes no sense is refused" {
-  with_mill_lane(() => {
-    add_meter("house", "customer", from: "mill")
-    expect post_meter("house", meter_body("export", from: "mill")).text_at("error") == "id_taken"
+  with_house(() => {
+    expect post_meter("h", meter_body("export", from: "mill")).text_at("error") == "id_taken"
     expect post_meter("m", meter_body("link", from: "mill", into: "hill")).text_at("error")
       == "unknown_id"
     expect post_meter("m", meter_body("link", from: "mill", into: "mill")).status() == 400
     expect post_meter("m", meter_body("supply", from: "mill")).status() == 400
 
-    backward = meter_body("customer", from: "mill")
-      .put("installed_at", on_day(2))
-      .put("removed_at", on_day(1))
+    backward = house_body(installed: 2, removed: 1)
     expect post_meter("m", backward).status() == 400
   })
 }
@@ -45,7 +42,7 @@ test "only a supervisor adds or changes any kind of meter" {
     ("export", "mill", ""),
     ("link", "mill", "hill"),
   )
-  with_mill_lane(() => {
+  with_town(() => {
     add_section("hill", "south")
     new = meter_body(kind, from, into).put("id", "m").finish()
     expect scenarios.anonymous().post("/meters", new).status() == 401
@@ -59,39 +56,28 @@ test "only a supervisor adds or changes any kind of meter" {
 }
 
 test "only a supervisor records that a meter was removed" {
-  with_mill_lane(() => {
-    add_meter("house", "customer", from: "mill")
-    removed = meter_body("customer", from: "mill").put("removed_at", on_day(9)).finish()
-    expect technician().put("/meters/house", removed).status() == 403
+  with_house(() => {
+    removed = house_body(removed: 9).finish()
+    expect technician().put("/meters/h", removed).status() == 403
     expect supervisor().put("/meters/shed", removed).status() == 404
-    expect supervisor().put("/meters/house", removed).status() == 200
-    expect technician().get("/meters/house").text_at("removed_at") == "{on_day(9)}"
+    expect supervisor().put("/meters/h", removed).status() == 200
+    expect technician().get("/meters/h").text_at("removed_at") == "{on_day(9)}"
   })
 }
 
 test "a time keeps its microseconds through a restart" {
-  with_mill_lane(() => {
+  with_town(() => {
     at = "2024-01-01T00:00:00.123456Z"
-    expect post_meter("house", meter_body("customer", from: "mill").put("installed_at", at))
-        .status()
-      == 201
-    expect scenes.post_reading("house", at, 0).status() == 201
+    expect post_meter("h", house_body().put("installed_at", at)).status() == 201
+    expect post_reading("h", at, 0).status() == 201
     scenarios.kill()
     scenarios.start([])
-    expect technician().get("/meters/house").text_at("installed_at") == at
-    expect technician().get("/meters/house/readings").text_at("items.0.at") == at
+    expect technician().get("/meters/h").text_at("installed_at") == at
+    expect technician().get("/meters/h/readings").text_at("items.0.at") == at
   })
 }
 
 // Edits from an older copy.
-
-fn with_house(scene: fn()) {
-  with_mill_lane(() => {
-    add_section("trunk", "north")
-    add_meter("h", "customer", from: "mill")
-    scene()
-  })
-}
 
 fn house() -> scenarios.Reply { supervisor().get("/meters/h") }
 

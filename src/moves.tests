@@ -1,7 +1,8 @@
 import tasks
 import server/scenarios
 import ./calendar { on_day }
-import ./scenes { expect_conflict, post_move, supervisor, technician, with_mill_lane }
+import ./scenes { expect_conflict, post_move, supervisor, technician }
+import ./town { with_town }
 
 with scenarios
 
@@ -10,10 +11,10 @@ fn member_count(zone: Str, day: Int) -> Int {
 }
 
 test "moves that are reported out of order take effect in the order that they happened" {
-  with_mill_lane(() => {
+  with_town(() => {
     expect post_move("mill", "north", on_day(20)).status() == 201
     expect post_move("mill", "south", on_day(10)).status() == 201
-    expect [9, 10, 19, 20].map(day => member_count("north", day)) == [1, 0, 0, 1]
+    expect [9, 10, 19, 20].map(day => member_count("north", day)) == [2, 1, 1, 2]
     expect [9, 10, 19, 20].map(day => member_count("south", day)) == [0, 1, 1, 0]
 
     expect technician().get("/sections/mill").text_at("zone") == "north"
@@ -24,7 +25,7 @@ test "moves that are reported out of order take effect in the order that they ha
 }
 
 test "a move that's sent twice counts once, however its time is written" {
-  with_mill_lane(() => {
+  with_town(() => {
     expect post_move("mill", "south", on_day(10)).status() == 201
     expect post_move("mill", "south", "2024-01-11T01:00:00+01:00").status() == 200
     expect technician().get("/sections/mill/moves").int_at("items.size") == 1
@@ -37,7 +38,7 @@ fn post_valve(valve: Str) -> scenarios.Reply {
 }
 
 test "a move that names another valve isn't taken for a repeat" {
-  with_mill_lane(() => {
+  with_town(() => {
     expect post_valve("V17").status() == 201
     expect post_valve("V17").status() == 200
     expect post_valve("V18").status() == 409
@@ -46,7 +47,7 @@ test "a move that names another valve isn't taken for a repeat" {
 }
 
 test "of two moves at the same moment to different zones, only one is kept" {
-  with_mill_lane(() => {
+  with_town(() => {
     zones: List<Text> = ["north", "south"]
     statuses = simulate(
       only: [],
@@ -59,7 +60,7 @@ test "of two moves at the same moment to different zones, only one is kept" {
 }
 
 test "a move needs a known section and zone, and can't be in the future" {
-  with_mill_lane(() => {
+  with_town(() => {
     expect post_move("none", "south", on_day(10)).status() == 404
     expect post_move("mill", "west", on_day(10)).text_at("error") == "unknown_id"
     expect post_move("mill", "south", "2027-03-01T09:10:00Z").text_at("error") == "in_future"
@@ -69,7 +70,7 @@ test "a move needs a known section and zone, and can't be in the future" {
 }
 
 test "only a supervisor withdraws a move" {
-  with_mill_lane(() => {
+  with_town(() => {
     at = post_move("mill", "south", on_day(10) + 123_456us).text_at("at")
     expect post_move("mill", "north", on_day(20)).status() == 201
     expect technician().delete("/sections/mill/moves/{at}").status() == 403
@@ -82,7 +83,7 @@ test "only a supervisor withdraws a move" {
 }
 
 test "a technician can't bring back a withdrawn move, but can report another valve" {
-  with_mill_lane(() => {
+  with_town(() => {
     expect post_valve("V17").status() == 201
     expect supervisor().delete("/sections/mill/moves/{on_day(10)}").status() == 204
     expect_conflict(post_valve("V17"), "withdrawn")

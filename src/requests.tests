@@ -7,8 +7,9 @@ import server/scenarios { Reply }
 import ./calendar { on_day }
 import ./main
 import ./meter { Meter, Outlet }
-import ./scenes { add_meter, meter_body, post_meter, supervisor, technician, with_mill_lane }
+import ./scenes { post_meter, post_move, post_reading, supervisor, technician }
 import ./state { database, MoveRow, ReadingRow, Section, Zone }
+import ./town { add_house, house_body, with_house, with_town }
 
 with scenarios
 
@@ -20,9 +21,7 @@ fn expect_refused(reply: Reply, field: Str) {
   expect reply.text_at("field") == field
 }
 
-fn new_house(field: Str, at: Str) -> json.Writer {
-  meter_body("customer", from: "mill").put(field, at)
-}
+fn new_house(field: Str, at: Str) -> json.Writer { house_body().put(field, at) }
 
 fn balance(from: Str, to: Str) -> Reply {
   supervisor().get("/zones/north/balance?from={from.percent_encode()}&to={to.percent_encode()}")
@@ -36,7 +35,7 @@ fn investigate(from: Str, to: Str) -> Reply {
 }
 
 test "a meter can't be removed after the year 9999" {
-  with_mill_lane(() => {
+  with_town(() => {
     expect_refused(post_meter("h", new_house("removed_at", too_late)), "removed_at")
     expect technician().get("/meters/h").status() == 404
     expect post_meter("h", new_house("removed_at", "9999-12-31T23:59:59Z")).status() == 201
@@ -44,12 +43,11 @@ test "a meter can't be removed after the year 9999" {
 }
 
 test "no report, list or period is from before the year 0000" {
-  with_mill_lane(() => {
-    add_meter("h", "customer", from: "mill")
+  with_house(() => {
     expect_refused(balance(too_early, "{on_day(1)}"), "from")
     expect_refused(investigate(too_early, "{on_day(1)}"), "from")
-    expect_refused(scenes.post_reading("h", too_early, 0), "at")
-    expect_refused(scenes.post_move("mill", "south", too_early), "at")
+    expect_refused(post_reading("h", too_early, 0), "at")
+    expect_refused(post_move("mill", "south", too_early), "at")
     expect_refused(sections_at(too_early), "at")
     expect balance("0000-01-01T00:00:00Z", "9999-12-31T23:59:59Z").status() == 200
   })
@@ -74,9 +72,8 @@ test "any time field takes just the times that RFC 3339 can give back in UTC" (
   end = time.parse(if is_late { last } else { first }) else panic("both are RFC 3339")
   at = end + (if is_in_hours { 1h } else { 1us }) * steps
   (sent, in_utc) = (with_offset(at, minutes), "{at}")
-  with_mill_lane(() => {
-    add_meter("h", "customer", from: "mill")
-    add_meter("edited", "customer", from: "mill")
+  with_house(() => {
+    add_house("edited")
 
     // Each has its field, and its status if the time is in range.
     replies = [
@@ -92,8 +89,8 @@ test "any time field takes just the times that RFC 3339 can give back in UTC" (
         200,
         supervisor().put("/meters/edited", new_house("removed_at", sent).finish()),
       ),
-      ("at", if is_late { 422 } else { 201 }, scenes.post_reading("h", sent, 0)),
-      ("at", if is_late { 422 } else { 201 }, scenes.post_move("mill", "south", sent)),
+      ("at", if is_late { 422 } else { 201 }, post_reading("h", sent, 0)),
+      ("at", if is_late { 422 } else { 201 }, post_move("mill", "south", sent)),
       ("from", if in_utc == last { 400 } else { 200 }, balance(sent, last)),
       ("to", if in_utc == first { 400 } else { 200 }, balance(first, sent)),
       ("from", if in_utc == last { 400 } else { 201 }, investigate(sent, last)),

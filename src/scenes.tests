@@ -35,6 +35,10 @@ pub fn post_move<At: json.Json>(section: Str, zone: Str, at: At) -> Reply {
     .post("/sections/{section}/moves", json.object().put("zone", zone).put("at", at).finish())
 }
 
+pub fn add_move(section: Str, zone: Str, day: Int) {
+  expect post_move(section, zone, on_day(day)).status() == 201
+}
+
 // The body that describes a meter. `from` and `into` are sections, and "" leaves one out.
 pub fn meter_body(kind: Str, from: Str = "", into: Str = "") -> json.Writer {
   var pipe = json.object().put("kind", kind)
@@ -49,15 +53,6 @@ pub fn post_meter(id: Str, take body: json.Writer) -> Reply {
 
 pub fn add_meter(id: Str, kind: Str, from: Str = "", into: Str = "") {
   expect post_meter(id, meter_body(kind, from, into)).status() == 201
-}
-
-// Runs a scene with the zones north and south, and the section mill, which is in north.
-pub fn with_mill_lane(scene: fn()) {
-  with_server(() => {
-    for zone in ["north", "south"] { add_zone(zone) }
-    add_section("mill", "north")
-    scene()
-  })
 }
 
 pub fn post_reading<At: json.Json>(meter: Str, at: At, liters: Int) -> Reply {

@@ -7,7 +7,7 @@ import ./meter { Inlet, Link, Meter, Outlet }
 import ./scenes
 import ./state { MoveRow, ReadingRow, Section }
 
-// A term is a third of 364 days, so that it isn't a whole number of days.
+// A term is a third of 364 days, so that it isn't a whole number of
 const hours_in_term = 2912
 const last_term = 6
 
