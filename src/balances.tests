@@ -1,10 +1,10 @@
 import server/scenarios
 import ./calendar { hour, hours, on_day }
 import ./scenes {
-  add_meter, add_move, add_readings, add_section, meter_body, post_move, post_reading, supervisor,
-  technician,
+  add_meter, add_move, add_readings, add_section, balance_of, balance_path, balance_between,
+  meter_body, post_move, post_reading, supervisor, technician,
 }
-import ./town { add_house, add_tee, house_body, path, provisional, with_town }
+import ./town { add_house, add_tee, house_body, with_town }
 
 with scenarios
 
@@ -17,10 +17,6 @@ fn with_two_supplies(scene: fn()) {
     add_readings("well", [(1, 0), (3, 1000), (5, 2000)])
     scene()
   })
-}
-
-fn balance_of(zone: Str, from: Int, to: Int) -> scenarios.Reply {
-  supervisor().get("/zones/{zone}/balance?from={on_day(from)}&to={on_day(to)}")
 }
 
 test "water passed between zones leaves one and enters the other, and isn't loss" {
@@ -187,12 +183,11 @@ test "mending a meter that was entered on the wrong section mends past balances 
 
 test "a balance is for a supervisor, a known zone and a period that runs forward" {
   with_two_supplies(() => {
-    expect technician().get("/zones/north/balance?from={on_day(1)}&to={on_day(5)}").status() == 403
+    expect technician().get(balance_path("north", on_day(1), on_day(5))).status() == 403
     expect balance_of("west", 1, 5).status() == 404
     expect balance_of("north", 5, 5).status() == 400 and balance_of("north", 5, 1).status() == 400
 
-    all_time =
-      supervisor().get("/zones/north/balance?from=0000-01-01T00:00:00Z&to=9999-12-31T23:59:59Z")
+    all_time = balance_between("north", "0000-01-01T00:00:00Z", "9999-12-31T23:59:59Z")
     expect all_time.text_at("status") == "incomplete"
   })
 }
@@ -247,8 +242,6 @@ fn with_houses(works: [(Int, Int)], each_house: [(Int, Int)], scene: fn()) {
   })
 }
 
-fn ten_days(zone: Str = "north") -> scenarios.Reply { supervisor().get(path(0, 10, zone)) }
-
 fn rate_in(reply: scenarios.Reply) -> Text { reply.json_at("loss_per_customer_day") }
 
 fn remove_house(id: Str, day: Int) {
@@ -262,7 +255,7 @@ test "the rate is the loss for each customer and day, rounded down" {
   )
 
   with_houses([(10, supplied)], [(10, 1000)], () => {
-    reply = ten_days()
+    reply = balance_of("north", 0, 10)
     expect reply.int_at("loss.liters") == lost and reply.int_at("customers") == 3
     expect rate_in(reply) == rate
   })
@@ -273,7 +266,7 @@ test "an estimated loss and its bounds are divided by the period's exact days" {
     end = hour(36)
     expect post_reading("works", end, 1500).status() == 201
 
-    reply = supervisor().get("/zones/north/balance?from={on_day(0)}&to={end}")
+    reply = balance_between("north", on_day(0), end)
     expect reply.json_at("loss") == `{"liters":1050,"is_estimate":true,"least":-1500,"most":1500}`
     expect rate_in(reply) == `{"liters":233,"is_estimate":true,"least":-334,"most":333}`
   })
@@ -285,7 +278,7 @@ test "a rate too large for 64 bits is null, and the rest of the balance is given
     expect post_reading("works", end, largest).status() == 201
     for id in houses { expect post_reading(id, end, 0).status() == 201 }
 
-    reply = supervisor().get("/zones/north/balance?from={on_day(0)}&to={end}")
+    reply = balance_between("north", on_day(0), end)
     expect reply.status() == 200 and reply.text_at("status") == "measured"
     expect reply.int_at("loss.liters") == largest
     expect reply.int_at("customers") == 3 and rate_in(reply) == "null"
@@ -316,7 +309,7 @@ test "customers are those in service at the period's end, so a replacement count
     add_house("b2", installed: 10)
     add_house("d", installed: 11)
 
-    reply = ten_days()
+    reply = balance_of("north", 0, 10)
     expect reply.text_at("status") == "measured" and reply.int_at("loss.liters") == 7000
     expect reply.int_at("customers") == 2 and reply.int_at("loss_per_customer_day.liters") == 350
   })
@@ -324,7 +317,8 @@ test "customers are those in service at the period's end, so a replacement count
 
 test "customers count without their readings, in an incomplete balance or a provisional one" {
   with_houses([(30, 10_000), (40, 15_000)], [(30, 3000)], () => {
-    (ordinary, provisional) = (supervisor().get(path(30, 40)), provisional(30, 40))
+    ordinary = balance_of("north", 30, 40)
+    provisional = balance_of("north", 30, 40, provisional: true)
     expect ordinary.text_at("status") == "incomplete" and ordinary.int_at("customers") == 3
     expect rate_in(ordinary) == "null"
     expect provisional.int_at("customers") == 3
@@ -337,7 +331,7 @@ test "an export isn't a customer, and a zone with no customers has no rate" {
     add_meter("border", "export", from: "mill")
     add_readings("border", [(0, 0), (10, 1000)])
 
-    reply = ten_days()
+    reply = balance_of("north", 0, 10)
     expect reply.text_at("status") == "measured" and reply.int_at("loss.liters") == 9000
     expect reply.int_at("customers") == 0 and rate_in(reply) == "null"
   })
@@ -351,7 +345,7 @@ test "customers who moved in the period count for the zone that they ended it in
     }
 
     add_move("mill", "south", 5)
-    (north, south) = (ten_days(), ten_days("south"))
+    (north, south) = (balance_of("north", 0, 10), balance_of("south", 0, 10))
     expect north.int_at("loss.liters") == 800 and north.int_at("customers") == 1
     expect south.int_at("loss.liters") == 200 and south.int_at("customers") == 2
     expect north.int_at("loss_per_customer_day.liters") == 80
@@ -363,14 +357,16 @@ test "customers who moved in the period count for the zone that they ended it in
 test "a move at the period's very end takes no customers out of its balance" {
   with_houses([(10, 10_000)], [(10, 1000)], () => {
     add_house("d", installed: 10)
-    (north, south) = (ten_days(), ten_days("south"))
+    (north, south) = (balance_of("north", 0, 10), balance_of("south", 0, 10))
     expect north.int_at("customers") == 4 and south.int_at("customers") == 0
 
     for section in ["trunk", "mill"] { add_move(section, "south", 10) }
-    expect ten_days().body == north.body and ten_days("south").body == south.body
+    expect balance_of("north", 0, 10).body == north.body
+      and balance_of("south", 0, 10).body == south.body
 
     expect post_move("mill", "south", on_day(10) - 1us).status() == 201
-    expect ten_days().int_at("customers") == 0 and ten_days("south").int_at("customers") == 4
+    expect balance_of("north", 0, 10).int_at("customers") == 0
+      and balance_of("south", 0, 10).int_at("customers") == 4
   })
 }
 
@@ -388,13 +384,15 @@ test "a loss is withheld if more than half of it could be transfer, until the li
   with_town(works: [(0, 0), (10, supplied)], () => {
     add_move("mill", "south", 9)
     add_tee([(0, 0), (10, 10_000)])
-    expect_uncertain(ten_days(), "tee")
-    expect ten_days().json_at("transferred_out")
+    unread = balance_of("north", 0, 10)
+    expect_uncertain(unread, "tee")
+    expect unread.json_at("transferred_out")
       == `{"liters":1000,"is_estimate":true,"least":0,"most":10000}`
 
     add_readings("tee", [(9, 0)])
-    expect ten_days().text_at("status") == "measured"
-    expect ten_days().int_at("loss.liters") == supplied - 10_000
+    reply = balance_of("north", 0, 10)
+    expect reply.text_at("status") == "measured"
+    expect reply.int_at("loss.liters") == supplied - 10_000
   })
 }
 
@@ -402,9 +400,9 @@ test "a loss is shown if exactly half of it is certain" {
   with_town(works: [(0, 0), (10, 19_000)], () => {
     add_move("mill", "south", 9)
     add_tee([(0, 0), (10, 10_000)])
-    expect ten_days().text_at("status") == "estimated"
-    expect ten_days().json_at("loss")
-      == `{"liters":18000,"is_estimate":true,"least":9000,"most":19000}`
+    reply = balance_of("north", 0, 10)
+    expect reply.text_at("status") == "estimated"
+    expect reply.json_at("loss") == `{"liters":18000,"is_estimate":true,"least":9000,"most":19000}`
   })
 }
 
@@ -412,10 +410,12 @@ test "a loss of zero is withheld if the link's estimate could hide a leak, until
   with_town(works: [(0, 0), (10, 5000)], () => {
     add_move("mill", "south", -1)
     add_tee([(0, 0), (20, 10_000)])
-    expect_uncertain(ten_days(), "tee")
+    expect_uncertain(balance_of("north", 0, 10), "tee")
 
     add_readings("tee", [(10, 0)])
-    expect ten_days().text_at("status") == "measured" and ten_days().int_at("loss.liters") == 5000
+    reply = balance_of("north", 0, 10)
+    expect reply.text_at("status") == "measured"
+    expect reply.int_at("loss.liters") == 5000
   })
 }
 
@@ -424,11 +424,11 @@ test "a loss below zero is only shown if no error in the link's estimate could h
   with_town(works: [(0, 0), (10, supplied)], () => {
     add_move("mill", "south", -1)
     add_tee([(0, 0), (8, 4000), (12, 6000)])
-    if supplied == 4001 { return expect_uncertain(ten_days(), "tee") }
+    if supplied == 4001 { return expect_uncertain(balance_of("north", 0, 10), "tee") }
 
-    expect ten_days().text_at("status") == "estimated"
-    expect ten_days().json_at("loss")
-      == `{"liters":-1000,"is_estimate":true,"least":-2000,"most":0}`
+    reply = balance_of("north", 0, 10)
+    expect reply.text_at("status") == "estimated"
+    expect reply.json_at("loss") == `{"liters":-1000,"is_estimate":true,"least":-2000,"most":0}`
   })
 }
 
@@ -437,7 +437,7 @@ test "a moved customer's projection can't hide a leak either" {
   with_town(works: [(0, 0), (10, supplied)], () => {
     add_house("h", [(-30, 0), (0, 3000)])
     add_move("mill", "south", 5)
-    reply = provisional(0, 10)
+    reply = balance_of("north", 0, 10, provisional: true)
     expect reply.int_at("projected_liters") == 500
     if supplied == 400 { return expect_uncertain(reply, "h") }
 
@@ -454,6 +454,8 @@ test "an estimate that's at no boundary withholds nothing" {
 
   with_town(works: [(0, 0), (10, supplied)], () => {
     add_house("h", [(0, 0), (20, 2000)])
-    expect ten_days().text_at("status") == "estimated" and ten_days().json_at("loss") == lost
+    reply = balance_of("north", 0, 10)
+    expect reply.text_at("status") == "estimated"
+    expect reply.json_at("loss") == lost
   })
 }

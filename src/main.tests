@@ -5,7 +5,7 @@ import server/request_search
 import server/scenarios { anonymous, kill, start }
 import ./calendar { on_day }
 import ./scenes {
-  add_meter, add_move, add_readings, add_section, add_zone, expect_conflict, meter_body,
+  add_meter, add_move, add_readings, add_section, add_zone, balance_of, expect_conflict, meter_body,
   open_investigation, post_meter, signed_in, supervisor, technician, with_server,
 }
 import ./town { add_house, with_house, with_town }
@@ -63,7 +63,7 @@ fn set_up_district(name: Str) -> Customer {
     == 201
   add_readings(meter, [(1, 0), (3, 2), (5, 4)])
   add_move(section, zone, 2)
-  expect supervisor().get("/zones/{zone}/balance?from={on_day(1)}&to={on_day(5)}").status() == 200
+  expect balance_of(zone, 1, 5).status() == 200
   expect open_investigation(supervisor(), zone).status() == 201
 
   supervisors_routes = [

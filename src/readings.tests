@@ -1,8 +1,10 @@
 import tasks
 import server/scenarios
 import ./calendar { on_day }
-import ./scenes { add_readings, expect_conflict, post_move, post_reading, supervisor, technician }
-import ./town { add_house, house_body, path, with_house, with_town }
+import ./scenes {
+  add_readings, balance_of, expect_conflict, post_move, post_reading, supervisor, technician,
+}
+import ./town { add_house, house_body, with_house, with_town }
 
 with scenarios
 
@@ -110,7 +112,7 @@ test "a withdrawn reading only comes back if a supervisor sends it" {
       expect post_reading("h", at, liters).status() == 201
       expect supervisor().delete("/meters/h/readings/{at}").status() == 204
       expect_conflict(post_reading("h", at, liters), "withdrawn")
-      expect supervisor().get(path(0, 10)).text_at("incomplete.reason") == "missing_readings"
+      expect balance_of("north", 0, 10).text_at("incomplete.reason") == "missing_readings"
     }
 
     scenarios.kill()
@@ -120,7 +122,7 @@ test "a withdrawn reading only comes back if a supervisor sends it" {
 
     body = json.object().put("at", at).put("liters", 100).finish()
     expect supervisor().post("/meters/h/readings", body).status() == 201
-    balance = supervisor().get(path(0, 10))
+    balance = balance_of("north", 0, 10)
     expect balance.text_at("status") == "measured" and balance.int_at("loss.liters") == 900
     expect post_reading("h", at, 100).status() == 200
     expect_conflict(post_reading("h", at, 200), "reading_differs")

@@ -7,7 +7,7 @@ import server/scenarios { Reply }
 import ./calendar { on_day }
 import ./main
 import ./meter { Meter, Outlet }
-import ./scenes { post_meter, post_move, post_reading, supervisor, technician }
+import ./scenes { balance_between, post_meter, post_move, post_reading, supervisor, technician }
 import ./state { database, MoveRow, ReadingRow, Section, Zone }
 import ./town { add_house, house_body, with_house, with_town }
 
@@ -22,10 +22,6 @@ fn expect_refused(reply: Reply, field: Str) {
 }
 
 fn new_house(field: Str, at: Str) -> json.Writer { house_body().put(field, at) }
-
-fn balance(from: Str, to: Str) -> Reply {
-  supervisor().get("/zones/north/balance?from={from.percent_encode()}&to={to.percent_encode()}")
-}
 
 fn sections_at(at: Str) -> Reply { technician().get("/sections?at={at.percent_encode()}") }
 
@@ -44,12 +40,12 @@ test "a meter can't be removed after the year 9999" {
 
 test "no report, list or period is from before the year 0000" {
   with_house(() => {
-    expect_refused(balance(too_early, "{on_day(1)}"), "from")
+    expect_refused(balance_between("north", too_early, "{on_day(1)}"), "from")
     expect_refused(investigate(too_early, "{on_day(1)}"), "from")
     expect_refused(post_reading("h", too_early, 0), "at")
     expect_refused(post_move("mill", "south", too_early), "at")
     expect_refused(sections_at(too_early), "at")
-    expect balance("0000-01-01T00:00:00Z", "9999-12-31T23:59:59Z").status() == 200
+    expect balance_between("north", "0000-01-01T00:00:00Z", "9999-12-31T23:59:59Z").status() == 200
   })
 }
 
@@ -91,8 +87,8 @@ test "any time field takes just the times that RFC 3339 can give back in UTC" (
       ),
       ("at", if is_late { 422 } else { 201 }, post_reading("h", sent, 0)),
       ("at", if is_late { 422 } else { 201 }, post_move("mill", "south", sent)),
-      ("from", if in_utc == last { 400 } else { 200 }, balance(sent, last)),
-      ("to", if in_utc == first { 400 } else { 200 }, balance(first, sent)),
+      ("from", if in_utc == last { 400 } else { 200 }, balance_between("north", sent, last)),
+      ("to", if in_utc == first { 400 } else { 200 }, balance_between("north", first, sent)),
       ("from", if in_utc == last { 400 } else { 201 }, investigate(sent, last)),
       ("to", if in_utc == first { 400 } else { 201 }, investigate(first, sent)),
     ]

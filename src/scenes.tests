@@ -67,6 +67,22 @@ pub fn add_readings(meter: Str, readings: [(Int, Int)]) {
   }
 }
 
+// `from` and `to` are Moments, or texts for a test of how times are written.
+pub fn balance_path<At: Shown>(zone: Str, from: At, to: At) -> Text {
+  (start, end) = ("{from}", "{to}")
+  "/zones/{zone}/balance?from={start.percent_encode()}&to={end.percent_encode()}"
+}
+
+pub fn balance_between<At: Shown>(zone: Str, from: At, to: At, provisional: Bool = false) -> Reply {
+  path = balance_path(zone, from, to)
+  supervisor().get(if provisional { "{path}&provisional=true" } else { path })
+}
+
+// The same, from one day to another.
+pub fn balance_of(zone: Str, from: Int, to: Int, provisional: Bool = false) -> Reply {
+  balance_between(zone, on_day(from), on_day(to), provisional)
+}
+
 pub fn open_investigation(client: TestClient, zone: Str) -> Reply {
   body = json.object().put("zone", zone).put("from", on_day(1)).put("to", on_day(5))
   client.post("/investigations", body.put("note", "High night flow").finish())

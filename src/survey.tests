@@ -541,9 +541,9 @@ fn Town.expect_replies(self) {
   scenes.with_server(() => {
     @post()
     for (from, to) in [(0, last_term), (0, 2), (1, 5), (3, 4)] {
-      query = "from={moment(from)}&to={moment(to)}&provisional={@is_provisional}"
       for zone in 0..3 {
-        reply = scenes.supervisor().get("/zones/zone-{zone}/balance?{query}")
+        path = scenes.balance_path("zone-{zone}", moment(from), moment(to))
+        reply = scenes.supervisor().get("{path}&provisional={@is_provisional}")
         expect_reply(reply, @model_lines(zone, from, to), @customers_at(zone, to), to - from)
       }
     }

@@ -4,10 +4,9 @@
 //
 //     --works--> trunk --tee--> mill --h-->
 import json
-import server/scenarios { Reply }
 import ./calendar { on_day }
 import ./scenes {
-  add_meter, add_readings, add_section, add_zone, meter_body, post_meter, supervisor, with_server,
+  add_meter, add_readings, add_section, add_zone, meter_body, post_meter, with_server,
 }
 
 // `works` is that meter's readings, as `add_readings` takes them.
@@ -55,12 +54,4 @@ pub fn add_house(
 ) {
   expect post_meter(id, house_body(section, installed, removed)).status() == 201
   add_readings(id, readings)
-}
-
-pub fn path(from: Int, to: Int, zone: Str = "north") -> Text {
-  "/zones/{zone}/balance?from={on_day(from)}&to={on_day(to)}"
-}
-
-pub fn provisional(from: Int, to: Int, zone: Str = "north") -> Reply {
-  supervisor().get("{path(from, to, zone)}&provisional=true")
 }
