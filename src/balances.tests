@@ -1,7 +1,7 @@
 import server/scenarios
 import ./calendar { hour, hours, on_day }
 import ./scenes {
-  add_meter, add_move, add_readings, add_section, balance_of, balance_path, balance_between,
+  add_meter, add_move, add_readings, add_section, balance_between, balance_of, balance_path,
   meter_body, post_move, post_reading, supervisor, technician,
 }
 import ./town { add_house, add_tee, house_body, with_town }

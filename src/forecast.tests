@@ -2,7 +2,7 @@
 import server/scenarios
 import ./calendar { on_day }
 import ./scenes {
-  add_meter, add_move, add_readings, add_section, balance_of, balance_path, balance_between,
+  add_meter, add_move, add_readings, add_section, balance_between, balance_of, balance_path,
   post_reading, supervisor, technician,
 }
 import ./town { add_house, add_tee, with_town }

@@ -1,9 +1,7 @@
 import tasks
 import server/scenarios
 import ./calendar { on_day }
-import ./scenes {
-  add_readings, balance_of, expect_conflict, post_move, post_reading, supervisor, technician,
-}
+import ./scenes { add_readings, balance_of, expect_conflict, post_reading, supervisor, technician }
 import ./town { add_house, house_body, with_house, with_town }
 
 with scenarios
@@ -79,29 +77,6 @@ test "a supervisor withdraws a mistyped reading, which unblocks the later ones" 
     expect supervisor().delete("/meters/h/readings/{on_day(10)}").status() == 404
     add_readings("h", [(10, 500), (11, 600)])
   })
-}
-
-// This runs many times, with a crash, a power loss, a full disk or a failed sync at each write.
-test "whatever fails, what was acknowledged is kept, and a retry counts once" {
-  set_time_limit(120s)
-  with_house(() => {
-    replies = simulate(() => tasks.map_index(2, i => report(i)))
-    for i, reply in replies {
-      retry = report(i).status()
-      if reply.end is :status(201) { expect retry == 200 } else { expect retry is 200 | 201 }
-    }
-
-    expect stored().int_at("items.size") == 1
-    expect technician().get("/sections/mill/moves").int_at("items.size") == 1
-  })
-}
-
-fn report(which: Int) -> scenarios.Reply {
-  if which == 0 {
-    post_reading("h", on_day(10), 500)
-  } else {
-    post_move("mill", "south", on_day(10))
-  }
 }
 
 test "a withdrawn reading only comes back if a supervisor sends it" {

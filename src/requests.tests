@@ -1,4 +1,4 @@
-// Times in bodies and queries, on every route that takes one.
+// What several routes share: pages of a list, and times in bodies and queries.
 import json
 import time
 import server/rules
@@ -12,6 +12,15 @@ import ./state { database, MoveRow, ReadingRow, Section, Zone }
 import ./town { add_house, house_body, with_house, with_town }
 
 with scenarios
+
+test "a list comes in pages" {
+  with_town(() => {
+    first = technician().get("/zones?limit=1")
+    second = technician().get("/zones?limit=1&cursor={first.text_at("next")}")
+    expect first.text_at("items.0.id") == "north" and second.text_at("items.0.id") == "south"
+    expect second.json_at("next") == "null"
+  })
+}
 
 const too_early = "0000-01-01T00:00:00+23:59"
 const too_late = "9999-12-31T23:59:59-05:00"
