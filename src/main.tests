@@ -21,18 +21,20 @@ test "the server won't start if one token has both roles" {
 
 // Everyone works for one utility and shares its data, so this only adds a district to it.
 fn set_up_district(name: Str) -> Customer {
-  (zone, section, meter) = ("{name}-zone", "{name}-section", "{name}-meter")
+  (zone, section, branch) = ("{name}-zone", "{name}-section", "{name}-branch")
   add_zone(zone)
-  add_section(section, zone)
-  add_meter(meter, "customer", from: section)
-  add_section("{name}-branch", zone)
+  for id in [section, branch] { add_section(id, zone) }
+
+  // The link comes first. If a customer's meter does, the access test misses one kind of meter.
+  link = meter_body("link", from: section, into: branch)
+    .put("installed_at", on_day(1))
+    .put("removed_at", on_day(4))
+  expect post_meter("{name}-link", link).status() == 201
   add_meter("{name}-supply", "supply", into: section)
   add_meter("{name}-export", "export", from: section)
-  link = meter_body("link", from: section, into: "{name}-branch")
-  expect post_meter("{name}-link", link.put("installed_at", on_day(1)).put("removed_at", on_day(4)))
-      .status()
-    == 201
-  add_readings(meter, [(1, 0), (3, 2), (5, 4)])
+  add_meter("{name}-meter", "customer", from: section)
+
+  add_readings("{name}-meter", [(1, 0), (3, 2), (5, 4)])
   add_move(section, zone, 2)
   expect balance_of(zone, 1, 5).status() == 200
   expect open_investigation(supervisor(), zone).status() == 201

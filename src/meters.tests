@@ -34,7 +34,6 @@ test "a meter that makes no sense is refused" {
   })
 }
 
-// The access test in main.tests notes that it misses one of the kinds, but doesn't say which.
 test "only a supervisor adds or changes any kind of meter" {
   (kind, from, into) = each(
     ("supply", "", "mill"),
