@@ -140,6 +140,41 @@ test "water that went to a moved customer isn't reported as a leak" {
   })
 }
 
+test "a link that led both into a zone and out of it has two entries, and is named once" {
+  with_town(works: [(0, 0), (4, 1000)], () => {
+    add_tee([(0, 0), (10, 1000)])
+    add_move("mill", "south", 2)
+    add_move("trunk", "south", 4)
+    add_move("mill", "north", 6)
+
+    unread = balance_of("north", 0, 10)
+    expect [0, 1, 2].map(i => unread.text_at("meters.{i}.meter")) == ["tee", "tee", "works"]
+    expect unread.text_at("meters.0.role") == "transferred_in"
+    expect unread.json_at("meters.0.volume")
+      == `{"liters":400,"is_estimate":true,"least":0,"most":1000}`
+    expect unread.text_at("meters.1.role") == "transferred_out"
+    expect unread.json_at("meters.1.volume")
+      == `{"liters":200,"is_estimate":true,"least":0,"most":1000}`
+    expect_uncertain(unread, "tee")
+
+    add_readings("tee", [(2, 100), (4, 300), (6, 500)])
+    reply = balance_of("north", 0, 10)
+    expect reply.text_at("status") == "measured" and reply.int_at("loss.liters") == 1300
+  })
+}
+
+test "usage is divided over a gap of any length, so a mistyped year gives an estimated leak" {
+  with_town(works: [(0, 0), (10, 1000)], () => {
+    add_house("h", [(10, 1000)])
+    expect balance_of("north", 0, 10).text_at("incomplete.reason") == "missing_readings"
+
+    expect post_reading("h", "2014-01-01T00:00:00Z", 0).status() == 201
+    reply = balance_of("north", 0, 10)
+    expect reply.text_at("status") == "estimated"
+    expect reply.json_at("loss") == `{"liters":997,"is_estimate":true,"least":0,"most":1000}`
+  })
+}
+
 test "the example in README.md loses 200 liters, and passes 200 more to south" {
   with_town(works: [(1, 0), (5, 1000)], () => {
     add_tee([(1, 0), (5, 800)])

@@ -118,6 +118,21 @@ test "a median counts removed customers, but no other kind of meter and no new o
   })
 }
 
+test "a large customer's new meter gets its section's median, which looks like a leak" {
+  with_town(works: [(90, 0), (100, 102_000)], () => {
+    for id in ["h", "h2"] { add_house(id, [(0, 0), (90, 9000), (100, 10_000)]) }
+    add_house("factory", [(0, 0), (90, 900_000)], removed: 90)
+    add_house("factory-2", [(90, 0)], installed: 90)
+
+    reply = balance_of("north", 90, 100, provisional: true)
+    expect reply.text_at("status") == "provisional"
+      and reply.text_at("meters.0.meter") == "factory-2"
+    expect reply.json_at("meters.0.projection") == `{"basis":"section_median","liters":1000}`
+    expect reply.json_at("loss") == `{"liters":99000,"is_estimate":true,"least":null,"most":100000}`
+    expect reply.int_at("customers") == 3 and reply.int_at("loss_per_customer_day.liters") == 3300
+  })
+}
+
 test "a basis needs its whole span of readings, to the microsecond" {
   (span, projection) = each(
     (24h * 364, `{"basis":"last_year","liters":1000}`),

@@ -106,3 +106,10 @@ test "an unknown zone or investigation is refused" {
     expect close_as(supervisor(), "none") == 404
   })
 }
+
+test "a note has up to 4,000 bytes" {
+  with_town(() => {
+    expect open_investigation(supervisor(), "north", note: "a".repeat(4000)).status() == 201
+    expect open_investigation(supervisor(), "north", note: "a".repeat(4001)).status() == 400
+  })
+}

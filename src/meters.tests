@@ -2,8 +2,8 @@ import tasks
 import server/scenarios
 import ./calendar { on_day }
 import ./scenes {
-  add_meter, add_readings, add_section, meter_body, post_meter, post_reading, supervisor,
-  technician,
+  add_meter, add_readings, add_section, expect_conflict, meter_body, post_meter, post_reading,
+  supervisor, technician,
 }
 import ./town { add_house, house_body, with_house, with_town }
 
@@ -128,6 +128,23 @@ test "an outdated tag is refused after an unknown meter, and before an unknown s
     client = supervisor().with_header("if-match", each(`"nothing"`, "*"))
     expect client.put("/meters/shed", on_trunk).status() == 404
     expect put_house(`"nothing"`, meter_body("customer", from: "none").finish()).status() == 412
+  })
+}
+
+test "a meter that's put back as it was has its first tag, and its withdrawals still stand" {
+  with_house(() => {
+    expect post_reading("h", on_day(10), 100).status() == 201
+    expect supervisor().delete("/meters/h/readings/{on_day(10)}").status() == 204
+    tag = house().header("etag")
+    expect put_house(tag, removal).status() == 200
+
+    // Any other refusal comes before `withdrawn`, and a bad body comes before an outdated tag.
+    expect_conflict(post_reading("h", on_day(10), 100), "out_of_service")
+    expect put_house(tag, house_body(installed: 2, removed: 1).finish()).status() == 400
+
+    expect put_house(none, house_body().finish()).status() == 200
+    expect house().header("etag") == tag
+    expect_conflict(post_reading("h", on_day(10), 100), "withdrawn")
   })
 }
 

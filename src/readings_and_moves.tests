@@ -4,7 +4,10 @@ import json
 import tasks
 import server/scenarios { Reply, TestClient, kill, start }
 import ./calendar { on_day }
-import ./scenes { add_move, add_section, expect_conflict, signed_in, supervisor, technician }
+import ./scenes {
+  add_move, add_section, expect_conflict, post_move, post_reading, signed_in, supervisor,
+  technician,
+}
 import ./town { add_house, with_house, with_town }
 
 with scenarios
@@ -200,5 +203,16 @@ test "whatever fails, what was acknowledged is kept, and a retry counts once" {
     }
 
     for report in reports { expect rows_at(report.path()).size == 1 }
+  })
+}
+
+test "a reading or a move may be 4 minutes ahead of the server's clock, but not 6" {
+  with_house(() => {
+    (soon, later) = (Clock.now() + 4m, Clock.now() + 6m)
+    expect post_reading("h", soon, 0).status() == 201
+    expect post_move("mill", "south", soon).status() == 201
+    for reply in [post_reading("h", later, 0), post_move("mill", "south", later)] {
+      expect reply.status() == 422 and reply.text_at("error") == "in_future"
+    }
   })
 }

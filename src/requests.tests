@@ -7,7 +7,9 @@ import server/scenarios { Reply }
 import ./calendar { on_day }
 import ./main
 import ./meter { Meter, Outlet }
-import ./scenes { balance_between, post_meter, post_move, post_reading, supervisor, technician }
+import ./scenes {
+  add_readings, balance_between, post_meter, post_move, post_reading, supervisor, technician,
+}
 import ./state { database, MoveRow, ReadingRow, Section, Zone }
 import ./town { add_house, house_body, with_house, with_town }
 
@@ -19,6 +21,22 @@ test "a list comes in pages" {
     second = technician().get("/zones?limit=1&cursor={first.text_at("next")}")
     expect first.text_at("items.0.id") == "north" and second.text_at("items.0.id") == "south"
     expect second.json_at("next") == "null"
+  })
+}
+
+test "a page of readings has the newest first, and a limit of 1 to 1,000" {
+  with_house(() => {
+    add_readings("h", [(0, 0), (1, 10), (2, 20)])
+    first = technician().get("/meters/h/readings?limit=2")
+    expect first.int_at("items.size") == 2
+    expect first.int_at("items.0.liters") == 20 and first.int_at("items.1.liters") == 10
+
+    second = technician().get("/meters/h/readings?limit=2&cursor={first.text_at("next")}")
+    expect second.int_at("items.size") == 1 and second.int_at("items.0.liters") == 0
+    expect second.json_at("next") == "null"
+
+    expect [1000, 0, 1001].map(n => technician().get("/meters/h/readings?limit={n}").status())
+      == [200, 400, 400]
   })
 }
 

@@ -24,10 +24,12 @@ pub fn add_zone(id: Str) {
   expect supervisor().post("/zones", body).status() == 201
 }
 
-pub fn add_section(id: Str, zone: Str) {
+pub fn post_section(id: Str, zone: Str) -> Reply {
   body = json.object().put("id", id).put("name", "Section {id}").put("zone", zone).finish()
-  expect supervisor().post("/sections", body).status() == 201
+  supervisor().post("/sections", body)
 }
+
+pub fn add_section(id: Str, zone: Str) { expect post_section(id, zone).status() == 201 }
 
 // `at` is a Moment, or a text for a test of how times are written.
 pub fn post_move<At: json.Json>(section: Str, zone: Str, at: At) -> Reply {
@@ -83,9 +85,9 @@ pub fn balance_of(zone: Str, from: Int, to: Int, provisional: Bool = false) -> R
   balance_between(zone, on_day(from), on_day(to), provisional)
 }
 
-pub fn open_investigation(client: TestClient, zone: Str) -> Reply {
+pub fn open_investigation(client: TestClient, zone: Str, note: Str = "High night flow") -> Reply {
   body = json.object().put("zone", zone).put("from", on_day(1)).put("to", on_day(5))
-  client.post("/investigations", body.put("note", "High night flow").finish())
+  client.post("/investigations", body.put("note", note).finish())
 }
 
 pub fn expect_conflict(reply: Reply, code: Str) {
