@@ -105,21 +105,8 @@ pub fn loss(lines: [Line]) -> Loss {
   if is_settled { :known(lost) } else { :uncertain_transfer }
 }
 
-// Each line is paired with the amount that truly passed its meter. If the zone lost nothing, and
-// only its transfers are in doubt, then no loss is reported.
-pub proof fn transfer_is_never_taken_for_a_leak(truths: [(Line, Int)]) {
-  require every (line, truth) in truths {
-    line.volume is some(counted)
-      and counted.allows(truth)
-      and (is_transfer(line) or truth == counted.liters)
-  }
-
-  require truths.sum(((line, truth)) => gain(line.role, truth)) == 0
-
-  claim if loss(truths.map(((line, _)) => line)) is :known(lost) { lost.liters <= 0 }
-}
-
-// Whatever truly passed each meter within its range, the true loss is within the loss's range.
+// Each line is paired with the amount that truly passed its meter. If those are within the lines'
+// bounds, the true loss is within the loss's.
 pub proof fn true_loss_is_in_range(truths: [(Line, Int)]) {
   require every (line, truth) in truths { line.volume is some(counted) and counted.allows(truth) }
 

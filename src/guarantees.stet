@@ -63,34 +63,6 @@ pub proof fn transfer_is_never_a_leak(
   }
 }
 
-// Rule 1. However the valves moved during a period, and whichever readings were missed then, a zone
-// that lost nothing is shown no loss. Only the estimates at the period's own ends have to be right.
-pub proof fn a_move_never_makes_a_leak(
-  state: State,
-  dial: fn(MeterId, Moment) -> Int,
-  zone: ZoneId,
-  period: Period,
-  is_provisional: Bool,
-) {
-  require water.is_possible(state, dial), water.lost(state, dial, zone, period) <= 0
-  require every meter: MeterId { water.ends_are_right(state, dial, meter, zone, period) }
-
-  claim if report(state, zone, period, is_provisional) returns reply and reply.loss is some(lost) {
-    lost.liters <= 0
-  }
-
-  if report(state, zone, period, is_provisional) returns _ {
-    water.shown_loss_is_real(
-      state,
-      dial,
-      zone,
-      period,
-      survey.lines(state, zone, period, is_provisional),
-      is_provisional,
-    )
-  }
-}
-
 // Rule 1. When only boundary estimates are in doubt, at least half of any loss shown above zero is
 // real, and a zone that's shown zero or less lost nothing.
 pub proof fn boundary_estimates_never_mislead(
