@@ -115,18 +115,17 @@ pub proof fn true_loss_is_in_range(truths: [(Line, Int)]) {
   }
 }
 
-// A loss is the sum that README.md gives, and isn't above zero unless it would be with the least
-// transfer in and the most out.
+// A loss and its bounds are the sum that README.md gives.
 pub proof fn loss_follows_from_totals(lines: [Line]) {
   spec supplied = total_of(lines, :supplied)
   spec received = total_of(lines, :transferred_in)
   spec sent = total_of(lines, :transferred_out)
   spec exported = total_of(lines, :exported)
   spec consumed = total_of(lines, :consumed)
-  spec untransferred = supplied.liters - exported.liters - consumed.liters
 
   claim if loss(lines) is :known(lost) {
-    lost.liters == untransferred + received.liters - sent.liters
+    lost.liters
+        == supplied.liters + received.liters - sent.liters - exported.liters - consumed.liters
       and is_bound(
         lost.least,
         lines.any(lacks_least_gain),
@@ -137,9 +136,6 @@ pub proof fn loss_follows_from_totals(lines: [Line]) {
         lines.any(lacks_most_gain),
         supplied.most + received.most - sent.least - exported.least - consumed.least,
       )
-      and if lost.liters > 0 {
-        not lines.any(is_unbounded_transfer) and untransferred + received.least - sent.most > 0
-      }
   }
 
   sum_by_role(
@@ -152,6 +148,36 @@ pub proof fn loss_follows_from_totals(lines: [Line]) {
   )
   sum_by_role(lines, least_gain, least_of, least_of, most_of, most_of)
   sum_by_role(lines, most_gain, most_of, most_of, least_of, least_of)
+}
+
+// If each total's bounds hold its true amount, then the loss's bounds hold the true loss.
+pub proof fn totals_bound_the_loss(lines: [Line], truth: fn(Role) -> Int) {
+  require every role: Role { total(lines, role) returns _ }
+  require every role: Role {
+    if total(lines, role) is some(sum) { sum.allows(truth(role)) }
+  }
+
+  spec entered = truth(:supplied) + truth(:transferred_in)
+  spec left = truth(:transferred_out) + truth(:exported) + truth(:consumed)
+  claim if loss(lines) is :known(lost) { lost.allows(entered - left) }
+
+  loss_follows_from_totals(lines)
+}
+
+// A loss that's shown above zero would still be above zero with the least transferred in and the
+// most out. That's weaker than the rule about half, and is all that
+// `right_totals_show_no_false_leak` needs of it.
+pub proof fn links_never_explain_a_whole_loss(lines: [Line]) {
+  spec untransferred = sum_of(lines, :supplied, liters_of)
+    - sum_of(lines, :exported, liters_of)
+    - sum_of(lines, :consumed, liters_of)
+  spec least_received = sum_of(lines, :transferred_in, least_of)
+  spec most_sent = sum_of(lines, :transferred_out, most_of)
+
+  claim if loss(lines) is :known(lost) and lost.liters > 0 {
+    not lines.any(is_unbounded_transfer) and untransferred + least_received - most_sent > 0
+  }
+
   sum_by_role(lines, gain_with_least_through_links, liters_of, least_of, most_of, liters_of)
   sum_le(lines, gain_with_least_transfer, gain_with_least_through_links)
 }

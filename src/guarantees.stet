@@ -21,7 +21,6 @@ pub proof fn figures_hold_the_truth(
 
   if report(state, zone, period, is_provisional) returns _ {
     lines = survey.lines(state, zone, period, is_provisional)
-    balance.loss_follows_from_totals(lines)
     prove every role: Role {
       if balance.total(lines, role) is some(sum) {
         sum.allows(water.total(state, dial, zone, role, period))
@@ -29,6 +28,8 @@ pub proof fn figures_hold_the_truth(
     } by {
       water.total_holds_the_truth(state, dial, zone, role, period, lines, is_provisional)
     }
+
+    balance.totals_bound_the_loss(lines, role => water.total(state, dial, zone, role, period))
   }
 }
 
@@ -38,33 +39,9 @@ spec fn holds(shown: Figure?, truth: Int) -> Bool {
     and (figure.is_estimate or figure.liters == truth)
 }
 
-// Rule 1. However wrong the estimates of its transfers are, a zone that lost nothing is shown no
-// loss, if its other totals are right.
-pub proof fn transfer_is_never_a_leak(
-  state: State,
-  dial: fn(MeterId, Moment) -> Int,
-  zone: ZoneId,
-  period: Period,
-  is_provisional: Bool,
-) {
-  require water.is_possible(state, dial), water.lost(state, dial, zone, period) <= 0
-
-  claim if report(state, zone, period, is_provisional) returns reply
-      and reply.supplied?.liters == water.total(state, dial, zone, :supplied, period)
-      and reply.exported?.liters == water.total(state, dial, zone, :exported, period)
-      and reply.consumed?.liters == water.total(state, dial, zone, :consumed, period)
-      and reply.loss is some(lost) {
-    lost.liters <= 0
-  }
-
-  if report(state, zone, period, is_provisional) returns _ {
-    figures_hold_the_truth(state, dial, zone, period, is_provisional)
-    balance.loss_follows_from_totals(survey.lines(state, zone, period, is_provisional))
-  }
-}
-
-// Rule 1. When only boundary estimates are in doubt, at least half of any loss shown above zero is
-// real, and a zone that's shown zero or less lost nothing.
+// Rule 1. This is the guarantee that a transfer isn't mistaken for a leak. When only boundary
+// estimates are in doubt, at least half of any loss shown above zero is real, and a zone that's
+// shown zero or less lost nothing.
 pub proof fn boundary_estimates_never_mislead(
   state: State,
   dial: fn(MeterId, Moment) -> Int,
@@ -89,6 +66,32 @@ pub proof fn boundary_estimates_never_mislead(
       survey.lines(state, zone, period, is_provisional),
       is_provisional,
     )
+  }
+}
+
+// This promises less than the guarantee, but from another premise, so that doesn't cover it. If the
+// supplied, exported and consumed totals are right, even by errors that cancel, then a zone that
+// lost nothing is shown no loss, however wrong the estimates of its links are.
+pub proof fn right_totals_show_no_false_leak(
+  state: State,
+  dial: fn(MeterId, Moment) -> Int,
+  zone: ZoneId,
+  period: Period,
+  is_provisional: Bool,
+) {
+  require water.is_possible(state, dial), water.lost(state, dial, zone, period) <= 0
+
+  claim if report(state, zone, period, is_provisional) returns reply
+      and reply.supplied?.liters == water.total(state, dial, zone, :supplied, period)
+      and reply.exported?.liters == water.total(state, dial, zone, :exported, period)
+      and reply.consumed?.liters == water.total(state, dial, zone, :consumed, period)
+      and reply.loss is some(lost) {
+    lost.liters <= 0
+  }
+
+  if report(state, zone, period, is_provisional) returns _ {
+    figures_hold_the_truth(state, dial, zone, period, is_provisional)
+    balance.links_never_explain_a_whole_loss(survey.lines(state, zone, period, is_provisional))
   }
 }
 
@@ -231,7 +234,7 @@ pub proof fn as_much_enters_as_leaves(state: State, period: Period, replies: [Ba
 
   // Both sides come from the same estimate of each dial, so its rounding cancels too.
   replies_add_up(state, period, replies, :transferred_in)
-  replies_add_up(state, period, replies, :transferred_out)  // This is the other side.
+  replies_add_up(state, period, replies, :transferred_out)
   network.transfers_cancel(
     state,
     (meter, at) => facts.estimate(state, meter, at),

@@ -249,17 +249,16 @@ pub proof fn there_is_one_survey(
 
   claim ours == theirs
 
-  // Each of our lines is right, so they have it too.
+  // A survey has every right line, so each of these has all of the other's lines.
   prove every line in ours { theirs.has(line) } by {
     has_every_right_line(state, zone, period, theirs, line, is_provisional)
   }
 
-  // The other way around too, so they have the same lines, and only their order could differ.
   prove every line in theirs { ours.has(line) } by {
-    // It holds for the same reason.
     has_every_right_line(state, zone, period, ours, line, is_provisional)
   }
 
+  // Only their order could still differ, and both are sorted.
   same_lines_same_order(ours, theirs)
 }
 

@@ -217,8 +217,10 @@ proof fn line_is_the_truth(
     } by {
       // Each end of the span was read, unless it's an end of the period or the meter's removal.
       prove not line_facts.straddles_move(state, meter, zone, period, span)
+
+      // An end that was read has no error, and the premise says as much of the others.
       facts.a_reading_is_its_own_estimate(state, meter, span.from)
-      facts.a_reading_is_its_own_estimate(state, meter, span.to)  // This is its other end.
+      facts.a_reading_is_its_own_estimate(state, meter, span.to)
     }
   }
 }
