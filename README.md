@@ -194,7 +194,7 @@ src/balances.stet), provisional or not:
 - A balance that has been worked out is only refused if one of its numbers is too large for 64 bits,
   and never because of `loss_per_customer_day`.
 
-Proved of every route (src/state.stet):
+Proved of every route (src/state_rules.stet):
 - Only a caller who was signed in as a supervisor opens or closes an investigation, or withdraws or
   changes a stored reading or move. An investigation only changes by being closed, once.
 - Every withdrawal is remembered for good, and only a supervisor can store that reading or move again.

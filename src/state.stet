@@ -1,5 +1,7 @@
-// The stored data, and the rules that it follows. Rows are kept in memory, and each change is
-// synced to a log on disk before its response is sent.
+// The stored data, and the ways to look things up in it. Rows are kept in memory, and each change
+// is synced to a log on disk before its response is sent.
+part state_rules
+
 import server/saved_state { Tx }
 import server/store
 import ./access { supervisor_role }
@@ -176,141 +178,4 @@ pub fn State.readings_fit(self, id: MeterId, meter: Meter) -> Bool {
   first = @readings.all().under(id).first() else return true
   last = @readings.all().under(id).reversed().first() else return true
   meter.can_be_read_at(first.key().1) and meter.can_be_read_at(last.key().1)
-}
-
-pub State is saved_state.Stored {
-  // This runs after every change. If a rule is broken, nothing is saved. Each `proved require` also
-  // has it proved that no route breaks that rule.
-  fn rules(before: State, after: State, edit tx: Tx) {
-    // A new table won't compile until it's listed here.
-    State {
-      zones,
-      sections,
-      moves,
-      meters,
-      readings,
-      investigations,
-      withdrawn_moves,
-      withdrawn_readings,
-    } = after
-
-    by_supervisor = tx.role >= supervisor_role
-
-    zones_stay = zones.all_changes(before.zones, (id, _, _) => zones.has(id))
-    kept_zones_stay = tx.keeps_rule("a zone is never removed", zones_stay)
-    proved require kept_zones_stay
-
-    sections_stay = sections.all_changes(before.sections, (_, old_section, new_section) => {
-      old_section is none or new_section?.first_zone == old_section?.first_zone
-    })
-
-    kept_sections_stay = tx.keeps_rule(
-      "a section is never removed, and keeps the zone that it began in",
-      sections_stay,
-    )
-    proved require kept_sections_stay
-
-    moves_are_kept = by_supervisor or moves.all_old_rows(before.moves, _ => false)
-    kept_moves = tx.keeps_rule("a move is kept, unless a supervisor withdraws it", moves_are_kept)
-    proved require kept_moves
-
-    on_known_sections = meters.all_new_values(
-      before.meters,
-      meter => meter.measures,
-      pipe => pipe.sections().all(id => sections.has(id)),
-    )
-    kept_on_known_sections = tx.keeps_rule("a meter is on sections that exist", on_known_sections)
-    proved require kept_on_known_sections
-
-    in_service = readings.all_changes(before.readings, ((id, at), _, row) => {
-      row is none or (meters.get(id) is some(meter) and meter.can_be_read_at(at))
-    })
-
-    still_in_service = meters.all_changes(before.meters, (id, _, new_meter) => {
-      new_meter is some(meter) and after.readings_fit(id, meter)
-    })
-
-    kept_in_service =
-      tx.keeps_rule("a meter is only read while it's in service", in_service and still_in_service)
-    proved require kept_in_service
-
-    runs_forward = readings.all_changes(before.readings, ((id, at), _, new_row) => {
-      row = new_row else return true
-      after.contradiction(id, Reading { at, liters: row.liters }) is none
-    })
-
-    kept_runs_forward = tx.keeps_rule("a meter never runs backward", runs_forward)
-    proved require kept_runs_forward
-
-    // These are about whole tables, so they're only proved. The first doesn't rest on
-    // `contradiction`, which the rule above shares with the route.
-    if not tx.skips_proof {
-      proved require if facts.meters_run_forward(before) { facts.meters_run_forward(after) }
-      proved require if facts.nothing_dangles(before) { facts.nothing_dangles(after) }
-    }
-
-    readings_are_kept = by_supervisor or readings.all_old_rows(before.readings, _ => false)
-    kept_readings =
-      tx.keeps_rule("a reading is kept, unless a supervisor withdraws it", readings_are_kept)
-    proved require kept_readings
-
-    moves_are_remembered = moves.all_changes(before.moves, ((id, at), old_row, _) => {
-      row = old_row else return true
-      withdrawn_moves.has(move_report(id, at, row.zone, row.valve))
-        and withdrawn_moves.has(move_report(id, at, row.zone, none))
-    })
-
-    readings_are_remembered = readings.all_changes(before.readings, ((id, at), old_row, _) => {
-      row = old_row else return true
-      withdrawn_readings.has((id, at, row.liters))
-    })
-
-    none_is_forgotten = withdrawn_moves.all_changes(
-      before.withdrawn_moves,
-      (key, _, _) => withdrawn_moves.has(key),
-    )
-      and withdrawn_readings.all_changes(
-        before.withdrawn_readings,
-        (key, _, _) => withdrawn_readings.has(key),
-      )
-
-    kept_withdrawals = tx.keeps_rule(
-      "a withdrawal is remembered for good",
-      moves_are_remembered and readings_are_remembered and none_is_forgotten,
-    )
-    proved require kept_withdrawals
-
-    no_move_is_back = moves.all_changes(before.moves, ((id, at), _, new_row) => {
-      row = new_row else return true
-      not before.withdrawn_moves.has(move_report(id, at, row.zone, row.valve))
-    })
-
-    no_reading_is_back = readings.all_changes(before.readings, ((id, at), _, new_row) => {
-      row = new_row else return true
-      not before.withdrawn_readings.has((id, at, row.liters))
-    })
-
-    kept_withdrawn = tx.keeps_rule(
-      "only a supervisor brings back a withdrawn reading or move",
-      by_supervisor or (no_move_is_back and no_reading_is_back),
-    )
-    proved require kept_withdrawn
-
-    only_supervisors =
-      by_supervisor or investigations.all_changes(before.investigations, (_, _, _) => false)
-    kept_only_supervisors =
-      tx.keeps_rule("only a supervisor opens or closes an investigation", only_supervisors)
-    proved require kept_only_supervisors
-
-    only_closed = investigations.all_changes(before.investigations, (_, old_row, new_row) => {
-      was = old_row else return true
-      new_row is some(row)
-        and was.closed is none
-        and row == Investigation { ..was, closed: row.closed }
-    })
-
-    kept_only_closed =
-      tx.keeps_rule("an investigation only changes by being closed, once", only_closed)
-    proved require kept_only_closed
-  }
 }
