@@ -6,7 +6,7 @@ import server/verbs { Verbs }
 import ./access { Employee, Supervisor }
 import ./ids { Name, SectionId, ZoneId }
 import ./requests { Listing, Paging, Time }
-import ./state { database, move_report, MoveRow }
+import ./state { database, move_report, MoveReport, MoveRow }
 
 pub fn add_routes(edit router: http.Router<Text>) {
   router.read("GET /sections/:id/moves", list)
@@ -37,6 +37,11 @@ fn list(_: Employee, request: Request, id: SectionId, paging: Paging) -> Listing
   })
 }
 
+// A report repeats a move if it names the same zone, and either the same valve or none.
+fn repeats_of(id: SectionId, at: Moment, row: MoveRow) -> [MoveReport; 2] {
+  [move_report(id, at, row.zone, row.valve), move_report(id, at, row.zone, none)]
+}
+
 data NewMove is Json { at: Time, zone: ZoneId, valve: Name? }
 
 // A move to the zone that the section seems to be in already is accepted, since the move that took
@@ -46,17 +51,17 @@ fn record(caller: Employee, request: Request, id: SectionId, new: NewMove) -> Re
     if not state.sections.has(id) { fail error.not_found() }
     requests.check_known("zone", state.zones.has(new.zone))
     requests.check_has_happened(new.at, tx.now)
+
+    report = move_report(id, new.at, new.zone, new.valve)
     if state.moves.get((id, new.at)) is some(known) {
-      if known.zone == new.zone and (new.valve is none or known.valve == new.valve) {
+      if repeats_of(id, new.at, known).has(report) {
         return http.json_of(200, move_json(new.at, known))
       }
 
       fail error.conflict("that moment's move has another zone or valve", code: "move_differs")
     }
 
-    if state.withdrawn_moves.has(move_report(id, new.at, new.zone, new.valve)) {
-      access.check_may_bring_back(tx)
-    }
+    if state.withdrawn_moves.has(report) { access.check_may_bring_back(tx) }
 
     row = MoveRow { zone: new.zone, valve: new.valve, reported_by: tx.user_id, reported_at: tx.now }
     state.moves.insert((id, new.at), row)
@@ -69,10 +74,7 @@ fn withdraw(caller: Supervisor, request: Request, id: SectionId, at: Moment) -> 
     access.check_supervisor(tx)
     row = error.found(state.moves.get((id, at)))
     state.moves.remove((id, at))
-
-    // A report repeats a move if it names the same valve, or none.
-    state.withdrawn_moves.put(move_report(id, at, row.zone, row.valve), ())
-    state.withdrawn_moves.put(move_report(id, at, row.zone, none), ())
+    for report in repeats_of(id, at, row) { state.withdrawn_moves.put(report, ()) }
     http.empty(204)
   })
 }

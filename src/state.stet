@@ -22,7 +22,8 @@ pub type Note = Text where 1 <= it.size <= 4_000
 pub data Signed { note: Note, by: Text, at: Moment }
 pub data Investigation { zone: ZoneId, period: Period, opened: Signed, closed: Signed? }
 
-// The last part is the valve, or "" if the report names none.
+// All that a report of a move says, as a key of `withdrawn_moves`. The last part is the valve, or
+// "" if the report names none, which is safe because a Name is never empty.
 pub type MoveReport = (SectionId, Moment, ZoneId, Text)
 
 pub fn move_report(id: SectionId, at: Moment, zone: ZoneId, valve: Name?) -> MoveReport {
