@@ -22,8 +22,10 @@ pub data Line {
   projection: Projection? = none,
 }
 
-// Whether an error in this line's estimate puts water on the wrong side of a boundary.
-pub fn Line.is_between_zones(self) -> Bool { @role.is_transfer or @straddles_move }
+// An error in a boundary estimate puts water on the wrong side of a boundary between zones.
+pub fn Line.is_boundary_estimate(self) -> Bool {
+  (@role.is_transfer or @straddles_move) and @volume?.is_estimate == true
+}
 
 pub type Loss = known(Volume) | missing_readings | uncertain_transfer
 
@@ -58,15 +60,14 @@ pub fn loss(lines: [Line]) -> Loss {
   claim (result is :uncertain_transfer)
     == (lines.all(line => line.volume is not none)
       and if lines.sum(line => gain(line.role, liters_of(line))) > 0 {
-        lines.any(line => is_unbounded_transfer(line))
-          or 2 * lines.sum(line => gain_with_least_transfer(line))
+        lines.any(line => lacks_lowest_gain(line))
+          or 2 * lines.sum(line => lowest_gain(line))
             < lines.sum(line => gain(line.role, liters_of(line)))
       } else {
-        lines.any(line => is_uncapped_transfer(line))
-          or lines.sum(line => gain_with_most_transfer(line)) > 0
+        lines.any(line => lacks_highest_gain(line)) or lines.sum(line => highest_gain(line)) > 0
       })
 
-  claim if result is :uncertain_transfer { lines.any(line => is_estimated_transfer(line)) }
+  claim if result is :uncertain_transfer { lines.any(line => is_boundary_estimate(line)) }
   claim if result is :known(lost) {
     lost.liters == lines.sum(line => gain(line.role, liters_of(line)))
       and is_bound(lost.least, lines.any(lacks_least_gain), lines.sum(least_gain))
@@ -81,29 +82,39 @@ pub fn loss(lines: [Line]) -> Loss {
   for done, line in lines {
     invariant is_bound(
       range.least,
-      lines[..done].any(each => is_unbounded_transfer(each)),
-      lines[..done].sum(each => gain_with_least_transfer(each)),
+      lines[..done].any(each => lacks_lowest_gain(each)),
+      lines[..done].sum(each => lowest_gain(each)),
     )
     invariant is_bound(
       range.most,
-      lines[..done].any(each => is_uncapped_transfer(each)),
-      lines[..done].sum(each => gain_with_most_transfer(each)),
+      lines[..done].any(each => lacks_highest_gain(each)),
+      lines[..done].sum(each => highest_gain(each)),
     )
 
     counted = line.volume else return :missing_readings
     gained = if line.role.enters { counted } else { counted.negated() }
     lost = lost.plus(gained)
-    range = range.plus(if line.is_between_zones() { gained } else { volume.exactly(gained.liters) })
+    ranging = if line.is_boundary_estimate() { gained } else { volume.exactly(gained.liters) }
+    range = range.plus(ranging)
   }
 
-  is_settled = if lost.liters > 0 {
-    range.least is some(lowest) and 2 * lowest >= lost.liters
+  if can_be_shown(lost.liters, range.least, range.most) {
+    :known(lost)
   } else {
-    range.most is some(highest) and highest <= 0
+    :uncertain_transfer
   }
-
-  if is_settled { :known(lost) } else { :uncertain_transfer }
 }
+
+// `lowest` and `highest` are how far the boundary estimates could move a loss of these liters.
+fn can_be_shown(liters: i128, lowest: i128?, highest: i128?) -> Bool {
+  if liters > 0 { is_at_least_half_real(liters, lowest) } else { hides_no_leak(highest) }
+}
+
+fn is_at_least_half_real(liters: i128, lowest: i128?) -> Bool {
+  lowest is some(real) and 2 * real >= liters
+}
+
+fn hides_no_leak(highest: i128?) -> Bool { highest is some(lost) and lost <= 0 }
 
 // Each line is paired with the amount that truly passed its meter. If those are within the lines'
 // bounds, the true loss is within the loss's.
@@ -175,19 +186,19 @@ pub proof fn links_never_explain_a_whole_loss(lines: [Line]) {
   spec most_sent = sum_of(lines, :transferred_out, most_of)
 
   claim if loss(lines) is :known(lost) and lost.liters > 0 {
-    not lines.any(is_unbounded_transfer) and untransferred + least_received - most_sent > 0
+    not lines.any(lacks_lowest_gain) and untransferred + least_received - most_sent > 0
   }
 
   sum_by_role(lines, gain_with_least_through_links, liters_of, least_of, most_of, liters_of)
-  sum_le(lines, gain_with_least_transfer, gain_with_least_through_links)
+  sum_le(lines, lowest_gain, gain_with_least_through_links)
 }
 
-// If only its transfers are in doubt, a zone truly lost at least half of any loss that it's shown,
-// and lost nothing if it's shown zero or less.
+// If only its boundary estimates are in doubt, a zone truly lost at least half of any loss that
+// it's shown, and lost nothing if it's shown zero or less.
 pub proof fn a_known_loss_is_borne_out(lines: [Line], truth: fn(Line) -> Int) {
   require every line in lines {
     if line.volume is some(counted) {
-      counted.allows(truth(line)) and (is_transfer(line) or truth(line) == counted.liters)
+      counted.allows(truth(line)) and (is_at_boundary(line) or truth(line) == counted.liters)
     }
   }
 
@@ -204,9 +215,9 @@ pub proof fn a_known_loss_is_borne_out(lines: [Line], truth: fn(Line) -> Int) {
   if loss(lines) is :known(lost) {
     sum_by_role(lines, line => gain(line.role, truth(line)), truth, truth, truth, truth)
     if lost.liters > 0 {
-      sum_le(lines, gain_with_least_transfer, line => gain(line.role, truth(line)))
+      sum_le(lines, lowest_gain, line => gain(line.role, truth(line)))
     } else {
-      sum_le(lines, line => gain(line.role, truth(line)), gain_with_most_transfer)
+      sum_le(lines, line => gain(line.role, truth(line)), highest_gain)
     }
   }
 }
@@ -275,12 +286,12 @@ pub spec fn is_estimated(line: Line) -> Bool {
   line.volume is some(counted) and counted.is_estimate
 }
 
-// A move transfers the water of a section's own meters, as surely as a link does.
-pub spec fn is_transfer(line: Line) -> Bool {
+// A move takes a section's own meters across a boundary, as surely as a link crosses one.
+pub spec fn is_at_boundary(line: Line) -> Bool {
   line.role is :transferred_in | :transferred_out or line.straddles_move
 }
 
-pub spec fn is_estimated_transfer(line: Line) -> Bool { is_transfer(line) and is_estimated(line) }
+pub spec fn is_boundary_estimate(line: Line) -> Bool { is_at_boundary(line) and is_estimated(line) }
 
 spec fn gain(role: Role, liters: Int) -> Int {
   if role is :supplied | :transferred_in { liters } else { -liters }
@@ -302,15 +313,17 @@ spec fn lacks_most_gain(line: Line) -> Bool {
   if line.role is :supplied | :transferred_in { lacks_most(line) } else { lacks_least(line) }
 }
 
-spec fn is_unbounded_transfer(line: Line) -> Bool { is_transfer(line) and lacks_least_gain(line) }
-spec fn is_uncapped_transfer(line: Line) -> Bool { is_transfer(line) and lacks_most_gain(line) }
+// A line's part in the lowest and the highest loss, where only boundary estimates range over their
+// bounds. A line at a boundary that isn't an estimate has no range, so it needn't be left out.
+spec fn lacks_lowest_gain(line: Line) -> Bool { is_at_boundary(line) and lacks_least_gain(line) }
+spec fn lacks_highest_gain(line: Line) -> Bool { is_at_boundary(line) and lacks_most_gain(line) }
 
-spec fn gain_with_least_transfer(line: Line) -> Int {
-  if is_transfer(line) { least_gain(line) } else { gain(line.role, liters_of(line)) }
+spec fn lowest_gain(line: Line) -> Int {
+  if is_at_boundary(line) { least_gain(line) } else { gain(line.role, liters_of(line)) }
 }
 
-spec fn gain_with_most_transfer(line: Line) -> Int {
-  if is_transfer(line) { most_gain(line) } else { gain(line.role, liters_of(line)) }
+spec fn highest_gain(line: Line) -> Int {
+  if is_at_boundary(line) { most_gain(line) } else { gain(line.role, liters_of(line)) }
 }
 
 spec fn gain_with_least_through_links(line: Line) -> Int {

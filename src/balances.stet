@@ -173,13 +173,13 @@ fn shortfall(loss: Loss, lines: [Line]) -> Shortfall? {
 
   claim if loss is :uncertain_transfer {
     result is some(why)
-      and names_once(why.meters, lines.filter(line => balance.is_estimated_transfer(line)))
+      and names_once(why.meters, lines.filter(line => balance.is_boundary_estimate(line)))
   }
 
   claim if result is some(why) and lines.any(line => if loss is :missing_readings {
     line.volume is none
   } else {
-    balance.is_estimated_transfer(line)
+    balance.is_boundary_estimate(line)
   }) {
     not why.meters.is_empty()
   }
@@ -192,10 +192,7 @@ fn shortfall(loss: Loss, lines: [Line]) -> Shortfall? {
     }
     :uncertain_transfer => Shortfall {
       reason: :uncertain_transfer,
-      meters: meters_where(
-        lines,
-        line => line.is_between_zones() and line.volume?.is_estimate == true,
-      ),
+      meters: meters_where(lines, line => line.is_boundary_estimate()),
     }
   }
 }
@@ -293,7 +290,7 @@ spec fn gives_verdict(reply: BalanceJson, loss: Loss, lines: [Line]) -> Bool {
     :uncertain_transfer => is_withheld(
       reply,
       :uncertain_transfer,
-      lines.filter(line => balance.is_estimated_transfer(line)),
+      lines.filter(line => balance.is_boundary_estimate(line)),
     )
   }
 }

@@ -350,7 +350,7 @@ data ModelLine {
   role: Role,
   figure: Figure?,
   projection: ModelProjection?,
-  is_between_zones: Bool,
+  is_at_boundary: Bool,
 }
 
 // The dial at the nearest reading, looking a term at a time in the direction of `step`.
@@ -407,10 +407,10 @@ fn Town.model_lines(self, zone: Int, from: Int, to: Int) -> List<ModelLine> {
       }
 
       if terms.is_empty() { continue }
-      var is_between_zones = role is :transferred_in | :transferred_out
+      var is_at_boundary = role is :transferred_in | :transferred_out
       for term in max(from, meter.start())..min(to, meter.end()) {
         has_term_beside = terms.has(term) or terms.has(term - 1)
-        if has_term_beside and @moved_unread(meter, zone, term) { is_between_zones = true }
+        if has_term_beside and @moved_unread(meter, zone, term) { is_at_boundary = true }
       }
 
       figure = @figure(meter, terms)
@@ -419,7 +419,7 @@ fn Town.model_lines(self, zone: Int, from: Int, to: Int) -> List<ModelLine> {
         role,
         figure,
         projection: if figure is none { none } else { @projection_in(meter, terms) },
-        is_between_zones,
+        is_at_boundary,
       })
     }
   }
@@ -481,7 +481,7 @@ fn expect_reply(reply: scenarios.Reply, model: [ModelLine], houses: Int, terms: 
 
   entered = model_total(model, [:supplied, :transferred_in]) else panic("all were read")
   left = model_total(model, [:transferred_out, :exported, :consumed]) else panic("all were read")
-  doubtful = model.filter(line => line.is_between_zones and line.figure?.is_estimate == true)
+  doubtful = model.filter(line => line.is_at_boundary and line.figure?.is_estimate == true)
   received = model_total(doubtful, [:supplied, :transferred_in]) else panic("all were read")
   sent = model_total(doubtful, [:transferred_out, :exported, :consumed]) else panic("all were read")
   lost = Figure {

@@ -192,7 +192,7 @@ pub proof fn line_holds_the_truth(
   }
 }
 
-// A line that's no transfer is only estimated at the period's ends, so it's right if they are.
+// A line that's at no boundary is only estimated at the period's ends, so it's right if they are.
 proof fn line_is_the_truth(
   state: State,
   dial: fn(MeterId, Moment) -> Int,
@@ -204,13 +204,13 @@ proof fn line_is_the_truth(
   require is_possible(state, dial), is_right(state, zone, period, line, is_provisional)
   require only_boundaries_are_in_doubt(state, dial, zone, period)
 
-  claim if line.volume is some(counted) and not balance.is_transfer(line) {
+  claim if line.volume is some(counted) and not balance.is_at_boundary(line) {
     counted.liters == passed(state, dial, line.meter, zone, line.role, period.from, period.to)
   }
 
   Line { meter, role, .. } = line
   spans = spans_of(state, meter, zone, role, period.from, period.to)
-  if line.volume is not none and not balance.is_transfer(line) {
+  if line.volume is not none and not balance.is_at_boundary(line) {
     spans_miss_no_water(state, dial, meter, zone, role, period.from, period.to)
     prove every span in spans {
       line_facts.estimate_in(state, meter, span) == dial(meter, span.to) - dial(meter, span.from)
@@ -293,7 +293,7 @@ pub proof fn shown_loss_is_real(
   prove every line in lines {
     if line.volume is some(counted) {
       truth = passed(state, dial, line.meter, zone, line.role, period.from, period.to)
-      counted.allows(truth) and (balance.is_transfer(line) or truth == counted.liters)
+      counted.allows(truth) and (balance.is_at_boundary(line) or truth == counted.liters)
     }
   } by {
     line_holds_the_truth(state, dial, zone, period, line, is_provisional)
