@@ -1,6 +1,6 @@
 // The rules of NOTES.md, proved of the reply that the route makes from any stored rows. `dial`
 // stands for what each meter's dial truly showed at each moment, which the service never learns.
-part of balances
+part of balance_reply
 
 // Each total's bounds hold the true amount, and so do the loss's. One that isn't an estimate is
 // the true amount.
@@ -143,14 +143,28 @@ pub proof fn missing_readings_are_reported(
       and (if reply.incomplete is some(why) { not why.meters.is_empty() })
   }
 
-  if report(state, zone, period, is_provisional) returns _ {
+  if report(state, zone, period, is_provisional) returns reply {
     lines = survey.lines(state, zone, period, is_provisional)
+
+    // The reply and the stored rows are compared by way of the lines that have no volume.
+    names_the_unread_lines(reply, lines)
     prove every meter: MeterId {
       line_facts.needs_readings(state, meter, zone, period, is_provisional)
         == lines.any(line => line.meter == meter and line.volume is none)
     } by {
       line_facts.lines_show_missing_readings(state, meter, zone, period, lines, is_provisional)
     }
+  }
+}
+
+proof fn names_the_unread_lines(reply: BalanceJson, lines: [Line]) {
+  require balance.loss(lines) returns _, gives_verdict(reply, balance.loss(lines), lines)
+
+  claim every meter: MeterId {
+    lines.any(line => line.meter == meter and line.volume is none)
+      == (reply.incomplete is some(why)
+        and why.reason == :missing_readings
+        and why.meters.has(meter))
   }
 }
 

@@ -8,7 +8,7 @@ import server/config
 import server/http
 import server/saved_state
 import ./access
-import ./balances
+import ./balance_route
 import ./investigations
 import ./meters
 import ./moves
@@ -22,7 +22,7 @@ fn add_routes(edit router: http.Router<Text>) {
   sections.add_routes(edit router)
   meters.add_routes(edit router)
   readings.add_routes(edit router)
-  balances.add_routes(edit router)
+  balance_route.add_routes(edit router)
   investigations.add_routes(edit router)
   moves.add_routes(edit router)
   router.health("/healthz", () => true)

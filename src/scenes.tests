@@ -85,6 +85,8 @@ pub fn balance_of(zone: Str, from: Int, to: Int, provisional: Bool = false) -> R
   balance_between(zone, on_day(from), on_day(to), provisional)
 }
 
+pub fn rate_in(balance: Reply) -> Text { balance.json_at("loss_per_customer_day") }
+
 pub fn open_investigation(client: TestClient, zone: Str, note: Str = "High night flow") -> Reply {
   body = json.object().put("zone", zone).put("from", on_day(1)).put("to", on_day(5))
   client.post("/investigations", body.put("note", note).finish())

@@ -28,6 +28,16 @@ pub fn with_house(scene: fn()) {
   })
 }
 
+pub const houses: List<Text> = ["a", "b", "c"]
+
+// Mill has three houses. They and `works` read 0 on day 0, and then have these readings.
+pub fn with_houses(works: [(Int, Int)], each_house: [(Int, Int)], scene: fn()) {
+  with_town(works: [(0, 0)] + works, () => {
+    for id in houses { add_house(id, [(0, 0)] + each_house) }
+    scene()
+  })
+}
+
 pub fn add_tee(readings: [(Int, Int)] = []) {
   add_meter("tee", "link", from: "trunk", into: "mill")
   add_readings("tee", readings)
