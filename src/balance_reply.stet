@@ -4,6 +4,7 @@ part guarantees, reply_facts
 
 import json { Json }
 import ./balance { Line, Loss, Projection }
+import ./customers
 import ./facts
 import ./figure { as_int, Figure, fits, shows }
 import ./flow { Role }
@@ -56,7 +57,7 @@ pub BalanceJson is Json { writes_null = true }
 
 pub fn report(state: State, zone: ZoneId, period: Period, is_provisional: Bool) -> BalanceJson {
   lines = survey.lines(state, zone, period, is_provisional)
-  balance_json(zone, period, lines, survey.customers(state, zone, period))
+  balance_json(zone, period, lines, customers.count(state, zone, period))
 }
 
 fn balance_json(zone: ZoneId, period: Period, lines: [Line], customers: Size) -> BalanceJson {

@@ -103,6 +103,27 @@ pub fn State.history(self, id: SectionId, from: Moment, to: Moment) -> History {
   history
 }
 
+pub fn State.sections_ever_in(self, zone: ZoneId) -> Set<SectionId> {
+  claim every id: SectionId {
+    every at: Moment { facts.zone_of(self, id, at) != zone or result.has(id) }
+  }
+
+  var sections = Set.of(@sections.all_with_key(it => it.first_zone, zone).keys())
+  for move in @moves.all_with_key(it => it.zone, zone) {
+    invariant every id: SectionId { @sections.row(id)?.first_zone != zone or sections.has(id) }
+
+    invariant every id: SectionId {
+      every at: Moment {
+        @moves.row((id, at))?.zone != zone or sections.has(id) or _rest.rows_left().has((id, at))
+      }
+    }
+
+    _ = sections.add(move.key().0)
+  }
+
+  sections
+}
+
 pub fn State.meters_on(self, section: SectionId) -> List<MeterId> {
   claim every id: MeterId {
     result.has(id) == (@meters.row(id) is some(meter) and meter.measures.sections().has(section))

@@ -12,7 +12,6 @@ import ./meter { Pipe }
 import ./period { Period, are_apart, same_moments_same_spans }
 import ./state { State }
 import ./volume { Volume }
-import ./water
 
 // A section's history is fetched once, and shared by all of its meters. It begins just before the
 // period, so that it shows a move at the period's very start.
@@ -103,41 +102,6 @@ fn lines_of(
   found
 }
 
-// Counts the zone's customer meters at the end of a period. A move at that very moment belongs to
-// the next period, and mustn't change this one's balance, so sections are where they were before
-// it.
-pub fn customers(state: State, zone: ZoneId, period: Period) -> Size {
-  claim result == facts.customer_count(state, zone, period.to)
-
-  last_moment = period.to - 1us
-  sections = sections_ever_in(state, zone).keys()
-  var count = 0
-  for done, section in sections {
-    invariant count == water.meter_ids(state).count(id => {
-      facts.is_customer(state, id, zone, period.to)
-        and facts.served_section(state, id, period.to) is some(served)
-        and sections[..done].has(served)
-    })
-
-    if state.history(section, last_moment, last_moment).zone_at(last_moment) == zone {
-      count += customers_on(state, section, period.to)
-    }
-  }
-
-  count
-}
-
-fn customers_on(state: State, section: SectionId, at: Moment) -> Size {
-  claim result == water.meter_ids(state).count(id => facts.served_section(state, id, at) == section)
-
-  ids = state.meters_on(section)
-  proof facts.counts_all_served(state, section, at, ids)
-  ids.count(id => {
-    meter = state.meters.get(id) else panic("an index only lists stored meters")
-    meter.measures is :customer(_) and meter.is_in_service_at(at)
-  })
-}
-
 // The meters on every section that has ever been in the zone.
 fn meters_near(state: State, zone: ZoneId) -> List<MeterId> {
   claim every i in 1..result.size { result[i - 1] < result[i] }
@@ -146,7 +110,7 @@ fn meters_near(state: State, zone: ZoneId) -> List<MeterId> {
   }
 
   var ids = Set<MeterId>()
-  sections = sections_ever_in(state, zone)
+  sections = state.sections_ever_in(zone)
   for section in sections {
     invariant every id: MeterId {
       every each in sections {
@@ -162,31 +126,6 @@ fn meters_near(state: State, zone: ZoneId) -> List<MeterId> {
   }
 
   ids.keys().sorted()
-}
-
-fn sections_ever_in(state: State, zone: ZoneId) -> Set<SectionId> {
-  claim every id: SectionId {
-    every at: Moment { facts.zone_of(state, id, at) != zone or result.has(id) }
-  }
-
-  var sections = Set.of(state.sections.all_with_key(it => it.first_zone, zone).keys())
-  for move in state.moves.all_with_key(it => it.zone, zone) {
-    invariant every id: SectionId {
-      state.sections.row(id)?.first_zone != zone or sections.has(id)
-    }
-
-    invariant every id: SectionId {
-      every at: Moment {
-        state.moves.row((id, at))?.zone != zone
-          or sections.has(id)
-          or _rest.rows_left().has((id, at))
-      }
-    }
-
-    _ = sections.add(move.key().0)
-  }
-
-  sections
 }
 
 fn flow_of(state: State, pipe: Pipe, period: Period, edit histories: Histories) -> Flow {

@@ -3,6 +3,7 @@
 import json
 import server/scenarios
 import ./calendar { hour }
+import ./customers
 import ./meter { Inlet, Link, Meter, Outlet }
 import ./scenes
 import ./state { MoveRow, ReadingRow, Section }
@@ -284,7 +285,8 @@ test "a late move changes no balance that ended by its moment" (town: Town, move
       expect town.lines_for(after, zone, from, move.at)
         == town.lines_for(before, zone, from, move.at)
       period = Period { from: moment(from), to: moment(move.at) }
-      expect customers(after, zone_id(zone), period) == customers(before, zone_id(zone), period)
+      expect customers.count(after, zone_id(zone), period)
+        == customers.count(before, zone_id(zone), period)
     }
   }
 }
