@@ -13,14 +13,22 @@ import ./period { Period, are_apart, same_moments_same_spans }
 import ./state { State }
 import ./volume { Volume }
 
-// A section's history is fetched once, and shared by all of its meters. It begins just before the
-// period, so that it shows a move at the period's very start.
-type Histories = Map<SectionId, Frozen<History>>
+// One zone's survey for one period, and what its meters share as it goes. A section's history is
+// fetched once. It begins just before the period, so that it shows a move at the very start.
+type Survey {
+  zone: ZoneId,
+  period: Period,
+  is_provisional: Bool,
+  histories: Map<SectionId, Frozen<History>> = Map(),
+  medians: Medians = Medians(),
+}
 
-spec fn are_right(state: State, period: Period, histories: Histories) -> Bool {
-  every id, history in histories {
+spec fn Survey.histories_are_right(self, state: State) -> Bool {
+  every id, history in @histories {
     every at: Moment {
-      if period.from - 1us <= at < period.to { facts.zone_of(state, id, at) == history.zone_at(at) }
+      if @period.from - 1us <= at < @period.to {
+        facts.zone_of(state, id, at) == history.zone_at(at)
+      }
     }
   }
 }
@@ -29,7 +37,7 @@ spec fn are_right(state: State, period: Period, histories: Histories) -> Bool {
 pub fn lines(state: State, zone: ZoneId, period: Period, is_provisional: Bool) -> List<Line> {
   claim line_facts.is_survey(state, zone, period, result, is_provisional)
 
-  var found = List<Line>(), histories = Histories(), medians = Medians()
+  var found = List<Line>(), survey = Survey { zone, period, is_provisional }
   ids = meters_near(state, zone)
   for done, id in ids {
     invariant every line in found {
@@ -40,66 +48,99 @@ pub fn lines(state: State, zone: ZoneId, period: Period, is_provisional: Bool) -
 
     invariant every i in 0..done { line_facts.has_lines_of(state, zone, period, found, ids[i]) }
 
-    found.append(lines_of(state, id, zone, period, is_provisional, edit histories, edit medians))
+    found.append(survey.lines_of(state, id))
   }
 
   found
 }
 
 // A line for each role that this meter had for the zone.
-fn lines_of(
-  state: State,
-  id: MeterId,
-  zone: ZoneId,
-  period: Period,
-  is_provisional: Bool,
-  edit histories: Histories,
-  edit medians: Medians,
-) -> List<Line> {
-  proved require are_right(state, period, histories) and medians_are_right(state, medians)
-  claim are_right(state, period, histories) and medians_are_right(state, medians)
+fn Survey.lines_of(edit self, state: State, id: MeterId) -> List<Line> {
+  proved require @histories_are_right(state) and medians_are_right(state, @medians)
+  claim @histories_are_right(state) and medians_are_right(state, @medians)
   claim every line in result {
-    line.meter == id and line_facts.is_right(state, zone, period, line, is_provisional)
+    line.meter == id and line_facts.is_right(state, @zone, @period, line, @is_provisional)
   }
 
-  claim line_facts.has_lines_of(state, zone, period, result, id)
+  claim line_facts.has_lines_of(state, @zone, @period, result, id)
   claim line_facts.are_in_order(result)
 
   meter = state.meters.get(id) else panic("an index only lists stored meters")
-  service = meter.service_during(period) else return []
-  flow = flow_of(state, meter.measures, period, edit histories)
-  starts_with_move = flow.role_at(zone, period.from - 1us) != flow.role_at(zone, period.from)
-  prove starts_with_move == facts.is_moved(state, id, zone, period.from)
+  service = meter.service_during(@period) else return []
+  flow = @flow_of(state, meter.measures)
   var found = List<Line>()
   for done, role in Role.all {
     invariant every line in found {
       line.meter == id
         and Int(line.role) < done
-        and line_facts.is_right(state, zone, period, line, is_provisional)
+        and line_facts.is_right(state, @zone, @period, line, @is_provisional)
     }
 
     invariant every at: Moment {
-      if period.has(at) and facts.role_of(state, id, zone, at) is some(had) and Int(had) < done {
+      if @period.has(at) and facts.role_of(state, id, @zone, at) is some(had) and Int(had) < done {
         found.any(line => line.meter == id and line.role == had)
       }
     }
 
-    spans = flow.spans(zone, role, service)
+    spans = flow.spans(@zone, role, service)
     proof same_moments_same_spans(
       spans,
-      line_facts.spans_of(state, id, zone, role, period.from, period.to),
+      line_facts.spans_of(state, id, @zone, role, @period.from, @period.to),
     )
     if spans.is_empty() { continue }
 
-    straddles_move = is_unread_at_a_move(state, id, spans, period, service.to, starts_with_move)
+    straddles_move = spans.any(span => {
+      (@begins_with_move(span, flow) and not state.readings.has((id, span.from)))
+        or (ends_with_move(span, service) and not state.readings.has((id, span.to)))
+    })
+
+    prove straddles_move
+      == spans.any(span => line_facts.straddles_move(state, id, @zone, @period, span))
+
     until = spans[spans.size - 1].to
-    forecast = if is_provisional { Forecast.of(state, id, until, edit medians) } else { none }
+    forecast = if @is_provisional { Forecast.of(state, id, until, edit @medians) } else { none }
     line = line_of(state, id, role, spans, straddles_move, forecast)
-    prove line_facts.adds_up(state, line, spans, is_provisional)
+    prove line_facts.adds_up(state, line, spans, @is_provisional)
     found.push(line)
   }
 
   found
+}
+
+// A span that begins after the period does could also begin with its meter's installation. That's
+// taken for a move too, which is harmless, since a meter that wasn't read then has no volume.
+fn Survey.begins_with_move(self, span: Period, flow: Flow) -> Bool {
+  span.from != @period.from
+    or flow.role_at(@zone, span.from - 1us) != flow.role_at(@zone, span.from)
+}
+
+// `service` is the part of the period in which the meter was in service. Only a move ends a span
+// before that's over.
+fn ends_with_move(span: Period, service: Period) -> Bool { span.to < service.to }
+
+fn Survey.flow_of(edit self, state: State, pipe: Pipe) -> Flow {
+  proved require @histories_are_right(state)
+  claim @histories_are_right(state)
+  claim every zone: ZoneId {
+    every at: Moment {
+      if @period.from - 1us <= at < @period.to {
+        result.role_at(zone, at) == facts.pipe_role(state, pipe, zone, at)
+      }
+    }
+  }
+
+  for id in pipe.sections() {
+    if not @histories.has(id) {
+      @histories[id] = Frozen.of(state.history(id, @period.from - 1us, @period.to))
+    }
+  }
+
+  match pipe {
+    :supply(inlet) => :supply(@histories[inlet.into])
+    :customer(outlet) => :customer(@histories[outlet.from])
+    :export(outlet) => :export(@histories[outlet.from])
+    :link(link) => :link(@histories[link.from], @histories[link.into])
+  }
 }
 
 // The meters on every section that has ever been in the zone.
@@ -126,57 +167,6 @@ fn meters_near(state: State, zone: ZoneId) -> List<MeterId> {
   }
 
   ids.keys().sorted()
-}
-
-fn flow_of(state: State, pipe: Pipe, period: Period, edit histories: Histories) -> Flow {
-  proved require are_right(state, period, histories)
-  claim are_right(state, period, histories)
-  claim every zone: ZoneId {
-    every at: Moment {
-      if period.from - 1us <= at < period.to {
-        result.role_at(zone, at) == facts.pipe_role(state, pipe, zone, at)
-      }
-    }
-  }
-
-  for id in pipe.sections() {
-    if not histories.has(id) {
-      histories[id] = Frozen.of(state.history(id, period.from - 1us, period.to))
-    }
-  }
-
-  match pipe {
-    :supply(inlet) => :supply(histories[inlet.into])
-    :customer(outlet) => :customer(histories[outlet.from])
-    :export(outlet) => :export(histories[outlet.from])
-    :link(link) => :link(histories[link.from], histories[link.into])
-  }
-}
-
-// Inside a period, a span begins with a move. Or else its meter was installed then, and without
-// that reading the line has no volume anyway. It ends with one unless that's `end_of_service`,
-// which is the meter's removal or the period's end.
-fn is_unread_at_a_move(
-  state: State,
-  meter: MeterId,
-  spans: [Period],
-  period: Period,
-  end_of_service: Moment,
-  starts_with_move: Bool,
-) -> Bool {
-  proved require end_of_service
-    == min(period.to, state.meters.row(meter)?.removed_at else period.to)
-  proved require spans.all(span => span.to <= end_of_service)
-  claim every zone: ZoneId {
-    if starts_with_move == facts.is_moved(state, meter, zone, period.from) {
-      result == spans.any(span => line_facts.straddles_move(state, meter, zone, period, span))
-    }
-  }
-
-  spans.any(span => {
-    ((span.from != period.from or starts_with_move) and not state.readings.has((meter, span.from)))
-      or (span.to != end_of_service and not state.readings.has((meter, span.to)))
-  })
 }
 
 spec fn is_none_or_right(state: State, meter: MeterId, forecast: Forecast?) -> Bool {
