@@ -33,7 +33,7 @@ pub spec fn Forecast.is_for(self, state: State, id: MeterId) -> Bool {
   basis = forecast_facts.basis_of(state, id)
   forecast_facts.last_reading(state, id) == @last and match @pace {
     :last_year(start) =>
-      basis == :last_year and start == facts.divided(state, id, @last.at - 24h * 364)
+      basis == :last_year and start == facts.divided(state, id, @last.at - forecast_facts.year)
     :own_average(rate) => basis == :own_average and is_same(rate, forecast_facts.rate_of(state, id))
     :section_median(rate) =>
       basis == :section_median and is_same(rate, forecast_facts.median_of(state, section))

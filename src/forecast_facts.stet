@@ -9,6 +9,10 @@ const start_of_time = Moment.epoch() - 1us * (1 << 59)
 const end_of_time = Moment.epoch() + 1us * (1 << 59)
 const micros_in_day = 86_400_000_000
 
+// forecast.stet has a `year` of its own, so that one slip can't change both the code and its
+// claims.
+pub const year = 24h * 364
+
 pub spec fn first_reading(state: State, meter: MeterId) -> Reading? {
   opaque
 
@@ -65,15 +69,15 @@ pub spec fn basis_of(state: State, meter: MeterId) -> Basis? {
   section = section_of(state, meter) else return none
   first = first_reading(state, meter) else return none
   last = last_reading(state, meter) else return none
-  if last.at.micros() - first.at.micros() >= 364 * micros_in_day { return :last_year }
+  if last.at - first.at >= year { return :last_year }
   if rate_of(state, meter) is not none { return :own_average }
   if median_of(state, section) is not none { :section_median } else { none }
 }
 
-// Whether a meter has a basis, and this moment is in the 364 days after its last reading.
+// Whether a meter has a basis, and this moment is in the year after its last reading.
 pub spec fn can_be_projected(state: State, meter: MeterId, at: Moment) -> Bool {
   last = last_reading(state, meter) else return false
-  basis_of(state, meter) is not none and 0 < at.micros() - last.at.micros() <= 364 * micros_in_day
+  basis_of(state, meter) is not none and last.at < at and at - last.at <= year
 }
 
 // How far a dial is taken to have gone since its last reading, or 0 where it can't be projected.
@@ -86,8 +90,7 @@ pub spec fn advance(state: State, meter: MeterId, at: Moment) -> Int {
   last = last_reading(state, meter) else return 0
   section = section_of(state, meter) else return 0
   if basis_of(state, meter) == :last_year {
-    return facts.divided(state, meter, at - 24h * 364)
-      - facts.divided(state, meter, last.at - 24h * 364)
+    return facts.divided(state, meter, at - year) - facts.divided(state, meter, last.at - year)
   }
 
   rate = rate_of(state, meter) else median_of(state, section) else 0

@@ -52,7 +52,9 @@ fn show(_: Employee, request: Request, id: MeterId) -> Response {
   http.json_of(200, meter_json(id, meter)).header("etag", etag_of(id, meter))
 }
 
-// A meter as a supervisor sends it.
+// A meter as a supervisor sends it. It differs from `Meter` only in that its times are `Time`s.
+// `Meter` can't have that limit, since older data with other times has to open. The check is
+// repeated so that a bad body gets 400 as it's read, instead of panicking in `meter`.
 data Description is Json { measures: Pipe, installed_at: Time?, removed_at: Time? }
   where is_in_order(installed_at, removed_at), "can't be removed before it's installed"
 

@@ -1,4 +1,10 @@
-// Runs the built server with a district of a real size, and kills it to see that nothing is lost.
+// Runs the built server with a district of a real size, and checks these things in turn:
+// - After a kill, its totals, transfers and customer counts are right, so nothing was lost.
+// - A loss is withheld while the moved houses are unread, and is given once they're read.
+// - Thousands of new meters are projected rightly, within five times an ordinary balance's time.
+// - The largest total that fits in 64 bits is given, and a larger one gets 422.
+// - It stops cleanly when it's asked to.
+//
 // The program's path is in PROGRAM, and its address is in URL.
 import exec
 import json
