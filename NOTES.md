@@ -61,7 +61,7 @@ These are the ones that neither SPEC.md nor README.md gives.
 ### Balances and investigations
 - A period includes its start and not its end.
 - A balance is worked out afresh each time, so a late or withdrawn reading can change an old one.
-- Estimates of a dial are rounded down, and any figure's bounds may be wider than they need to be.
+- Any figure's bounds may be wider than they need to be.
 - A loss below zero is shown as it is. It means that a meter, or an estimate, is off.
 - A total too large for 64 bits gets 422, and a `provisional` other than `true` or `false` gets 400.
 - A projection rests on all of the readings that are stored, even those from after the period.
