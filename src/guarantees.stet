@@ -246,8 +246,10 @@ pub proof fn as_much_enters_as_leaves(state: State, period: Period, replies: [Ba
 
   claim liters_in(replies, :transferred_in) == liters_in(replies, :transferred_out)
 
-  // Both sides come from the same estimate of each dial, so its rounding cancels too.
+  // What entered is put in terms of the estimated dials, since the network's lemma is about dials.
   replies_add_up(state, period, replies, :transferred_in)
+
+  // What left comes from the same estimate of each dial, so its rounding cancels too.
   replies_add_up(state, period, replies, :transferred_out)
   network.transfers_cancel(
     state,

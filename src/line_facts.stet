@@ -249,12 +249,13 @@ pub proof fn there_is_one_survey(
 
   claim ours == theirs
 
-  // A survey has every right line, so each of these has all of the other's lines.
+  // Each of our lines is right, and theirs is a survey, so it can't leave one out.
   prove every line in ours { theirs.has(line) } by {
     has_every_right_line(state, zone, period, theirs, line, is_provisional)
   }
 
   prove every line in theirs { ours.has(line) } by {
+    // Nor can theirs have an extra line, since that would be right, and so be in our survey.
     has_every_right_line(state, zone, period, ours, line, is_provisional)
   }
 
